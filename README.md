@@ -1,0 +1,3 @@
+# icmap
+
+Maps the critical current of simulated superconducting samples over temperature and field.

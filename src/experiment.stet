@@ -1,0 +1,23 @@
+// The file that a researcher writes. Its fields have the same names here as in the JSON.
+import json { Json }
+import ./units { Field, KelvinPerMinute, Temperature, TeslaPerMinute }
+
+pub data Experiment { temperatures_k: Temperatures, fields_t: Fields, chamber: ChamberSpec }
+
+pub Experiment is Json
+
+pub type Temperatures = List<Temperature> where not it.is_empty(), "can't be empty"
+pub type Fields = List<Field> where not it.is_empty(), "can't be empty"
+
+pub data ChamberSpec {
+  start_temperature_k: Temperature,
+  start_field_t: Field = 0,
+  min_temperature_k: Temperature,
+  max_temperature_k: Temperature,
+  max_field_t: Field,
+  temperature_k_per_min: KelvinPerMinute,
+  field_t_per_min: TeslaPerMinute,
+} where min_temperature_k <= max_temperature_k, "min_temperature_k is above max_temperature_k"
+
+// A misspelled name is refused, since it might be that of a safety limit.
+pub fn parse(source: [u8]) -> Experiment { json.decode_strict<Experiment>(source) }

@@ -1,0 +1,17 @@
+// Values that several modules' tests start from.
+import ./experiment { ChamberSpec }
+import ./units { Field, Setting, Temperature }
+
+// A kelvin takes a minute, and so does a tesla.
+pub fn cryostat() -> ChamberSpec {
+  ChamberSpec {
+    start_temperature_k: 50,
+    min_temperature_k: 2,
+    max_temperature_k: 300,
+    max_field_t: 12,
+    temperature_k_per_min: 1,
+    field_t_per_min: 1,
+  }
+}
+
+pub fn at(temperature: Temperature, field: Field) -> Setting { Setting { temperature, field } }

@@ -1,0 +1,44 @@
+import ./fixtures { at, cryostat }
+
+test "a slow cooler visits each temperature once" {
+  expect Grid([10, 30, 20], [0, 1]).route(cryostat())
+    == [at(30, 1), at(30, 0), at(20, 0), at(20, 1), at(10, 1), at(10, 0)]
+}
+
+test "a slow magnet visits each field once" {
+  expect Grid([10, 11], [0, 5]).route(cryostat()) == [at(11, 5), at(10, 5), at(10, 0), at(11, 0)]
+}
+
+test "the chamber's range includes its ends" {
+  expect Grid([1.999, 2, 300, 300.001], [12, 12.0001]).reachable(cryostat()).settings()
+    == [at(2, 12), at(300, 12)]
+  expect Grid([1], [0]).reachable(cryostat()).route(cryostat()).is_empty()
+}
+
+test "the slower control decides how long a change takes" {
+  expect travel_times(cryostat(), [at(48, 1), at(48.5, 4), at(48.5, 4)]) == [120, 180, 0]
+}
+
+test "a route visits each setting once, a step at a time, after a harsher neighbor" (
+  temperatures: List<Temperature>,
+  fields: List<Field>,
+  chamber: ChamberSpec,
+) {
+  grid = Grid(temperatures.first_items(8), fields.first_items(8))
+  route = grid.route(chamber)
+  expect route.size == Set.of(route).size
+  expect route.size == Set.of(temperatures.first_items(8)).size * Set.of(fields.first_items(8)).size
+  expect Set.of(route) == Set.of(grid.settings())
+
+  cells = route.map(
+    setting => (
+      grid.temperatures.count(temperature => temperature < setting.temperature),
+      grid.fields.count(field => field < setting.field),
+    )
+  )
+  for index in 1..cells.size {
+    (row, column) = cells[index]
+    expect (row - cells[index - 1].0).abs() + (column - cells[index - 1].1).abs() == 1
+    expect cells[..index].has((row + 1, column)) or cells[..index].has((row, column + 1))
+  }
+}
