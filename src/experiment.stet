@@ -1,6 +1,6 @@
 // The file that a researcher writes. Its fields have the same names here as in the JSON.
 import json { Json }
-import ./units { Field, KelvinPerMinute, Temperature, TeslaPerMinute }
+import ./units { Field, KelvinPerMinute, PositiveCurrent, Temperature, TeslaPerMinute, Voltage }
 
 pub data Experiment { temperatures_k: Temperatures, fields_t: Fields, chamber: ChamberSpec }
 
@@ -18,6 +18,18 @@ pub data ChamberSpec {
   temperature_k_per_min: KelvinPerMinute,
   field_t_per_min: TeslaPerMinute,
 } where min_temperature_k <= max_temperature_k, "min_temperature_k is above max_temperature_k"
+
+pub data Sample {
+  name: Name,
+  max_current_a: PositiveCurrent,
+  resolution_a: PositiveCurrent,  // how narrow a bracket has to get
+  criterion_uv: Voltage,          // a voltage above this means that the current is past the limit
+  safety_limit_uv: Voltage,
+  step_percent: Percent = 10,  // the most that a ramp rises at once
+} where criterion_uv < safety_limit_uv, "safety_limit_uv has to be above criterion_uv"
+
+pub type Name = Text where not it.is_empty(), "can't be empty"
+pub type Percent = Int where 1 <= it <= 100
 
 // A misspelled name is refused, since it might be that of a safety limit.
 pub fn parse(source: [u8]) -> Experiment { json.decode_strict<Experiment>(source) }

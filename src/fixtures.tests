@@ -1,5 +1,5 @@
 // Values that several modules' tests start from.
-import ./experiment { ChamberSpec }
+import ./experiment { ChamberSpec, Name, Sample }
 import ./units { Field, Setting, Temperature }
 
 // A kelvin takes a minute, and so does a tesla.
@@ -12,6 +12,10 @@ pub fn cryostat() -> ChamberSpec {
     temperature_k_per_min: 1,
     field_t_per_min: 1,
   }
+}
+
+pub fn tape(name: Name = "tape") -> Sample {
+  Sample { name, max_current_a: 200, resolution_a: 1, criterion_uv: 1, safety_limit_uv: 100 }
 }
 
 pub fn at(temperature: Temperature, field: Field) -> Setting { Setting { temperature, field } }

@@ -4,10 +4,15 @@
 
 pub type Kelvin = Decimal(3)
 pub type Tesla = Decimal(4)
+pub type Amps = Decimal(6)
+pub type Microvolts = Decimal(3)
 pub type Seconds = Decimal(3)
 
 pub type Temperature = Kelvin where 0 <= it <= 10_000
 pub type Field = Tesla where 0 <= it <= 10_000
+pub type Current = Amps where 0 <= it <= 1_000_000
+pub type PositiveCurrent = Amps where 0 < it <= 1_000_000
+pub type Voltage = Microvolts where 0 < it <= 1_000_000_000
 pub type KelvinPerMinute = Kelvin where 0 < it <= 10_000
 pub type TeslaPerMinute = Tesla where 0 < it <= 10_000
 
