@@ -1,6 +1,9 @@
 // The file that a researcher writes. Its fields have the same names here as in the JSON.
 import json { Json }
-import ./units { Field, KelvinPerMinute, PositiveCurrent, Temperature, TeslaPerMinute, Voltage }
+import ./simulation/models { ChamberModel }
+import ./units {
+  Field, KelvinPerMinute, PositiveCurrent, Temperature, TeslaPerMinute, Voltage, Wait,
+}
 
 pub data Experiment { temperatures_k: Temperatures, fields_t: Fields, chamber: ChamberSpec }
 
@@ -17,6 +20,11 @@ pub data ChamberSpec {
   max_field_t: Field,
   temperature_k_per_min: KelvinPerMinute,
   field_t_per_min: TeslaPerMinute,
+  tolerance_k: Temperature,
+  tolerance_t: Field = 0.001,
+  stable_s: Wait = 30,            // how long both have to stay within tolerance
+  settle_timeout_s: Wait = 1800,  // how much longer to wait for that
+  simulated: ChamberModel = ChamberModel {},
 } where min_temperature_k <= max_temperature_k, "min_temperature_k is above max_temperature_k"
 
 pub data Sample {

@@ -1,9 +1,10 @@
 // Values that several modules' tests start from.
 import ./experiment { ChamberSpec, Name, Sample }
-import ./units { Field, Setting, Temperature }
+import ./simulation/models { ChamberModel, Disturbance, Offset, Period }
+import ./units { Field, Seconds, Setting, Temperature }
 
 // A kelvin takes a minute, and so does a tesla.
-pub fn cryostat() -> ChamberSpec {
+pub fn small_chamber() -> ChamberSpec {
   ChamberSpec {
     start_temperature_k: 50,
     min_temperature_k: 2,
@@ -11,7 +12,13 @@ pub fn cryostat() -> ChamberSpec {
     max_field_t: 12,
     temperature_k_per_min: 1,
     field_t_per_min: 1,
+    tolerance_k: 0.1,
   }
+}
+
+pub fn disturbed(from_s: Seconds, until_s: Seconds, offset_k: Offset) -> ChamberSpec {
+  disturbance = Disturbance { during: Period { from_s, until_s }, offset_k }
+  ChamberSpec { ..small_chamber(), simulated: ChamberModel { disturbances: [disturbance] } }
 }
 
 pub fn tape(name: Name = "tape") -> Sample {

@@ -7,7 +7,8 @@ const small = """
     "fields_t": [0, 2],
     "chamber": \{
       "start_temperature_k": 50, "min_temperature_k": 2, "max_temperature_k": 300,
-      "max_field_t": 12, "temperature_k_per_min": 2, "field_t_per_min": 0.5
+      "max_field_t": 12, "temperature_k_per_min": 2, "field_t_per_min": 0.5,
+      "tolerance_k": 0.1
     }
   }
   """

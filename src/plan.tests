@@ -1,22 +1,23 @@
-import ./fixtures { at, cryostat }
+import ./fixtures { at, small_chamber }
 
 test "a slow cooler visits each temperature once" {
-  expect Grid([10, 30, 20], [0, 1]).route(cryostat())
+  expect Grid([10, 30, 20], [0, 1]).route(small_chamber())
     == [at(30, 1), at(30, 0), at(20, 0), at(20, 1), at(10, 1), at(10, 0)]
 }
 
 test "a slow magnet visits each field once" {
-  expect Grid([10, 11], [0, 5]).route(cryostat()) == [at(11, 5), at(10, 5), at(10, 0), at(11, 0)]
+  expect Grid([10, 11], [0, 5]).route(small_chamber())
+    == [at(11, 5), at(10, 5), at(10, 0), at(11, 0)]
 }
 
 test "the chamber's range includes its ends" {
-  expect Grid([1.999, 2, 300, 300.001], [12, 12.0001]).reachable(cryostat()).settings()
+  expect Grid([1.999, 2, 300, 300.001], [12, 12.0001]).reachable(small_chamber()).settings()
     == [at(2, 12), at(300, 12)]
-  expect Grid([1], [0]).reachable(cryostat()).route(cryostat()).is_empty()
+  expect Grid([1], [0]).reachable(small_chamber()).route(small_chamber()).is_empty()
 }
 
 test "the slower control decides how long a change takes" {
-  expect travel_times(cryostat(), [at(48, 1), at(48.5, 4), at(48.5, 4)]) == [120, 180, 0]
+  expect travel_times(small_chamber(), [at(48, 1), at(48.5, 4), at(48.5, 4)]) == [120, 180, 0]
 }
 
 test "a route visits each setting once, a step at a time, after a harsher neighbor" (

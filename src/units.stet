@@ -13,6 +13,7 @@ pub type Field = Tesla where 0 <= it <= 10_000
 pub type Current = Amps where 0 <= it <= 1_000_000
 pub type PositiveCurrent = Amps where 0 < it <= 1_000_000
 pub type Voltage = Microvolts where 0 < it <= 1_000_000_000
+pub type Wait = Seconds where 0 <= it <= 1_000_000
 pub type KelvinPerMinute = Kelvin where 0 < it <= 10_000
 pub type TeslaPerMinute = Tesla where 0 < it <= 10_000
 

@@ -1,0 +1,21 @@
+// What the measurement can ask of the equipment. src/simulation provides it.
+import ./experiment { ChamberSpec }
+import ./units { Kelvin, Seconds, Setting, Tesla }
+
+pub port Chamber {
+  // Starts the cooler and the magnet toward a setting.
+  move_to(setting: Setting)
+
+  // The time mustn't be before the latest move.
+  conditions_since(time: Seconds) -> Conditions
+}
+
+// The extremes over a stretch of time, so that even a brief excursion shows.
+pub data Conditions { coldest: Kelvin, warmest: Kelvin, weakest: Tesla, strongest: Tesla }
+
+pub fn Conditions.are_in_tolerance(self, chamber: ChamberSpec, setting: Setting) -> Bool {
+  @coldest >= setting.temperature - chamber.tolerance_k
+    and @warmest <= setting.temperature + chamber.tolerance_k
+    and @weakest >= setting.field - chamber.tolerance_t
+    and @strongest <= setting.field + chamber.tolerance_t
+}

@@ -1,0 +1,57 @@
+import /src/fixtures { at, small_chamber }
+import ./models { ChamberModel, Disturbance, Period }
+
+fn temperatures_since(time: Seconds) -> (Kelvin, Kelvin) {
+  conditions = Chamber.conditions_since(time)
+  (conditions.coldest, conditions.warmest)
+}
+
+test "both controls move at their own rates" with Chamber = Cryostat(small_chamber()) {
+  Chamber.move_to(at(48, 1))
+  timeline.pause(90)
+  expect Chamber.conditions_since(30)
+    == Conditions { coldest: 48.5, warmest: 49.5, weakest: 0.5, strongest: 1 }
+}
+
+test "the cooler overshoots, and comes back" {
+  spec = ChamberSpec {
+    ..small_chamber(),
+    simulated: ChamberModel { overshoot_k: 1, recovery_s: 100 },
+  }
+
+  with Chamber = Cryostat(spec) {
+    Chamber.move_to(at(49, 0))
+    timeline.pause(300)
+    expect temperatures_since(60) == (48, 49)
+    expect temperatures_since(170) == (48.5, 49)
+    expect temperatures_since(220) == (49, 49)
+  }
+}
+
+test "the extremes are those of a thermometer that's read at every tick" (
+  bumps: List<(u8, u8, i8)>,
+  recovery: u8,
+  is_warming: Bool,
+) {
+  disturbances = bumps.map(((start, length, offset)) => Disturbance {
+    during: Period {
+      from_s: Seconds.units(start),
+      until_s: Seconds.units(Int(start) + length + 1),
+    },
+    offset_k: Kelvin.units(offset),
+  })
+
+  model = ChamberModel { overshoot_k: 0.05, recovery_s: Seconds.units(recovery), disturbances }
+  with Chamber =
+      Cryostat(ChamberSpec { ..small_chamber(), temperature_k_per_min: 60, simulated: model }) {
+    Chamber.move_to(at(if is_warming { 50.1 } else { 49.9 }, 0))
+    var (coldest, warmest) = temperatures_since(0)
+    for _ in 0..400 {
+      timeline.pause(0.001)
+      (temperature, _) = temperatures_since(timeline.now())
+      coldest = min(coldest, temperature)
+      warmest = max(warmest, temperature)
+      expect temperatures_since(0) == (coldest, warmest)
+    }
+  }
+}
