@@ -1,6 +1,6 @@
 // The file that a researcher writes. Its fields have the same names here as in the JSON.
 import json { Json }
-import ./simulation/models { ChamberModel }
+import ./simulation/models { ChamberModel, SampleModel }
 import ./units {
   Field, KelvinPerMinute, PositiveCurrent, Temperature, TeslaPerMinute, Voltage, Wait,
 }
@@ -34,6 +34,7 @@ pub data Sample {
   criterion_uv: Voltage,          // a voltage above this means that the current is past the limit
   safety_limit_uv: Voltage,
   step_percent: Percent = 10,  // the most that a ramp rises at once
+  simulated: SampleModel,
 } where criterion_uv < safety_limit_uv, "safety_limit_uv has to be above criterion_uv"
 
 pub type Name = Text where not it.is_empty(), "can't be empty"

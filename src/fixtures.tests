@@ -1,6 +1,6 @@
 // Values that several modules' tests start from.
 import ./experiment { ChamberSpec, Name, Sample }
-import ./simulation/models { ChamberModel, Disturbance, Offset, Period }
+import ./simulation/models { ChamberModel, Disturbance, Offset, Period, SampleModel }
 import ./units { Field, Seconds, Setting, Temperature }
 
 // A kelvin takes a minute, and so does a tesla.
@@ -21,8 +21,22 @@ pub fn disturbed(from_s: Seconds, until_s: Seconds, offset_k: Offset) -> Chamber
   ChamberSpec { ..small_chamber(), simulated: ChamberModel { disturbances: [disturbance] } }
 }
 
-pub fn tape(name: Name = "tape") -> Sample {
-  Sample { name, max_current_a: 200, resolution_a: 1, criterion_uv: 1, safety_limit_uv: 100 }
+// At 50 K, its limit is 75 A in no field and 48 A in 3 T.
+pub const tape_model = SampleModel {
+  critical_current_a: 100,
+  critical_temperature_k: 100,
+  upper_field_t: 20,
+}
+
+pub fn tape(name: Name = "tape", simulated: SampleModel = tape_model) -> Sample {
+  Sample {
+    name,
+    max_current_a: 200,
+    resolution_a: 1,
+    criterion_uv: 1,
+    safety_limit_uv: 100,
+    simulated,
+  }
 }
 
 pub fn at(temperature: Temperature, field: Field) -> Setting { Setting { temperature, field } }

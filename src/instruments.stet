@@ -1,6 +1,6 @@
 // What the measurement can ask of the equipment. src/simulation provides it.
 import ./experiment { ChamberSpec }
-import ./units { Kelvin, Seconds, Setting, Tesla }
+import ./units { Amps, Current, Kelvin, Microvolts, Seconds, Setting, Tesla }
 
 pub port Chamber {
   // Starts the cooler and the magnet toward a setting.
@@ -9,6 +9,17 @@ pub port Chamber {
   // The time mustn't be before the latest move.
   conditions_since(time: Seconds) -> Conditions
 }
+
+// Each sample's own supply and meters. Its channel is its place in the experiment's list. A meter's
+// result is none if it didn't answer.
+pub port Probes {
+  set_current(channel: Int, current: Current)
+  read_current(channel: Int) -> Amps?
+  read(channel: Int) -> Reading?
+}
+
+// The conditions are those of the whole time since the current was set.
+pub data Reading { current: Amps, voltage: Microvolts, conditions: Conditions }
 
 // The extremes over a stretch of time, so that even a brief excursion shows.
 pub data Conditions { coldest: Kelvin, warmest: Kelvin, weakest: Tesla, strongest: Tesla }

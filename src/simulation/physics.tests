@@ -1,0 +1,23 @@
+import /src/fixtures { tape, tape_model }
+import /src/units { Current, Field, Temperature }
+
+test "the voltage meets the criterion at the limit, and is steep around it" {
+  expect voltage(tape(), 75, 50, 0) == 1 and voltage(tape(), 48, 50, 3) == 1
+  expect voltage(tape(), 50, 50, 0) == 0
+  expect voltage(tape(), 82.5, 50, 0) == 10.835
+}
+
+test "a sample that's too warm, or in too strong a field, is a resistor" {
+  expect critical_current(tape_model, 100, 0) == 0.0 and critical_current(tape_model, 50, 15) == 0.0
+  expect voltage(tape(), 2, 150, 0) == 200_000 and voltage(tape(), 0, 150, 0) == 0
+}
+
+test "harsher conditions never lower the voltage" (
+  sample: Sample,
+  current: Current,
+  temperatures: (Temperature, Temperature),
+  fields: (Field, Field),
+) {
+  expect voltage(sample, current, min(temperatures.0, temperatures.1), min(fields.0, fields.1))
+    <= voltage(sample, current, max(temperatures.0, temperatures.1), max(fields.0, fields.1))
+}
