@@ -1,26 +1,77 @@
 // Takes the chamber from one setting to the next.
 import ./experiment { ChamberSpec }
-import ./instruments { Chamber }
+import ./instruments { Chamber, Probes }
+import ./plan
 import ./timeline
 import ./units { Seconds, Setting }
 
 const poll_interval: Seconds = 1
 
+// `blocked` holds the channels whose currents weren't confirmed to be zero. The chamber didn't
+// move.
+pub type Arrival = stable | unstable | blocked(List<Int>)
+
+// Nothing else may be using the supplies while this runs.
+pub fn change(chamber: ChamberSpec, channel_count: Size, from: Setting, to: Setting) -> Arrival {
+  // The chamber changes only when every supply has been set to zero, and has then read zero.
+  claim before Chamber.move_to(_) {
+    every channel in 0..channel_count {
+      Probes.set_current(channel, 0) called and last Probes.read_current(channel) returned some(0)
+    }
+  }
+
+  claim before Probes.set_current(_, current) { current == 0 and Probes.read_current never called }
+
+  live = zero_currents(chamber, channel_count)
+  if not live.is_empty() { return :blocked(live) }
+  Chamber.move_to(to)
+  timeline.pause(plan.travel_time(chamber, from, to))
+  if settle(chamber, to) { :stable } else { :unstable }
+}
+
+// Turns every supply off, and returns the channels that still don't read zero when the time is up.
+pub fn zero_currents(chamber: ChamberSpec, channel_count: Size) -> List<Int> {
+  for channel in 0..channel_count {
+    invariant every done in 0..channel { Probes.set_current(done, 0) called }
+
+    Probes.set_current(channel, 0)
+  }
+
+  deadline = timeline.now() + chamber.zero_timeout_s
+  loop {
+    live = live_channels(channel_count)
+    if live.is_empty() or not wait_to_poll(deadline) { return live }
+  }
+}
+
+// A meter that doesn't answer confirms nothing.
+fn live_channels(channel_count: Size) -> List<Int> {
+  var live = List<Int>()
+  for channel in 0..channel_count {
+    invariant if live.is_empty() {
+      every done in 0..channel { last Probes.read_current(done) returned some(0) }
+    }
+
+    if Probes.read_current(channel) != 0 { live.push(channel) }
+  }
+
+  live
+}
+
 // Waits until the chamber has held the setting for `stable_s`. Returns false if it hasn't in time.
 pub fn settle(chamber: ChamberSpec, setting: Setting) -> Bool {
   timeline.pause(chamber.stable_s)
-  poll(chamber.settle_timeout_s, () => {
-    Chamber.conditions_since(timeline.now() - chamber.stable_s).are_in_tolerance(chamber, setting)
-  })
+  deadline = timeline.now() + chamber.settle_timeout_s
+  loop {
+    recent = Chamber.conditions_since(timeline.now() - chamber.stable_s)
+    if recent.are_in_tolerance(chamber, setting) { return true }
+    if not wait_to_poll(deadline) { return false }
+  }
 }
 
-// Returns true as soon as `is_ready` does, or false if it still doesn't when the time is up.
-fn poll(timeout: Seconds, is_ready: fn() -> Bool) -> Bool {
-  deadline = timeline.now() + timeout
-  while not is_ready() {
-    if timeline.now() >= deadline { return false }
-    timeline.pause(min(poll_interval, deadline - timeline.now()))
-  }
-
-  true
+// Returns false if the time is up. The last poll falls on the deadline.
+fn wait_to_poll(deadline: Seconds) -> Bool {
+  left = deadline - timeline.now()
+  timeline.pause(min(poll_interval, left))
+  left > 0
 }

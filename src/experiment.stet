@@ -24,6 +24,7 @@ pub data ChamberSpec {
   tolerance_t: Field = 0.001,
   stable_s: Wait = 30,            // how long both have to stay within tolerance
   settle_timeout_s: Wait = 1800,  // how much longer to wait for that
+  zero_timeout_s: Wait = 60,      // how long to wait for the samples' currents to read zero
   simulated: ChamberModel = ChamberModel {},
 } where min_temperature_k <= max_temperature_k, "min_temperature_k is above max_temperature_k"
 
