@@ -25,6 +25,7 @@ pub data ChamberSpec {
   stable_s: Wait = 30,            // how long both have to stay within tolerance
   settle_timeout_s: Wait = 1800,  // how much longer to wait for that
   zero_timeout_s: Wait = 60,      // how long to wait for the samples' currents to read zero
+  max_retries: Retries = 3,       // how often to try one current again, after the chamber drifts
   simulated: ChamberModel = ChamberModel {},
 } where min_temperature_k <= max_temperature_k, "min_temperature_k is above max_temperature_k"
 
@@ -35,10 +36,13 @@ pub data Sample {
   criterion_uv: Voltage,          // a voltage above this means that the current is past the limit
   safety_limit_uv: Voltage,
   step_percent: Percent = 10,  // the most that a ramp rises at once
+  reading_s: ReadingTime = 1,  // how long a current flows before its voltage is read
   simulated: SampleModel,
 } where criterion_uv < safety_limit_uv, "safety_limit_uv has to be above criterion_uv"
 
 pub type Name = Text where not it.is_empty(), "can't be empty"
+pub type Retries = Int where it >= 0
+pub type ReadingTime = Wait where it > 0
 pub type Percent = Int where 1 <= it <= 100
 
 // A misspelled name is refused, since it might be that of a safety limit.

@@ -1,0 +1,126 @@
+// Measures one sample at one setting. The samples' ramps run at the same time, each on its own.
+import ./bracket { Bracket }
+import ./chamber { settle }
+import ./experiment { ChamberSpec, Sample }
+import ./instruments { Probes, Reading }
+import ./timeline
+import ./units { Current, Setting }
+
+// Why a ramp ended.
+pub type Ending =
+  | resolved      // the bracket is as narrow as was asked for
+  | above_max     // the sample carried its maximum current
+  | safety_stop   // a voltage was above the safety limit
+  | drifted       // the chamber left its tolerance, and didn't come back for long enough
+  | no_reading    // the meters didn't answer, so the voltage may have been unsafe
+  | supply_fault  // the current wasn't the one that was asked for
+
+// `discarded` counts the readings that were out of tolerance.
+pub data Ramp { bracket: Bracket, ending: Ending, readings: Int, discarded: Int }
+
+pub data Job { channel: Int, sample: Sample, setting: Setting, suggested: Current }
+
+// These two are worded from the spec, and share nothing with the code that they judge.
+spec fn is_safe(reading: Reading, sample: Sample) -> Bool {
+  -sample.safety_limit_uv <= reading.voltage <= sample.safety_limit_uv
+}
+
+// This current was read on this side of the criterion, while the chamber held the setting.
+spec fn was_read(chamber: ChamberSpec, job: Job, current: Current, is_past_limit: Bool) -> Bool {
+  any Probes.read(channel) returned some(reading) {
+    channel == job.channel
+      and reading.current == current
+      and is_past_limit != (-job.sample.criterion_uv <= reading.voltage <= job.sample.criterion_uv)
+      and job.setting.temperature - reading.conditions.coldest <= chamber.tolerance_k
+      and reading.conditions.warmest - job.setting.temperature <= chamber.tolerance_k
+      and job.setting.field - reading.conditions.weakest <= chamber.tolerance_t
+      and reading.conditions.strongest - job.setting.field <= chamber.tolerance_t
+  }
+}
+
+pub fn measure(chamber: ChamberSpec, job: Job) -> Ramp {
+  // After a voltage that's unsafe or unknown, the only current that's set is zero.
+  claim before Probes.set_current(_, current) {
+    current == 0
+      or every Probes.read(_) returned answer {
+        answer is some(reading) and is_safe(reading, job.sample)
+      }
+  }
+
+  // No step goes unread, so an unsafe voltage can't be stepped past.
+  claim before Probes.set_current(_, current) {
+    current == 0
+      or after Probes.set_current(_, earlier) returned _ {
+        earlier == 0 or Probes.read(job.channel) called
+      }
+  }
+
+  // It touches only its own supply, keeps within the sample's maximum, and leaves it set to zero.
+  claim before Probes.set_current(channel, current) {
+    channel == job.channel and current <= job.sample.max_current_a
+  }
+
+  claim last Probes.set_current(_, current) returned _ and current == 0
+
+  // Each end of the bracket comes from a reading that was in tolerance.
+  claim result.bracket.low == 0 or was_read(chamber, job, result.bracket.low, false)
+  claim if result.bracket.high is some(high) { was_read(chamber, job, high, true) }
+
+  // A bracket that's called resolved is as narrow as was asked for.
+  claim if result.ending is :resolved {
+    result.bracket.high is some(high) and high - result.bracket.low <= job.sample.resolution_a
+  }
+
+  ramp = climb(chamber, job)
+  Probes.set_current(job.channel, 0)
+  ramp
+}
+
+fn climb(chamber: ChamberSpec, job: Job) -> Ramp {
+  sample = job.sample
+  var bracket = Bracket(), readings = 0, discarded = 0, retries = 0
+  while bracket.next_current(sample, job.suggested) is some(current) {
+    invariant if bracket.high is some(high) { high <= sample.max_current_a }
+
+    Probes.set_current(job.channel, current)
+    timeline.pause(sample.reading_s)
+    reading = Probes.read(job.channel)
+      else return Ramp { bracket, ending: :no_reading, readings, discarded }
+    readings += 1
+
+    voltage = reading.voltage.abs()
+    is_in_tolerance = reading.conditions.are_in_tolerance(chamber, job.setting)
+    if not is_in_tolerance {
+      discarded += 1
+    } else if reading.current == current {
+      bracket.narrow(current, voltage > sample.criterion_uv)
+      retries = 0
+    }
+
+    // An unsafe voltage counts whether or not the reading was good enough to narrow the bracket.
+    if voltage > sample.safety_limit_uv {
+      return Ramp { bracket, ending: :safety_stop, readings, discarded }
+    }
+
+    if reading.current != current {
+      return Ramp { bracket, ending: :supply_fault, readings, discarded }
+    }
+
+    if not is_in_tolerance {
+      // Warming lowers the limit, so the sample waits with no current.
+      Probes.set_current(job.channel, 0)
+      if retries == chamber.max_retries or not settle(chamber, job.setting) {
+        return Ramp { bracket, ending: :drifted, readings, discarded }
+      }
+
+      retries += 1
+    }
+  }
+
+  Ramp {
+    bracket,
+    ending: if bracket.high is none { :above_max } else { :resolved },
+    readings,
+    discarded,
+  }
+}

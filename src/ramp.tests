@@ -1,0 +1,107 @@
+import ./fixtures { at, disturbed, small_chamber, tape, tape_model }
+import ./instruments { Chamber, Conditions }
+import ./simulation/cryostat { Cryostat }
+import ./simulation/models { ChamberModel, Disturbance, Period, SampleModel }
+import ./simulation/rack { Rack }
+import ./units { Amps, Microvolts, Seconds }
+
+data Seen { low: Current, high: Current?, ending: Ending, currents: List<Current> }
+
+// Ramps the one sample at 50 K, where the tape's limit is 75 A, starting from 60 A.
+fn ramp_from_60(sample: Sample, chamber: ChamberSpec = small_chamber()) -> Seen {
+  with Chamber = Cryostat(chamber) {
+    with Probes = Rack([sample]) {
+      ramp = measure(chamber, Job { channel: 0, sample, setting: at(50, 0), suggested: 66 })
+      currents = Probes.set_current.calls.map(call => call.args.current)
+      Seen { low: ramp.bracket.low, high: ramp.bracket.high, ending: ramp.ending, currents }
+    }
+  }
+}
+
+test "a quiet ramp brackets the limit" {
+  expect ramp_from_60(tape())
+    == Seen { low: 75, high: 76, ending: :resolved, currents: [60, 66, 72, 79, 75, 77, 76, 0] }
+}
+
+test "a sample may carry its maximum" {
+  expect ramp_from_60(Sample { ..tape(), max_current_a: 70 })
+    == Seen { low: 70, high: none, ending: :above_max, currents: [60, 66, 70, 0] }
+}
+
+test "an unsafe voltage ends the ramp, and still bounds the limit" {
+  expect ramp_from_60(Sample { ..tape(), safety_limit_uv: 3 })
+    == Seen { low: 72, high: 79, ending: :safety_stop, currents: [60, 66, 72, 79, 0] }
+}
+
+test "an unsafe voltage that's out of tolerance ends the ramp, and narrows nothing" {
+  expect ramp_from_60(tape(), disturbed(1.5, 3, 30))
+    == Seen { low: 60, high: none, ending: :safety_stop, currents: [60, 66, 0] }
+}
+
+test "a reading during an excursion is taken again, however brief that was" {
+  chamber = each(disturbed(2.5, 4, 5), disturbed(2.5, 2.501, 0.101), disturbed(2.5, 4, -20))
+  expect ramp_from_60(tape(), chamber) == Seen {
+    low: 75,
+    high: 76,
+    ending: :resolved,
+    currents: [60, 66, 72, 0, 72, 79, 75, 77, 76, 0],
+  }
+}
+
+test "a chamber that doesn't come back leaves the bracket as it was" {
+  expect ramp_from_60(tape(), disturbed(2.5, 9000, 5))
+    == Seen { low: 66, high: none, ending: :drifted, currents: [60, 66, 72, 0, 0] }
+}
+
+test "a chamber that drifts at every try is given up on" {
+  // With no time to hold, the chamber counts as stable at each whole second.
+  disturbances = List.filled_by(50, second => Disturbance {
+    during: Period { from_s: Seconds(second) + 0.4, until_s: Seconds(second) + 0.6 },
+    offset_k: 1,
+  })
+
+  chamber = ChamberSpec {
+    ..small_chamber(),
+    stable_s: 0,
+    max_retries: 2,
+    simulated: ChamberModel { disturbances },
+  }
+
+  expect ramp_from_60(tape(), chamber)
+    == Seen { low: 0, high: none, ending: :drifted, currents: [60, 0, 60, 0, 60, 0, 0] }
+}
+
+const fault: List<Period> = [Period { from_s: 0.5, until_s: 100 }]
+
+test "a meter that doesn't answer ends the ramp" {
+  expect ramp_from_60(tape("a", SampleModel { ..tape_model, silent: fault }))
+    == Seen { low: 0, high: none, ending: :no_reading, currents: [60, 0] }
+}
+
+test "a reading at the wrong current ends the ramp, and narrows nothing" {
+  expect ramp_from_60(tape("a", SampleModel { ..tape_model, stuck: fault }))
+    == Seen { low: 60, high: none, ending: :supply_fault, currents: [60, 66, 0] }
+}
+
+// A sample that shows this voltage at any current.
+type FixedProbe { voltage: Microvolts, current: Current = 0 }
+
+FixedProbe is Probes {
+  fn set_current(edit self, _channel: Int, current: Current) { @current = current }
+
+  fn read_current(self, _channel: Int) -> Amps? { @current }
+
+  fn read(self, _channel: Int) -> Reading? {
+    conditions = Conditions { coldest: 50, warmest: 50, weakest: 0, strongest: 0 }
+    Reading { current: @current, voltage: @voltage, conditions }
+  }
+}
+
+test "the safety limit itself is safe, with the leads either way round"
+    with Chamber = Cryostat(small_chamber()) {
+  (voltage, ending): (Microvolts, Ending) = each((100, :resolved), (100.001, :safety_stop))
+  with Probes = FixedProbe { voltage: voltage * each(1, -1) } {
+    job = Job { channel: 0, sample: tape(), setting: at(50, 0), suggested: 66 }
+    expect measure(small_chamber(), job).ending == ending
+  }
+}
