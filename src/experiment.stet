@@ -5,12 +5,24 @@ import ./units {
   Field, KelvinPerMinute, PositiveCurrent, Temperature, TeslaPerMinute, Voltage, Wait,
 }
 
-pub data Experiment { temperatures_k: Temperatures, fields_t: Fields, chamber: ChamberSpec }
+pub data Experiment {
+  temperatures_k: Temperatures,
+  fields_t: Fields,
+  chamber: ChamberSpec,
+  samples: Samples,
+}
 
 pub Experiment is Json
 
 pub type Temperatures = List<Temperature> where not it.is_empty(), "can't be empty"
 pub type Fields = List<Field> where not it.is_empty(), "can't be empty"
+
+pub type Samples = List<Sample>
+  where not it.is_empty() and has_distinct_names(it), "needs at least one, each with its own name"
+
+fn has_distinct_names(samples: [Sample]) -> Bool {
+  Set.of(samples.map(sample => sample.name)).size == samples.size
+}
 
 pub data ChamberSpec {
   start_temperature_k: Temperature,

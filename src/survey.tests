@@ -1,0 +1,69 @@
+import ./experiment { ChamberSpec, Sample }
+import ./fixtures { at, disturbed, small_chamber, tape, tape_model }
+import ./simulation/cryostat { Cryostat }
+import ./simulation/models { Period, SampleModel }
+import ./simulation/rack { Rack }
+
+fn simulated_run(wanted: Experiment) -> Survey {
+  with Chamber = Cryostat(wanted.chamber) {
+    with Probes = Rack(wanted.samples) { run(wanted) }
+  }
+}
+
+// The route is 3 T and then 0 T, at 50 K. The first ramps start at 210 s.
+fn two_fields(samples: [Sample], spec: ChamberSpec = small_chamber()) -> Experiment {
+  Experiment { temperatures_k: [50], fields_t: [0, 3], chamber: spec, samples: copy samples }
+}
+
+// One line for each setting, with each sample's bracket or the reason that it has none.
+fn Survey.lines(self) -> List<Text> {
+  @points.map(
+    point => point.outcomes
+      .map(outcome => match outcome {
+        :measured(ramp) if ramp.ending is :resolved => "{ramp.bracket.low.to_int(:down)}"
+        :measured(ramp) => "{ramp.ending}"
+        :skipped(reason) => "{reason}"
+      })
+      .join(" ")
+  )
+}
+
+const half = tape("half", SampleModel { ..tape_model, critical_current_a: 50 })
+
+test "each sample gets its own bracket, in whatever order the tasks run" {
+  survey = simulate(only: [], () => simulated_run(two_fields([tape(), half, tape("twin")])))
+  expect survey.lines() == ["75 37 75", "48 24 48"]
+  expect survey.changes == 2 and survey.live_channels.is_empty()
+}
+
+test "the samples are ramped at the same time" {
+  alone = simulated_run(two_fields([tape()])).elapsed
+  together = simulated_run(two_fields([tape(), half, tape("twin")])).elapsed - alone
+  expect together == alone
+}
+
+test "a safety stop ends one sample's ramp, at one setting" {
+  // Its first ramp steps from 50 A to 55 A, past a limit of 50.4 A, and shows 9 µV.
+  model = SampleModel { ..tape_model, critical_current_a: 105 }
+  touchy = Sample { ..tape("touchy", model), safety_limit_uv: 5 }
+  expect simulated_run(two_fields([touchy, half])).lines() == ["78 37", "safety_stop 24"]
+}
+
+test "a setting that's out of range is skipped without a change" {
+  survey = simulated_run(two_fields([tape()], ChamberSpec { ..small_chamber(), max_field_t: 2 }))
+  expect survey.lines() == ["75", "out_of_range"] and survey.changes == 1
+}
+
+test "a setting that doesn't settle is skipped, and the run goes on" {
+  expect simulated_run(two_fields([tape(), half], disturbed(0, 2100, 1))).lines()
+    == ["75 37", "unstable unstable"]
+}
+
+test "a stuck supply holds the chamber where it is" {
+  stuck =
+    tape("stuck", SampleModel { ..tape_model, stuck: [Period { from_s: 215, until_s: 9000 }] })
+  survey = simulated_run(two_fields([half, stuck]))
+  expect survey.lines() == ["blocked([1]) blocked([1])", "24 supply_fault"]
+  expect survey.changes == 1 and survey.live_channels == [1]
+  expect Chamber.move_to.calls.map(call => call.args.setting) == [at(50, 3)]
+}
