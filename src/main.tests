@@ -38,6 +38,61 @@ test "plan lists the changes that the chamber can make" with scenarios {
   })
 }
 
+// Leaves out the counts of readings, and the notes.
+fn brief_rows(output: Str) -> List<Text> {
+  output.lines().map(line => {
+    cells = line.split(',').list()
+    "{cells[..6].join(",")},{cells[8]}"
+  })
+}
+
+// The limits were worked out by hand: 95.06, 76.11, 80.25, 61.49, 29.48 and 15.65 A.
+test "measure prints a row for each sample at each setting" with scenarios {
+  with_experiment(small, () => {
+    outcome = run_command("measure in")
+    expect brief_rows(outcome.stdout) == [
+      "sample,temperature_k,field_t,status,low_a,high_a,reason",
+      "tape,1,0,skipped,,,out_of_range",
+      "tape,1,2,skipped,,,out_of_range",
+      "tape,20,0,bracketed,95,96,",
+      "tape,20,2,bracketed,76,77,",
+      "tape,40,0,bracketed,80,81,",
+      "tape,40,2,bracketed,61,62,",
+      "wire,1,0,skipped,,,out_of_range",
+      "wire,1,2,skipped,,,out_of_range",
+      "wire,20,0,bracketed,29.4,29.5,",
+      "wire,20,2,bracketed,15.6,15.7,",
+      "wire,40,0,bracketed,0,0.1,safety_stop",
+      "wire,40,2,bracketed,0,0.1,safety_stop",
+    ]
+    expect outcome.exit_code == 0
+    expect outcome.stderr.starts_with(
+      "icmap: 8 bracketed, 0 lower_bound, 4 skipped; 4 chamber changes"
+    )
+  })
+}
+
+test "a current that's left on is reported, with what was measured" with scenarios {
+  stuck = `"upper_field_t": 20, "stuck": [{"from_s": 335, "until_s": 9999}]`
+  with_experiment(small.replace(`"upper_field_t": 20`, stuck), () => {
+    outcome = run_command("measure in")
+    expect outcome.exit_code == 1
+    expect outcome.stdout.lines()[5..7] == [
+      "tape,40,0,skipped,,,0,0,blocked,zero current wasn't confirmed for tape",
+      "tape,40,2,lower_bound,5,,6,0,supply_fault,its supply didn't give the current that was set",
+    ]
+    expect outcome.stderr.ends_with("icmap: at the end, zero current wasn't confirmed for tape\n")
+  })
+}
+
+test "a ramp with no good reading is a skipped point" with scenarios {
+  silent = `"upper_field_t": 20, "silent": [{"from_s": 300, "until_s": 335}]`
+  with_experiment(small.replace(`"upper_field_t": 20`, silent), () => {
+    expect run_command("measure in").stdout.lines()[6]
+      == "tape,40,2,skipped,,,0,0,no_reading,its meters didn't answer"
+  })
+}
+
 // Each mistake replaces one part of the small experiment.
 table Mistake      | part: Str           | replacement: Str      | message: Str {
   empty_grid       | "[0, 2]"            | "[]"                  | `"fields_t": can't be empty`

@@ -1,7 +1,9 @@
 // Writes what the commands print, as CSV.
 import csv
-import ./experiment { ChamberSpec }
+import ./experiment { ChamberSpec, Sample }
 import ./plan
+import ./ramp { Ending, Ramp }
+import ./survey { Outcome, Skip, Survey }
 import ./units { Setting, plain }
 
 fn table_with(header: [Text]) -> csv.Writer {
@@ -17,4 +19,80 @@ pub fn route_table(chamber: ChamberSpec, route: [Setting]) -> Text {
   }
 
   writer.take_text()
+}
+
+// One row for each sample at each setting. A sample's rows are together.
+pub fn results_table(samples: [Sample], results: Survey) -> Text {
+  var writer = table_with([
+    "sample", "temperature_k", "field_t", "status", "low_a", "high_a", "readings", "discarded",
+    "reason", "note",
+  ])
+  for channel, sample in samples {
+    for point in results.points {
+      place: List<Text> = [
+        sample.name,
+        plain(point.setting.temperature),
+        plain(point.setting.field),
+      ]
+      writer.write_row(place + outcome_cells(samples, point.outcomes[channel]))
+    }
+  }
+
+  writer.take_text()
+}
+
+type Status = bracketed | lower_bound | skipped
+
+fn status(outcome: Outcome) -> Status {
+  :measured(ramp) = outcome else return :skipped
+  if ramp.bracket.is_open() { return :skipped }
+  if ramp.bracket.high is none { :lower_bound } else { :bracketed }
+}
+
+fn outcome_cells(samples: [Sample], outcome: Outcome) -> List<Text> {
+  name = status(outcome).name
+  match outcome {
+    :measured(ramp) => {
+      low = if ramp.bracket.is_open() { "" } else { plain(ramp.bracket.low) }
+      high = ramp.bracket.high.map(current => plain(current)) else ""
+      reason = if ramp.ending is :resolved { "" } else { ramp.ending.name }
+      [name, low, high, "{ramp.readings}", "{ramp.discarded}", reason, ending_note(ramp.ending)]
+    }
+    :skipped(skip) => {
+      (reason, note) = skip_words(samples, skip)
+      [name, "", "", "0", "0", reason, note]
+    }
+  }
+}
+
+table ending_note(ending: Ending) -> Str {
+  :resolved     => ""
+  :above_max    => "it carried its maximum current"
+  :safety_stop  => "a voltage was above the safety limit"
+  :drifted      => "the chamber didn't stay in tolerance"
+  :no_reading   => "its meters didn't answer"
+  :supply_fault => "its supply didn't give the current that was set"
+}
+
+fn skip_words(samples: [Sample], skip: Skip) -> (Text, Text) {
+  match skip {
+    :out_of_range => ("out_of_range", "the setting is outside the chamber's range")
+    :unstable => ("unstable", "the chamber didn't settle in time")
+    :blocked(channels) => ("blocked", unconfirmed(samples, channels))
+  }
+}
+
+pub fn unconfirmed(samples: [Sample], channels: [Int]) -> Text {
+  names = channels.map(channel => samples[channel].name).join(" and ")
+  "zero current wasn't confirmed for {names}"
+}
+
+pub fn summary(results: Survey) -> Text {
+  counts = Status.all.map(wanted => {
+    count = results.points.sum(point => point.outcomes.count(outcome => status(outcome) == wanted))
+    "{count} {wanted.name}"
+  })
+
+  changes = results.changes.with_noun("chamber change", "chamber changes")
+  "{counts.join(", ")}; {changes} in {plain(results.elapsed)} s of simulated time"
 }
