@@ -85,6 +85,13 @@ test "a current that's left on is reported, with what was measured" with scenari
   })
 }
 
+test "a point that's skipped for a neighbor's result names that neighbor" with scenarios {
+  with_experiment(small.replace(`"max_current_a": 200`, `"max_current_a": 70`), () => {
+    expect run_command("measure in").stdout.lines()[3]
+      == "tape,20,0,skipped,,,0,0,above_max,it carried its maximum current even at 40 K and 0 T"
+  })
+}
+
 test "a ramp with no good reading is a skipped point" with scenarios {
   silent = `"upper_field_t": 20, "silent": [{"from_s": 300, "until_s": 335}]`
   with_experiment(small.replace(`"upper_field_t": 20`, silent), () => {

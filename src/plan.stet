@@ -32,6 +32,20 @@ pub fn Grid.reachable(self, chamber: ChamberSpec) -> Grid {
   }
 }
 
+// The next warmer setting and the next stronger one, where the grid has them.
+pub fn Grid.harsher_neighbors(self, setting: Setting) -> List<Setting> {
+  var neighbors = List<Setting>()
+  warmer = @temperatures.partition_point(temperature => temperature <= setting.temperature)
+  if @temperatures.get(warmer) is some(temperature) {
+    neighbors.push(Setting { ..setting, temperature })
+  }
+
+  stronger = @fields.partition_point(field => field <= setting.field)
+  if @fields.get(stronger) is some(field) { neighbors.push(Setting { ..setting, field }) }
+
+  neighbors
+}
+
 // Sweeps the field at each temperature, unless the other way round takes less time.
 pub fn Grid.route(self, chamber: ChamberSpec) -> List<Setting> {
   field_sweeps = snake(@temperatures.size, @fields.size).map(((t, f)) => @setting_at(t, f))

@@ -79,6 +79,10 @@ fn skip_words(samples: [Sample], skip: Skip) -> (Text, Text) {
     :out_of_range => ("out_of_range", "the setting is outside the chamber's range")
     :unstable => ("unstable", "the chamber didn't settle in time")
     :blocked(channels) => ("blocked", unconfirmed(samples, channels))
+    :above_max(setting) => (
+      "above_max",
+      "it carried its maximum current even at {plain(setting.temperature)} K and {plain(setting.field)} T",
+    )
   }
 }
 

@@ -1,11 +1,13 @@
 // Runs a whole experiment: each setting in turn, and at each one, all the samples at once.
-import ./chamber
-import ./experiment { Experiment }
+import ./bracket { Bracket }
+import ./chamber { Arrival }
+import ./experiment { Experiment, Sample }
 import ./instruments { Chamber, Probes }
+import ./neighbors { Evidence, Neighbors }
 import ./plan { Grid }
 import ./ramp { Job, Ramp }
 import ./timeline
-import ./units { Seconds, Setting }
+import ./units { Current, Seconds, Setting }
 
 pub type Outcome = measured(Ramp) | skipped(Skip)
 
@@ -14,6 +16,7 @@ pub type Skip =
   | out_of_range        // the chamber can't reach the setting
   | unstable            // the chamber didn't settle there in time
   | blocked(List<Int>)  // these channels' currents weren't confirmed to be zero
+  | above_max(Setting)  // the sample carried its maximum current at this harsher setting
 
 // `outcomes` has one for each sample, in the experiment's order.
 pub data Point { setting: Setting, outcomes: List<Outcome> }
@@ -40,38 +43,63 @@ pub fn run(wanted: Experiment) -> Survey {
 
   grid = Grid(wanted.temperatures_k, wanted.fields_t)
   count = wanted.samples.size
-  var visited = Map<Setting, List<Outcome>>()
+  var visited = Map<Setting, List<Outcome>>(), neighbors = List.filled(count, Neighbors())
   var position = plan.starting_setting(wanted.chamber), changes = 0
   for setting in grid.reachable(wanted.chamber).route(wanted.chamber) {
-    arrival = chamber.change(wanted.chamber, count, position, setting)
-    if arrival is not :blocked(_) {
-      position = setting
-      changes += 1
+    intents = List.filled_by(count, channel => {
+      intent(wanted.samples[channel], neighbors[channel].suggestion(grid, setting))
+    })
+
+    // The chamber isn't taken to a setting that no sample needs.
+    var arrival = Arrival.stable
+    if intents.any(each => each is :ramp_from(_)) {
+      arrival = chamber.change(wanted.chamber, count, position, setting)
+      if arrival is not :blocked(_) {
+        position = setting
+        changes += 1
+      }
     }
 
-    visited[setting] = match arrival {
-      :stable => measure_all(wanted, setting)
-      :unstable => skip_all(count, :unstable)
-      :blocked(channels) => skip_all(count, :blocked(channels))
-    }
+    outcomes = measure_all(wanted, setting, intents, arrival)
+    for channel, outcome in outcomes { neighbors[channel].record(grid, setting, outcome.bracket()) }
+    visited[setting] = outcomes
   }
 
   live_channels = chamber.zero_currents(wanted.chamber, count)
   points = grid.settings().map(setting => Point {
     setting,
-    outcomes: visited.get(setting) else skip_all(count, :out_of_range),
+    outcomes: visited.get(setting) else List.filled(count, Outcome.skipped(:out_of_range)),
   })
 
   Survey { points, changes, elapsed: timeline.now(), live_channels }
 }
 
-fn measure_all(wanted: Experiment, setting: Setting) -> List<Outcome> {
-  timeline.together(wanted.samples.size, channel => {
-    job = Job { channel, sample: wanted.samples[channel], setting, suggested: 0 }
-    Outcome.measured(ramp.measure(wanted.chamber, job))
+// What to do with one sample at a setting, judging by its neighbors.
+type Intent = ramp_from(Current) | skip(Skip)
+
+fn intent(sample: Sample, suggestion: Evidence?) -> Intent {
+  evidence = suggestion else return :ramp_from(0)
+  if evidence.current == sample.max_current_a { return :skip(:above_max(evidence.setting)) }
+  :ramp_from(evidence.current)
+}
+
+fn measure_all(
+  wanted: Experiment,
+  setting: Setting,
+  intents: [Intent],
+  arrival: Arrival,
+) -> List<Outcome> {
+  timeline.together(intents.size, channel => match (intents[channel], arrival) {
+    (:skip(reason), _) => Outcome.skipped(reason)
+    (:ramp_from(_), :unstable) => :skipped(:unstable)
+    (:ramp_from(_), :blocked(channels)) => :skipped(:blocked(channels))
+    (:ramp_from(suggested), :stable) => {
+      job = Job { channel, sample: wanted.samples[channel], setting, suggested }
+      :measured(ramp.measure(wanted.chamber, job))
+    }
   })
 }
 
-fn skip_all(count: Size, reason: Skip) -> List<Outcome> {
-  List.filled(count, Outcome.skipped(reason))
+fn Outcome.bracket(self) -> Bracket {
+  if self is :measured(ramp) { ramp.bracket } else { Bracket() }
 }

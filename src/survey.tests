@@ -67,3 +67,21 @@ test "a stuck supply holds the chamber where it is" {
   expect survey.changes == 1 and survey.live_channels == [1]
   expect Chamber.move_to.calls.map(call => call.args.setting) == [at(50, 3)]
 }
+
+test "a ramp starts a step below what its neighbor carried" {
+  _ = simulated_run(two_fields([tape()]))
+  currents = Probes.set_current.calls.map(call => call.args.current)
+  ramps = currents.split_where(current => current == 0).filter(ramp => not ramp.is_empty())
+  expect ramps.map(ramp => ramp[0]) == [1, 43]
+}
+
+test "a limit that's known to be above the maximum isn't measured" {
+  strong = Sample { ..tape("strong"), max_current_a: 40 }
+  skipped = Outcome.skipped(:above_max(at(50, 3)))
+
+  with_company = simulated_run(two_fields([strong, half]))
+  expect with_company.points[0].outcomes[0] == skipped and with_company.changes == 2
+
+  alone = simulated_run(two_fields([strong]))
+  expect alone.points[0].outcomes == [skipped] and alone.changes == 1
+}
