@@ -7,6 +7,7 @@ import ./chamber
 import ./ramp
 import ./experiment { Experiment }
 import ./instruments { Chamber, Probes }
+import ./journal
 import ./plan { Grid }
 import ./report
 import ./simulation/cryostat { Cryostat }
@@ -21,6 +22,7 @@ claim never uses Probes.set_current except [chamber.zero_currents, ramp.measure]
 type Command =
   | measure(file: cli.File)  // bracket each sample's limit at each setting
   | plan(file: cli.File)     // list the chamber's changes in order, and measure nothing
+  | trace(file: cli.File)    // measure, and list every command and reading in place of the results
 
 Command is cli.Cli
 
@@ -28,6 +30,7 @@ fn run(command: Command) -> u8 {
   match command {
     :measure(file) => measure(read_experiment(file))
     :plan(file) => print_plan(read_experiment(file))
+    :trace(file) => print_trace(read_experiment(file))
   }
 }
 
@@ -39,6 +42,15 @@ fn measure(wanted: Experiment) -> u8 {
   }
 
   print(report.results_table(wanted.samples, results))
+  conclude(wanted, results)
+}
+
+fn print_trace(wanted: Experiment) -> u8 {
+  (results, entries) = with Chamber = Cryostat(wanted.chamber) {
+    with Probes = Rack(wanted.samples) { journal.record_run(wanted) }
+  }
+
+  print(report.journal_table(wanted.samples, entries))
   conclude(wanted, results)
 }
 

@@ -100,6 +100,24 @@ test "a ramp with no good reading is a skipped point" with scenarios {
   })
 }
 
+test "trace lists the commands and readings of the same run" with scenarios {
+  with_experiment(small, () => {
+    outcome = run_command("trace in")
+    lines = outcome.stdout.lines()
+    expect lines[..6] == [
+      "time_s,event,sample,current_a,voltage_uv,coldest_k,warmest_k,weakest_t,strongest_t",
+      "0,set_current,tape,0,,,,,",
+      "0,set_current,wire,0,,,,,",
+      "0,read_current,tape,0,,,,,",
+      "0,read_current,wire,0,,,,,",
+      "0,move,,,,40,40,2,2",
+    ]
+    expect lines.has("331,read_voltage,tape,1,0,40,40,2,2")
+    expect lines.has("331,read_voltage,wire,0.1,10000,40,40,2,2")
+    expect outcome.exit_code == 0 and outcome.stderr == run_command("measure in").stderr
+  })
+}
+
 // Each mistake replaces one part of the small experiment.
 table Mistake      | part: Str           | replacement: Str      | message: Str {
   empty_grid       | "[0, 2]"            | "[]"                  | `"fields_t": can't be empty`

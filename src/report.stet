@@ -1,6 +1,7 @@
 // Writes what the commands print, as CSV.
 import csv
 import ./experiment { ChamberSpec, Sample }
+import ./journal { Entry, Event }
 import ./plan
 import ./ramp { Ending, Ramp }
 import ./survey { Outcome, Skip, Survey }
@@ -99,4 +100,46 @@ pub fn summary(results: Survey) -> Text {
 
   changes = results.changes.with_noun("chamber change", "chamber changes")
   "{counts.join(", ")}; {changes} in {plain(results.elapsed)} s of simulated time"
+}
+
+pub fn journal_table(samples: [Sample], entries: [Entry]) -> Text {
+  header: List<Text> = [
+    "time_s", "event", "sample", "current_a", "voltage_uv", "coldest_k", "warmest_k", "weakest_t",
+    "strongest_t",
+  ]
+  var writer = table_with(header)
+  for entry in entries {
+    var row: List<Text> = [plain(entry.time)]
+    row.append(event_cells(samples, entry.event))
+    row.grow_to(header.size, "")
+    writer.write_row(row)
+  }
+
+  writer.take_text()
+}
+
+// Leaves out the empty cells at the end of a row. A move has its setting at both ends of each
+// range.
+fn event_cells(samples: [Sample], event: Event) -> List<Text> {
+  match event {
+    :move(setting) => {
+      temperature = plain(setting.temperature)
+      field = plain(setting.field)
+      ["move", "", "", "", temperature, temperature, field, field]
+    }
+    :set_current(channel, current) => ["set_current", samples[channel].name, plain(current)]
+    :read_current(channel, none) => ["read_current", samples[channel].name]
+    :read_current(channel, some(current)) => ["read_current", samples[channel].name, plain(current)]
+    :read_voltage(channel, none) => ["read_voltage", samples[channel].name]
+    :read_voltage(channel, some(reading)) => [
+      "read_voltage",
+      samples[channel].name,
+      plain(reading.current),
+      plain(reading.voltage),
+      plain(reading.conditions.coldest),
+      plain(reading.conditions.warmest),
+      plain(reading.conditions.weakest),
+      plain(reading.conditions.strongest),
+    ]
+  }
 }
