@@ -11,7 +11,7 @@
     "tolerance_k": 0.05,
     "simulated": {
       "overshoot_k": 0.4,
-      "disturbances": [{ "during": { "from_s": 3560, "until_s": 3600 }, "offset_k": 0.5 }]
+      "disturbances": [{ "during": { "from_s": 3768, "until_s": 3790 }, "offset_k": 0.5 }]
     }
   },
   "samples": [

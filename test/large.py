@@ -1,0 +1,57 @@
+#!/usr/bin/env python3
+# Measures 12 samples at 10,000 settings with the built program, and checks every row against
+# limits that are worked out here.
+import csv
+import json
+import os
+import subprocess
+
+samples = {
+    f"s{n}": {"critical_current_a": 60 + 40 * n, "critical_temperature_k": 20 + 6 * n, "upper_field_t": 8 + 5 * n}
+    for n in range(12)
+}
+experiment = {
+    "temperatures_k": [round(2 + 0.5 * n, 1) for n in range(100)],
+    "fields_t": [round(0.1 * n, 1) for n in range(100)],
+    "chamber": {
+        "start_temperature_k": 300, "min_temperature_k": 2, "max_temperature_k": 300, "max_field_t": 10,
+        "temperature_k_per_min": 1, "field_t_per_min": 1, "tolerance_k": 0,
+        "simulated": {
+            "overshoot_k": 0.3,
+            "disturbances": [
+                {"during": {"from_s": 20011 * n, "until_s": 20011 * n + 5}, "offset_k": -0.2} for n in range(20)
+            ],
+        },
+    },
+    "samples": [
+        {
+            "name": name, "max_current_a": 400, "resolution_a": 0.25, "criterion_uv": 1,
+            "safety_limit_uv": 100, "reading_s": round(1 + 0.1 * n, 1), "simulated": model,
+        }
+        for n, (name, model) in enumerate(samples.items())
+    ],
+}
+
+
+def limit(model, temperature, field):
+    strength = 1 - (temperature / model["critical_temperature_k"]) ** 2
+    if field >= model["upper_field_t"] * strength:
+        return 0
+    return model["critical_current_a"] * strength * (1 - field / (model["upper_field_t"] * strength)) ** 2
+
+
+with open("large.json", "w") as file:
+    json.dump(experiment, file)
+output = subprocess.check_output([os.environ["PROGRAM"], "measure", "large.json"], text=True, timeout=60)
+rows = list(csv.DictReader(output.splitlines()))
+
+assert len({(row["sample"], row["temperature_k"], row["field_t"]) for row in rows}) == len(rows) == 120_000
+assert any(row["discarded"] != "0" for row in rows)
+for row in rows:
+    real = limit(samples[row["sample"]], float(row["temperature_k"]), float(row["field_t"]))
+    rounding = real * 0.00002  # The meter rounds to a thousandth of the criterion, and n is 25.
+    if row["reason"] == "above_max":
+        assert real + rounding >= 400, row
+    else:
+        low, high = float(row["low_a"]), float(row["high_a"])
+        assert low <= real + rounding and real < high and high - low <= 0.25, row
