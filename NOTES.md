@@ -5,7 +5,10 @@
   ends its measurement at that setting, with no second try, and it gets a new ramp at the next one.
 - **May the order assume that a limit falls as temperature and field rise?** Here it does. The run
   starts at the warmest, strongest setting, so that every later ramp has a neighbor whose limit is
-  a safe place to start. From a cold chamber, that costs one extra trip to the far corner.
+  a safe place to start. From a cold chamber, that costs one extra trip to the far corner. A sample
+  that carried its maximum current is skipped at every milder setting, on the same assumption.
+- **Should a bracket allow for noise?** It doesn't. One reading decides each current, so noise, or a
+  drift that stays within tolerance, can leave the real limit a little outside a narrow bracket.
 
 ## Rules that must always hold
 1. The chamber changes only when every sample's current is confirmed to be zero.
@@ -15,4 +18,27 @@
 5. My sample is never asked to carry more than its maximum current, and its supply is set to zero
    when its ramp ends.
 6. Every sample gets an answer at every setting that I asked for: a bracket, or the reason for none.
-7. One sample's trouble doesn't change another's ramp.
+7. One sample's safety stop doesn't stop another's ramp.
+
+## Other rules
+- The route snakes through the grid. It sweeps the field at each temperature, unless sweeping the
+  temperature at each field takes less travel time.
+- The chamber isn't taken to a setting that no sample needs, so `plan` may list more changes than a
+  run makes. It stays at its last setting when the run ends.
+- A ramp starts one step below the most that its sample carried at a warmer or stronger setting, or
+  at `resolution_a` if there's none. It climbs until it passes the limit, and then halves the bracket.
+- Currents are multiples of `resolution_a`, apart from `max_current_a` itself.
+- Zero means a reading of exactly zero. A meter that doesn't answer confirms nothing.
+- A current that isn't confirmed to be zero skips that setting for every sample. The run tries again
+  at the next one.
+- A voltage counts by its size, whatever its sign. One that equals the criterion or the safety limit
+  isn't above it, and a condition at the edge of its tolerance is inside it.
+- A reading is out of tolerance if the temperature or the field was, at any moment since its current
+  was set. The sample then waits at zero until the chamber is stable, and tries that current again.
+- An unsafe voltage stops the ramp even if its reading was out of tolerance. If it was in tolerance,
+  it also becomes the bracket's high end.
+- Rows come by sample, then by rising temperature, then by rising field. A value that the grid
+  repeats is measured once.
+- The file is refused for an unknown name, or for a number that's finer or larger than
+  src/units.stet and src/simulation/models.stet allow, such as a temperature finer than 1 mK.
+- Ctrl-C ends a run with no results. The equipment is simulated, so nothing is left on.

@@ -1,3 +1,89 @@
 # icmap
 
-Maps the critical current of simulated superconducting samples over temperature and field.
+Maps the critical current of several simulated superconducting samples that share one magnet and
+cooler. It orders a grid of temperatures and fields so that the chamber changes little, waits for
+stability at each, and then ramps all the samples at once, each from what its neighboring points
+suggest. It prints a bracket around each limit, or the reason that there's none.
+
+    stet build                                      # writes tmp/main
+    tmp/main measure examples/three-samples.json    # the results
+    tmp/main plan examples/three-samples.json       # just the order of the changes
+    tmp/main trace examples/three-samples.json      # every command and reading, with its time
+
+Each prints CSV. Time is simulated too, so hours of cooling take no time, and a run repeats exactly.
+
+## The results
+These are some of the example's rows. A summary goes to standard error.
+
+    sample,temperature_k,field_t,status,low_a,high_a,readings,discarded,reason,note
+    REBCO tape,4.2,1,skipped,,,0,0,above_max,it carried its maximum current even at 20 K and 1 T
+    REBCO tape,20,3,lower_bound,500,,4,1,above_max,it carried its maximum current
+    MgB2 wire,20,3,bracketed,114.5,115,22,1,,
+    Nb3Sn strand,20,3,bracketed,0,0.5,1,0,safety_stop,a voltage was above the safety limit
+
+The voltage was within the sample's criterion at `low_a`, unless that's 0, and above it at `high_a`.
+`discarded` counts the readings that were out of tolerance. A row with no `reason` is as narrow as
+`resolution_a`. Any other keeps what was learned before its ramp ended.
+
+| Reason | What happened |
+|-|-|
+| `above_max` | The sample carried its maximum current, here or at a warmer or stronger setting |
+| `safety_stop` | A voltage was above the safety limit, as it usually is in the normal state |
+| `drifted` | The chamber left its tolerance during the ramp, and didn't come back for long enough |
+| `no_reading` | The sample's meters didn't answer |
+| `supply_fault` | Its supply didn't give the current that was set |
+| `out_of_range` | The chamber can't reach the setting |
+| `unstable` | The chamber didn't settle there in time |
+| `blocked` | The chamber couldn't go there, since a current wasn't confirmed to be zero |
+
+The exit code is 0 even if points were skipped. It's 1 if a current wasn't confirmed to be zero at
+the end, 2 for a mistake in the command or the file, and 3 if output was lost.
+
+## The experiment's file
+It's JSON, with `temperatures_k`, `fields_t`, `chamber` and `samples`. Start from the example. A
+name ends in its unit, and is required unless a default is shown here.
+
+| In `chamber` | Meaning |
+|-|-|
+| `start_temperature_k`, `start_field_t` = 0 | Where it begins |
+| `min_temperature_k`, `max_temperature_k`, `max_field_t` | What it can reach |
+| `temperature_k_per_min`, `field_t_per_min` | How fast it moves |
+| `tolerance_k`, `tolerance_t` = 0.001 | How far it may be from a setting |
+| `stable_s` = 30, `settle_timeout_s` = 1800 | How long it has to stay in tolerance, and how much longer to wait for that |
+| `zero_timeout_s` = 60 | How long to wait for the currents to read zero |
+| `max_retries` = 3 | How often to try one current again after a drift |
+| `simulated`: `overshoot_k` = 0, `recovery_s` = 60 | How far the cooler overshoots, and how long it takes to come back |
+| `simulated`: `disturbances` = [] | Each has a period, `during`, in which the temperature is off by `offset_k` |
+
+| In each sample | Meaning |
+|-|-|
+| `name`, `max_current_a`, `resolution_a` | Its own name, the most that it may carry, and how narrow a bracket has to get |
+| `criterion_uv`, `safety_limit_uv` | The voltage that marks the limit, and the one that stops a ramp |
+| `step_percent` = 10, `reading_s` = 1 | The largest rise in a ramp, unless `resolution_a` is larger, and how long a reading takes. Lower the first if a steep sample has safety stops |
+| `simulated`: `critical_current_a`, `critical_temperature_k`, `upper_field_t` | Ic0, Tc and B0, where the limit is Ic0 · s · (1 − B / (B0 · s))², and s = 1 − (T / Tc)² |
+| `simulated`: `n_value` = 25, `normal_ohms` = 0.1 | The voltage is the criterion times (I / Ic)^n, up to that of this resistance |
+| `simulated`: `noise_uv` = 0, `seed` = 0 | The most that a voltage is off by, and the seed of that noise |
+| `simulated`: `discharge_s` = 2 | How long its current takes to fall to zero |
+| `simulated`: `stuck` = [], `silent` = [] | Periods in which its supply puts off its commands, or its meters don't answer |
+
+A period is written `{"from_s": 100, "until_s": 160}`, in seconds since the run began.
+
+## What's proved
+These hold whatever the instruments answer.
+- The chamber changes only when every sample's latest reading of its current is zero, and no supply
+  has been set since.
+- Within a ramp, every step is read before the next, and after a voltage that's above the safety
+  limit or missing, the only current that's set is zero.
+- Each end of a ramp's bracket, other than a low end of 0, is a current that was read on that side
+  of the criterion, with the temperature and the field reported to be in tolerance.
+- A ramp touches only its own supply, never asks for more than its sample's maximum, and ends by
+  setting zero. One that ends as resolved is as narrow as was asked for.
+
+## What's only tested
+- That each sample gets at most one ramp at a setting, with its own limits, and that a ramp goes on
+  to resolve its bracket when nothing is wrong.
+- The order of the settings, the wait for stability, the neighbors' suggestions and the skips.
+- That every point gets a row, and that the rows say what the ramps found.
+- The simulation and its clock, and that the brackets hold the simulated samples' real limits. Whole
+  runs are audited with generated faults and with their tasks in different orders, and a script
+  checks 12 samples at 10,000 settings, which takes under a second to measure.
