@@ -71,6 +71,24 @@ test "a chamber that drifts at every try is given up on" {
     == Seen { low: 0, high: none, ending: :drifted, currents: [60, 0, 60, 0, 60, 0, 0] }
 }
 
+test "each current gets its own retries" {
+  // The first tries of 60 A and of 66 A are disturbed, and each is followed by a wait of 30 s.
+  periods = [Period { from_s: 0.4, until_s: 0.6 }, Period { from_s: 32.4, until_s: 32.6 }]
+  disturbances = periods.map(during => Disturbance { during, offset_k: 1 })
+  chamber = ChamberSpec {
+    ..small_chamber(),
+    max_retries: 1,
+    simulated: ChamberModel { disturbances },
+  }
+
+  expect ramp_from_60(tape(), chamber) == Seen {
+    low: 75,
+    high: 76,
+    ending: :resolved,
+    currents: [60, 0, 60, 66, 0, 66, 72, 79, 75, 77, 76, 0],
+  }
+}
+
 const fault: List<Period> = [Period { from_s: 0.5, until_s: 100 }]
 
 test "a meter that doesn't answer ends the ramp" {

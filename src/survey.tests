@@ -68,6 +68,16 @@ test "a stuck supply holds the chamber where it is" {
   expect Chamber.move_to.calls.map(call => call.args.setting) == [at(50, 3)]
 }
 
+test "after a blocked change, the next is timed from where the chamber really is" {
+  // The supply sticks during the ramp at 6 T, and is free in time for the change to 0 T. With no
+  // time to spare, the chamber only settles there if it's given the whole way from 6 T.
+  stuck = tape("stuck", SampleModel { ..tape_model, stuck: [Period { from_s: 395, until_s: 480 }] })
+  spec = ChamberSpec { ..small_chamber(), settle_timeout_s: 0 }
+  survey = simulated_run(Experiment { ..two_fields([stuck], spec), fields_t: [0, 3, 6] })
+  expect survey.lines() == ["75", "blocked([0])", "supply_fault"]
+  expect survey.changes == 2 and survey.live_channels.is_empty()
+}
+
 test "a ramp starts a step below what its neighbor carried" {
   _ = simulated_run(two_fields([tape()]))
   currents = Probes.set_current.calls.map(call => call.args.current)
