@@ -1,15 +1,22 @@
-// Audits whole runs, with generated samples and faults, against the rules in NOTES.md.
+// Audits whole runs, with generated samples and faults.
+import ./audit { audit }
 import ./experiment { ChamberSpec, Sample }
 import ./fixtures { small_chamber, tape, tape_model }
-import ./ramp { Ramp }
 import ./simulation/cryostat { Cryostat }
 import ./simulation/models { ChamberModel, Disturbance, Period, SampleModel }
-import ./simulation/physics
 import ./simulation/rack { Rack }
-import ./units { Field, Kelvin, Temperature }
+import ./units { Kelvin, Microvolts }
 
 // The chamber is quick and the times are small, so that faults often land in the middle of a ramp.
 data Spell { start: u8, length: u8 }
+
+// The criterion is 1 µV and a touchy sample's safety limit is 2 µV, so the loudest noise can pass
+// either one, with either sign.
+table Noise | size: Microvolts {
+  quiet     | 0
+  faint     | 0.3
+  loud      | 2.5
+}
 
 data Specimen {
   amps: u8,
@@ -17,6 +24,7 @@ data Specimen {
   max_amps: u8,
   is_touchy: Bool,
   is_slow: Bool,
+  noise: Noise,
   stuck: Spell?,
   silent: Spell?,
 }
@@ -37,6 +45,8 @@ fn Specimen.sample(self, channel: Int) -> Sample {
     ..tape_model,
     critical_current_a: Amps(@amps),
     critical_temperature_k: Kelvin(@critical_kelvin) + 20,
+    noise_uv: @noise.size,
+    seed: channel + @amps,
     stuck: periods(@stuck),
     silent: periods(@silent),
   }
@@ -78,62 +88,6 @@ fn simulated_run(wanted: Experiment) -> (Survey, List<Entry>) {
   }
 }
 
-fn expect_safe_commands(wanted: Experiment, entries: [Entry]) {
-  var is_confirmed_off = wanted.samples.map(_ => false), is_stopped = wanted.samples.map(_ => false)
-  for entry in entries {
-    match entry.event {
-      :move(_) => {
-        expect is_confirmed_off.all(is_off => is_off)
-        is_stopped = wanted.samples.map(_ => false)
-      }
-      :set_current(channel, current) => {
-        expect current == 0 or not is_stopped[channel]
-        expect current <= wanted.samples[channel].max_current_a
-        is_confirmed_off[channel] = false
-      }
-      :read_current(channel, answer) => is_confirmed_off[channel] = answer == 0
-      :read_voltage(channel, answer) => {
-        if answer is some(reading) and reading.voltage > wanted.samples[channel].safety_limit_uv {
-          is_stopped[channel] = true
-        }
-      }
-    }
-  }
-}
-
-// The bracket holds the simulated sample's real limit, at some temperature within the tolerance.
-// The meter rounds to a thousandth of the criterion, which with an n of 25 is 0.002% of the
-// current.
-fn expect_true_bracket(sample: Sample, setting: Setting, ramp: Ramp) {
-  highest = physics.critical_current(sample.simulated, setting.temperature - 0.1, setting.field)
-  lowest = physics.critical_current(sample.simulated, setting.temperature + 0.1, setting.field)
-  expect F64(ramp.bracket.low) <= highest * 1.00002
-  if ramp.bracket.high is some(high) { expect F64(high) > lowest }
-}
-
-fn audit(wanted: Experiment, results: Survey, entries: [Entry]) {
-  expect_safe_commands(wanted, entries)
-  expect Set.of(results.points.map(point => point.setting)).size
-    == wanted.temperatures_k.size * wanted.fields_t.size
-  for point in results.points {
-    expect point.outcomes.size == wanted.samples.size
-    for channel, outcome in point.outcomes {
-      sample = wanted.samples[channel]
-      if outcome is :measured(ramp) { expect_true_bracket(sample, point.setting, ramp) }
-      if outcome is :skipped(:above_max(_)) {
-        limit = physics.critical_current(
-          sample.simulated,
-          point.setting.temperature - 0.1,
-          point.setting.field,
-        )
-        expect F64(sample.max_current_a) <= limit * 1.00002
-      }
-
-      expect (outcome is :skipped(:out_of_range)) == (point.setting.temperature == 1)
-    }
-  }
-}
-
 test "whatever goes wrong, the commands are safe and the brackets are true" (trial: Trial) {
   wanted = trial.experiment()
   (results, entries) = simulated_run(wanted)
@@ -146,6 +100,7 @@ const sound = Specimen {
   max_amps: 200,
   is_touchy: false,
   is_slow: false,
+  noise: :quiet,
   stuck: none,
   silent: none,
 }
@@ -163,6 +118,14 @@ test "the rules hold in whatever order troubled tasks run" {
 
   wanted = trial.experiment()
   (results, entries) = simulate(only: [], () => simulated_run(wanted))
+  audit(wanted, results, entries)
+}
+
+test "the rules hold when a negative voltage stops a ramp" {
+  first = Specimen { ..sound, is_touchy: true, noise: :loud }
+  wanted = Trial { first, others: [sound, none], bumps: [none; 4], is_wide: true }.experiment()
+  (results, entries) = simulated_run(wanted)
+  expect entries.any(entry => entry.event is :read_voltage(0, some(read)) and read.voltage < -2)
   audit(wanted, results, entries)
 }
 
