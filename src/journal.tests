@@ -29,7 +29,15 @@ data Specimen {
   silent: Spell?,
 }
 
-data Trial { first: Specimen, others: [Specimen?; 2], bumps: [(Spell, i8)?; 4], is_wide: Bool }
+type FewRetries = Int where 0 <= it <= 3
+
+data Trial {
+  first: Specimen,
+  others: [Specimen?; 2],
+  bumps: [(Spell, i8)?; 4],
+  is_wide: Bool,
+  max_retries: FewRetries = 3,
+}
 
 fn Spell.period(self) -> Period {
   from_s = Seconds.units(Int(@start) * 1700)
@@ -76,6 +84,7 @@ fn Trial.experiment(self) -> Experiment {
       stable_s: 3,
       settle_timeout_s: 20,
       zero_timeout_s: 10,
+      max_retries: @max_retries,
       simulated: ChamberModel { overshoot_k: 0.5, recovery_s: 5, disturbances },
     },
     samples: List.filled_by(specimens.size, channel => specimens[channel].sample(channel)),
