@@ -1,38 +1,147 @@
 // Judges a whole run against the rules in NOTES.md, from its journal. It shares no code with the
 // ramp or the survey, so that a slip in those can't hide itself.
 import ./experiment { ChamberSpec, Experiment, Sample }
-import ./instruments { Conditions, Reading }
+import ./instruments { Chamber, Conditions, Probes, Reading }
 import ./journal { Entry }
+import ./plan { Grid }
 import ./ramp { Ending, Ramp }
+import ./simulation/cryostat { Cryostat }
 import ./simulation/physics
-import ./survey { Survey }
-import ./units { Current, Setting }
+import ./simulation/rack { Rack }
+import ./survey { Outcome, Point, Survey }
+import ./timeline
+import ./units { Current, Seconds, Setting }
 
-pub fn audit(wanted: Experiment, results: Survey, entries: [Entry]) {
-  expect_safe_commands(wanted, entries)
-  expect Set.of(results.points.map(point => point.setting)).size
-    == wanted.temperatures_k.size * wanted.fields_t.size
-  for point in results.points {
-    expect point.outcomes.size == wanted.samples.size
-    stay = stay_at(point.setting, entries)
-    for channel, outcome in point.outcomes {
-      sample = wanted.samples[channel]
-      steps = steps_of(channel, stay)
-      if outcome is :measured(ramp) {
-        expect_true_bracket(sample, point.setting, ramp)
-        expect_bracket_was_read(wanted.chamber, sample, point.setting, steps, ramp)
-        expect_ending_had_cause(wanted.chamber, sample, point.setting, steps, ramp)
-      } else {
-        expect steps.is_empty()
+// The journal leaves out the looks at the chamber's conditions, so they're kept beside it, by the
+// start and the end of the time that each covers.
+pub data Run { wanted: Experiment, results: Survey, entries: List<Entry>, looks: Looks }
+
+pub type Looks = Map<(Seconds, Seconds), Conditions>
+
+shared type Witness { looks: Looks = Map() }
+
+Witness is Chamber {
+  fn conditions_since(edit self, time: Seconds) -> Conditions {
+    seen = Chamber.conditions_since(time)
+    @looks[(time, timeline.now())] = seen
+    seen
+  }
+
+  forward move_to
+}
+
+pub fn Run.new(wanted: Experiment) -> Run {
+  with Chamber = Cryostat(wanted.chamber) {
+    with Probes = Rack(wanted.samples) {
+      with Chamber = Witness {} {
+        (results, entries) = journal.record_run(wanted)
+        Run { wanted, results, entries, looks: Chamber.looks }
       }
-
-      if outcome is :skipped(:above_max(_)) {
-        expect can_carry(sample, point.setting, sample.max_current_a)
-      }
-
-      expect (outcome is :skipped(:out_of_range)) == (point.setting.temperature == 1)
     }
   }
+}
+
+pub fn Run.audit(self) {
+  expect_safe_commands(@wanted, @entries)
+  @expect_blocks_had_cause()
+  expect Set.of(@results.points.map(point => point.setting)).size
+    == @wanted.temperatures_k.size * @wanted.fields_t.size
+  for point in @results.points {
+    expect point.outcomes.size == @wanted.samples.size
+    for channel, outcome in point.outcomes { @audit_outcome(channel, point.setting, outcome) }
+  }
+}
+
+fn Run.audit_outcome(self, channel: Int, setting: Setting, outcome: Outcome) {
+  sample = @wanted.samples[channel]
+  stay = stay_at(setting, @entries)
+  steps = steps_of(channel, stay)
+  expect steps.is_empty() == (outcome is :skipped(_))
+  expect (outcome is :skipped(:out_of_range)) == (setting.temperature == 1)
+  match outcome {
+    :measured(ramp) => {
+      expect @stable_after(@arrival_time(setting), setting) == steps[0].set_at
+      expect_true_bracket(sample, setting, ramp)
+      expect_bracket_was_read(@wanted.chamber, sample, setting, steps, ramp)
+      @expect_ending_had_cause(sample, setting, steps, ramp)
+    }
+    :skipped(:unstable) => expect @stable_after(@arrival_time(setting), setting) is none
+    :skipped(:blocked(_) | :out_of_range) => expect stay.is_empty()
+    :skipped(:above_max(harsher)) => {
+      expect harsher.temperature >= setting.temperature and harsher.field >= setting.field
+      expect @point_at(harsher).outcomes[channel] is :measured(ramp) and ramp.ending == :above_max
+      expect can_carry(sample, setting, sample.max_current_a)
+    }
+  }
+}
+
+fn Run.point_at(self, setting: Setting) -> Point {
+  @results.points.first_where(point => point.setting == setting) else panic("it has no point")
+}
+
+// When the chamber was due at a setting, coming from the last one that it really went to.
+fn Run.arrival_time(self, setting: Setting) -> Seconds {
+  var from = plan.starting_setting(@wanted.chamber)
+  for entry in @entries {
+    :move(to) = entry.event else continue
+    if to == setting {
+      return entry.time + plan.travel_time(@wanted.chamber, from, to)
+    }
+
+    from = to
+  }
+
+  panic("the chamber never went there")
+}
+
+// When a wait for stability that began at `start` had to end, or none if it had to be given up.
+// There has to be a look for each second until then.
+fn Run.stable_after(self, start: Seconds, setting: Setting) -> Seconds? {
+  chamber = @wanted.chamber
+  for second in 0..=chamber.settle_timeout_s.to_int(:down) {
+    since = start + Seconds(second)
+    until = since + chamber.stable_s
+    seen = @looks.get((since, until)) else panic("the wait ended before {until} s, for no cause")
+    if is_held(chamber, setting, seen) { return until }
+  }
+
+  none
+}
+
+// There's a check for zero current before each setting that a sample needs, and one at the end. The
+// channels that it leaves unconfirmed are just those that the results blame.
+fn Run.expect_blocks_had_cause(self) {
+  grid = Grid(@wanted.temperatures_k, @wanted.fields_t).reachable(@wanted.chamber)
+  var blamed = List<List<Int>>()
+  for setting in grid.route(@wanted.chamber) {
+    needed = @point_at(setting).outcomes.filter(outcome => outcome is not :skipped(:above_max(_)))
+    lists = needed.map(outcome => if outcome is :skipped(:blocked(live)) { live } else { [] })
+    expect lists.all(list => list == lists[0])
+    if not lists.is_empty() { blamed.push(lists[0]) }
+  }
+
+  checks = @entries
+    .split_where(entry => entry.event is not :read_current(_, _))
+    .filter(check => not check.is_empty())
+  expect checks.map(check => @left_unconfirmed(check)) == blamed + [@results.live_channels]
+  expect @entries.count(entry => entry.event is :move(_)) == @results.changes
+  expect @results.changes == blamed.count(live => live.is_empty())
+}
+
+// A check reads every channel until they all read zero, or its time is up.
+fn Run.left_unconfirmed(self, check: [Entry]) -> List<Int> {
+  var live = List<Int>()
+  for round, poll in check.chunks(@wanted.samples.size).list() {
+    expect round == 0 or not live.is_empty()
+    live = poll.filter_map(entry => match entry.event {
+      :read_current(channel, answer) if answer != 0 => some(channel)
+      else => none
+    })
+  }
+
+  waited = check[check.size - 1].time - check[0].time
+  expect live.is_empty() or waited == @wanted.chamber.zero_timeout_s
+  live
 }
 
 fn expect_safe_commands(wanted: Experiment, entries: [Entry]) {
@@ -68,19 +177,20 @@ fn stay_at(setting: Setting, entries: [Entry]) -> [Entry] {
 }
 
 // A current that was set, and the meters' answer for it.
-data Step { current: Current, answer: Reading? }
+data Step { current: Current, set_at: Seconds, answer: Reading?, read_at: Seconds }
 
 fn steps_of(channel: Int, stay: [Entry]) -> List<Step> {
-  var steps = List<Step>(), unread: Current = 0
+  var steps = List<Step>(), unread: Current = 0, set_at: Seconds = 0
   for entry in stay {
     match entry.event {
       :set_current(whose, current) if whose == channel => {
         expect unread == 0
         unread = current
+        set_at = entry.time
       }
       :read_voltage(whose, answer) if whose == channel => {
         expect unread > 0
-        steps.push(Step { current: unread, answer })
+        steps.push(Step { current: unread, set_at, answer, read_at: entry.time })
         unread = 0
       }
       else => {}
@@ -127,23 +237,22 @@ fn Step.trouble(self, chamber: ChamberSpec, sample: Sample, setting: Setting) ->
   if is_held(chamber, setting, reading.conditions) { none } else { :drifted }
 }
 
-// A ramp only gets past trouble by trying a drifted current again, and only gives up for trouble.
-fn expect_ending_had_cause(
-  chamber: ChamberSpec,
-  sample: Sample,
-  setting: Setting,
-  steps: [Step],
-  ramp: Ramp,
-) {
-  expect not steps.is_empty()
+// A ramp only gets past trouble by trying a drifted current again, once the chamber is stable. It
+// only gives up for trouble, and for a drift only when its retries or its time have run out.
+fn Run.expect_ending_had_cause(self, sample: Sample, setting: Setting, steps: [Step], ramp: Ramp) {
   for at, step in steps {
-    trouble = step.trouble(chamber, sample, setting)
-    tries = steps[..at + 1].count(earlier => earlier.current == step.current)
+    trouble = step.trouble(@wanted.chamber, sample, setting)
+    retries = steps[..at].count(earlier => earlier.current == step.current)
+    retry_at = if trouble == :drifted and retries < @wanted.chamber.max_retries {
+      @stable_after(step.read_at, setting)
+    } else {
+      none
+    }
+
     if steps.get(at + 1) is some(next) {
-      expect trouble is none
-        or (trouble == :drifted and next.current == step.current and tries <= chamber.max_retries)
+      expect trouble is none or (next.current == step.current and next.set_at == retry_at)
     } else if trouble is some(ending) {
-      expect ramp.ending == ending
+      expect ramp.ending == ending and retry_at is none
     } else if ramp.bracket.high is some(high) {
       expect ramp.ending == :resolved and high - ramp.bracket.low <= sample.resolution_a
     } else {

@@ -1,10 +1,8 @@
 // Audits whole runs, with generated samples and faults.
-import ./audit { audit }
+import ./audit { Run }
 import ./experiment { ChamberSpec, Sample }
 import ./fixtures { small_chamber, tape, tape_model }
-import ./simulation/cryostat { Cryostat }
 import ./simulation/models { ChamberModel, Disturbance, Period, SampleModel }
-import ./simulation/rack { Rack }
 import ./units { Kelvin, Microvolts }
 
 // The chamber is quick and the times are small, so that faults often land in the middle of a ramp.
@@ -91,16 +89,8 @@ fn Trial.experiment(self) -> Experiment {
   }
 }
 
-fn simulated_run(wanted: Experiment) -> (Survey, List<Entry>) {
-  with Chamber = Cryostat(wanted.chamber) {
-    with Probes = Rack(wanted.samples) { record_run(wanted) }
-  }
-}
-
 test "whatever goes wrong, the commands are safe and the brackets are true" (trial: Trial) {
-  wanted = trial.experiment()
-  (results, entries) = simulated_run(wanted)
-  audit(wanted, results, entries)
+  Run(trial.experiment()).audit()
 }
 
 const sound = Specimen {
@@ -125,25 +115,47 @@ test "the rules hold in whatever order troubled tasks run" {
     is_wide: true,
   }
 
-  wanted = trial.experiment()
-  (results, entries) = simulate(only: [], () => simulated_run(wanted))
-  audit(wanted, results, entries)
+  simulate(only: [], () => Run(trial.experiment())).audit()
+}
+
+// A quick search may not come on each of these, so they're arranged by hand. The first ramps start
+// at about 20 s, and a spell that starts at 13 begins in the middle of them.
+test "each way of giving up on a point passes the audit" {
+  brief = Spell { start: 13, length: 20 }
+  long = Spell { start: 13, length: 110 }
+  (reason, first, bump): (Str, Specimen, Spell?) = each(
+    ("supply_fault", Specimen { ..sound, stuck: brief }, none),
+    ("blocked", Specimen { ..sound, stuck: Spell { ..long, length: 250 } }, none),
+    ("no_reading", Specimen { ..sound, silent: brief }, none),
+    ("unstable", sound, Spell { ..long, start: 0 }),
+    ("drifted", sound, long),
+  )
+
+  others: [Specimen?; 2] = [Specimen { ..sound, max_amps: 20 }, none]
+  bumps: [(Spell, i8)?; 4] = [bump.map(spell => (spell, i8(10))), none, none, none]
+  run = Run(Trial { first, others, bumps, is_wide: true }.experiment())
+  expect run.results.points.any(point => match point.outcomes[0] {
+    :measured(ramp) => ramp.ending.name == reason
+    :skipped(skip) => "{skip}".starts_with(reason)
+  })
+
+  run.audit()
 }
 
 test "the rules hold when a negative voltage stops a ramp" {
   first = Specimen { ..sound, is_touchy: true, noise: :loud }
   wanted = Trial { first, others: [sound, none], bumps: [none; 4], is_wide: true }.experiment()
-  (results, entries) = simulated_run(wanted)
-  expect entries.any(entry => entry.event is :read_voltage(0, some(read)) and read.voltage < -2)
-  audit(wanted, results, entries)
+  run = Run(wanted)
+  expect run.entries.any(entry => entry.event is :read_voltage(0, some(read)) and read.voltage < -2)
+  run.audit()
 }
 
 test "another sample's safety stops change nothing for this one" (own: Specimen, other: Specimen) {
   first = Specimen { ..own, stuck: none, silent: none }
   touchy = Specimen { ..other, is_touchy: true, stuck: none, silent: none }
   trial = Trial { first, others: [none, none], bumps: [none, none, none, none], is_wide: true }
-  (alone, _) = simulated_run(trial.experiment())
-  (together, _) = simulated_run(Trial { ..trial, others: [touchy, none] }.experiment())
+  alone = Run(trial.experiment()).results
+  together = Run(Trial { ..trial, others: [touchy, none] }.experiment()).results
   expect alone.points.map(point => point.outcomes[0])
     == together.points.map(point => point.outcomes[0])
 }
