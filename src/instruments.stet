@@ -30,3 +30,11 @@ pub fn Conditions.are_in_tolerance(self, chamber: ChamberSpec, setting: Setting)
     and @weakest >= setting.field - chamber.tolerance_t
     and @strongest <= setting.field + chamber.tolerance_t
 }
+
+// The same rule for claims, worded apart from the code that they judge.
+pub spec fn is_held(chamber: ChamberSpec, setting: Setting, conditions: Conditions) -> Bool {
+  setting.temperature - conditions.coldest <= chamber.tolerance_k
+    and conditions.warmest - setting.temperature <= chamber.tolerance_k
+    and setting.field - conditions.weakest <= chamber.tolerance_t
+    and conditions.strongest - setting.field <= chamber.tolerance_t
+}

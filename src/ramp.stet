@@ -2,9 +2,9 @@
 import ./bracket { Bracket }
 import ./chamber { settle }
 import ./experiment { ChamberSpec, Sample }
-import ./instruments { Probes, Reading }
+import ./instruments { Probes, Reading, is_held }
 import ./timeline
-import ./units { Current, Setting }
+import ./units { Amps, Current, Setting }
 
 // Why a ramp ended.
 pub type Ending =
@@ -20,7 +20,7 @@ pub data Ramp { bracket: Bracket, ending: Ending, readings: Int, discarded: Int 
 
 pub data Job { channel: Int, sample: Sample, setting: Setting, suggested: Current }
 
-// These two are worded from the spec, and share nothing with the code that they judge.
+// These are worded from the spec, and share nothing with the code that they judge.
 spec fn is_safe(reading: Reading, sample: Sample) -> Bool {
   -sample.safety_limit_uv <= reading.voltage <= sample.safety_limit_uv
 }
@@ -31,11 +31,18 @@ spec fn was_read(chamber: ChamberSpec, job: Job, current: Current, is_past_limit
     channel == job.channel
       and reading.current == current
       and is_past_limit != (-job.sample.criterion_uv <= reading.voltage <= job.sample.criterion_uv)
-      and job.setting.temperature - reading.conditions.coldest <= chamber.tolerance_k
-      and reading.conditions.warmest - job.setting.temperature <= chamber.tolerance_k
-      and job.setting.field - reading.conditions.weakest <= chamber.tolerance_t
-      and reading.conditions.strongest - job.setting.field <= chamber.tolerance_t
+      and is_held(chamber, job.setting, reading.conditions)
   }
+}
+
+spec fn times_read(current: Amps) -> Int {
+  Probes.read.calls.count(call => call.result is some(some(reading)) and reading.current == current)
+}
+
+// A ramp's last step is the command before its final zero. With no such step, any current will do.
+spec fn was_last_step(current: Amps) -> Bool {
+  commands = Probes.set_current.calls
+  commands.size < 2 or commands[commands.size - 2].args.current == current
 }
 
 pub fn measure(chamber: ChamberSpec, job: Job) -> Ramp {
@@ -66,9 +73,33 @@ pub fn measure(chamber: ChamberSpec, job: Job) -> Ramp {
   claim result.bracket.low == 0 or was_read(chamber, job, result.bracket.low, false)
   claim if result.bracket.high is some(high) { was_read(chamber, job, high, true) }
 
-  // A bracket that's called resolved is as narrow as was asked for.
-  claim if result.ending is :resolved {
-    result.bracket.high is some(high) and high - result.bracket.low <= job.sample.resolution_a
+  // It ends only for the cause that it names, and no other sample's reading can be that cause.
+  claim before Probes.read(channel) { channel == job.channel }
+  claim match result.ending {
+    :resolved =>
+      result.bracket.high is some(high) and high - result.bracket.low <= job.sample.resolution_a
+    :above_max => result.bracket.high is none and result.bracket.low == job.sample.max_current_a
+    :safety_stop => last Probes.read(_) returned some(reading) and not is_safe(reading, job.sample)
+    :drifted => last Probes.read(_) returned some(reading)
+      and not is_held(chamber, job.setting, reading.conditions)
+      and (settle returned false or times_read(reading.current) > chamber.max_retries)
+    :no_reading => last Probes.read(_) returned none
+    :supply_fault =>
+      last Probes.read(_) returned some(reading) and not was_last_step(reading.current)
+  }
+
+  // An unsafe voltage is always reported.
+  claim every Probes.read(_) returned answer {
+    answer is not some(reading) or is_safe(reading, job.sample) or result.ending is :safety_stop
+  }
+
+  // After a drift, no current flows until the chamber is stable again.
+  claim before Probes.set_current(_, current) {
+    current == 0
+      or after Probes.read(_) returned some(reading) {
+        is_held(chamber, job.setting, reading.conditions)
+          or settle(chamber, job.setting) returned true
+      }
   }
 
   ramp = climb(chamber, job)
@@ -80,6 +111,10 @@ fn climb(chamber: ChamberSpec, job: Job) -> Ramp {
   sample = job.sample
   var bracket = Bracket(), readings = 0, discarded = 0, retries = 0
   while bracket.next_current(sample, job.suggested) is some(current) {
+    invariant if bracket.next_current(sample, job.suggested) is some(next) {
+      times_read(next) >= retries
+    }
+
     invariant if bracket.high is some(high) { high <= sample.max_current_a }
 
     Probes.set_current(job.channel, current)
