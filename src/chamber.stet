@@ -1,6 +1,6 @@
 // Takes the chamber from one setting to the next.
 import ./experiment { ChamberSpec }
-import ./instruments { Chamber, Probes }
+import ./instruments { Chamber, Probes, is_held }
 import ./plan
 import ./timeline
 import ./units { Seconds, Setting }
@@ -21,6 +21,18 @@ pub fn change(chamber: ChamberSpec, channel_count: Size, from: Setting, to: Sett
   }
 
   claim before Probes.set_current(_, current) { current == 0 and Probes.read_current never called }
+
+  // It's stable only if it was sent to this setting, and was then seen to hold it.
+  claim before Chamber.move_to(setting) { setting == to }
+  claim before settle(_, _) { Chamber.move_to called }
+  claim (result is :stable) == (settle(chamber, to) returned true)
+
+  // It's blocked only by channels that didn't read zero, and then the chamber is left alone.
+  claim (result is :blocked(_)) == (Chamber.move_to never called)
+  claim if result is :blocked(live) {
+    not live.is_empty()
+      and every channel in live { not last Probes.read_current(channel) returned some(0) }
+  }
 
   live = zero_currents(chamber, channel_count)
   if not live.is_empty() { return :blocked(live) }
@@ -52,6 +64,10 @@ fn live_channels(channel_count: Size) -> List<Int> {
       every done in 0..channel { last Probes.read_current(done) returned some(0) }
     }
 
+    invariant every done in live {
+      done < channel and not last Probes.read_current(done) returned some(0)
+    }
+
     if Probes.read_current(channel) != 0 { live.push(channel) }
   }
 
@@ -60,6 +76,12 @@ fn live_channels(channel_count: Size) -> List<Int> {
 
 // Waits until the chamber has held the setting for `stable_s`. Returns false if it hasn't in time.
 pub fn settle(chamber: ChamberSpec, setting: Setting) -> Bool {
+  claim last Chamber.conditions_since(_) returned recent
+    and result == is_held(chamber, setting, recent)
+  claim before Chamber.conditions_since(start) {
+    last timeline.now returned now and now - start == chamber.stable_s
+  } except [Chamber]
+
   timeline.pause(chamber.stable_s)
   deadline = timeline.now() + chamber.settle_timeout_s
   loop {

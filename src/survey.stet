@@ -41,6 +41,23 @@ pub fn run(wanted: Experiment) -> Survey {
     }
   }
 
+  // A ramp starts only if the latest change was to its setting, and ended with the chamber stable.
+  claim before ramp.measure(spec, job) {
+    spec == wanted.chamber
+      and last chamber.change(settled_by, _, _, to) returned :stable
+      and settled_by == wanted.chamber
+      and to == job.setting
+  }
+
+  // Each change is timed from where the chamber was last sent.
+  claim before chamber.change(_, _, from, _) {
+    if Chamber.move_to called {
+      last Chamber.move_to(position) returned _ and from == position
+    } else {
+      from == plan.starting_setting(wanted.chamber)
+    }
+  }
+
   grid = Grid(wanted.temperatures_k, wanted.fields_t)
   count = wanted.samples.size
   var visited = Map<Setting, List<Outcome>>(), neighbors = List.filled(count, Neighbors())
