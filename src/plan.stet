@@ -7,23 +7,61 @@
 import ./experiment { ChamberSpec }
 import ./units { Field, Seconds, Setting, Temperature }
 
-// Both lists rise, and have no repeats.
 pub type Grid { temperatures: List<Temperature>, fields: List<Field> }
+  claim @temperatures.strictly_sorted((a, b) => a < b), @fields.strictly_sorted((a, b) => a < b)
+
+pub spec fn Grid.has(self, setting: Setting) -> Bool {
+  @temperatures.has(setting.temperature) and @fields.has(setting.field)
+}
+
+pub spec fn is_reachable(chamber: ChamberSpec, setting: Setting) -> Bool {
+  setting.temperature >= chamber.min_temperature_k
+    and setting.temperature <= chamber.max_temperature_k
+    and setting.field <= chamber.max_field_t
+}
+
+pub spec fn has_no_repeats<T: Exact>(items: [T]) -> Bool {
+  every later in 0..items.size {
+    every at in 0..later { not identical(items[at], items[later]) }
+  }
+}
 
 pub fn Grid.new(temperatures: [Temperature], fields: [Field]) -> Grid {
-  var grid = Grid { temperatures: temperatures.sorted(), fields: fields.sorted() }
-  grid.temperatures.dedup()
-  grid.fields.dedup()
-  grid
+  claim every setting: Setting {
+    result.has(setting) == (temperatures.has(setting.temperature) and fields.has(setting.field))
+  }
+
+  var rising_temperatures = temperatures.sorted(), rising_fields = fields.sorted()
+  rising_temperatures.dedup()
+  rising_fields.dedup()
+  Grid { temperatures: rising_temperatures, fields: rising_fields }
 }
 
 // Every setting, by rising temperature and then by rising field.
 pub fn Grid.settings(self) -> List<Setting> {
-  @temperatures.flat_map(temperature => @fields.map(field => Setting { temperature, field }))
+  claim has_no_repeats(result)
+  claim every setting: Setting { result.has(setting) == @has(setting) }
+
+  var settings = List<Setting>()
+  for row, temperature in @temperatures {
+    invariant has_no_repeats(settings)
+    invariant every setting: Setting {
+      settings.has(setting)
+        == (@temperatures[..row].has(setting.temperature) and @fields.has(setting.field))
+    }
+
+    settings.append(@fields.map(field => Setting { temperature, field }))
+  }
+
+  settings
 }
 
 // The part of the grid that's within the chamber's range.
 pub fn Grid.reachable(self, chamber: ChamberSpec) -> Grid {
+  claim every setting: Setting {
+    result.has(setting) == (@has(setting) and is_reachable(chamber, setting))
+  }
+
   Grid {
     temperatures: @temperatures.filter(temperature => {
       chamber.min_temperature_k <= temperature <= chamber.max_temperature_k
@@ -48,8 +86,27 @@ pub fn Grid.harsher_neighbors(self, setting: Setting) -> List<Setting> {
 
 // Sweeps the field at each temperature, unless the other way round takes less time.
 pub fn Grid.route(self, chamber: ChamberSpec) -> List<Setting> {
+  // It goes to each of the grid's settings once, and nowhere else.
+  claim has_no_repeats(result)
+  claim every setting: Setting { result.has(setting) == @has(setting) }
+
   field_sweeps = snake(@temperatures.size, @fields.size).map(((t, f)) => @setting_at(t, f))
   temperature_sweeps = snake(@fields.size, @temperatures.size).map(((f, t)) => @setting_at(t, f))
+  prove every setting in field_sweeps { @has(setting) }
+  prove every setting in temperature_sweeps { @has(setting) }
+  prove every t in 0..@temperatures.size {
+    every f in 0..@fields.size {
+      snake(@temperatures.size, @fields.size).has((t, f)) and field_sweeps.has(@setting_at(t, f))
+    }
+  }
+
+  prove every t in 0..@temperatures.size {
+    every f in 0..@fields.size {
+      snake(@fields.size, @temperatures.size).has((f, t))
+        and temperature_sweeps.has(@setting_at(t, f))
+    }
+  }
+
   if route_time(chamber, temperature_sweeps) < route_time(chamber, field_sweeps) {
     temperature_sweeps
   } else {
@@ -63,9 +120,31 @@ fn Grid.setting_at(self, temperature_index: Int, field_index: Int) -> Setting {
 
 // Lists each (row, column) from the last of both, and turns around at the end of each row.
 fn snake(rows: Size, columns: Size) -> List<(Int, Int)> {
+  claim has_no_repeats(result)
+  claim every cell: (Int, Int) {
+    result.has(cell) == (0 <= cell.0 < rows and 0 <= cell.1 < columns)
+  }
+
   var cells = List<(Int, Int)>()
   for turn in 0..rows {
+    invariant has_no_repeats(cells)
+    invariant every cell: (Int, Int) {
+      cells.has(cell) == (rows - turn <= cell.0 < rows and 0 <= cell.1 < columns)
+    }
+
     for step in 0..columns {
+      invariant has_no_repeats(cells)
+      invariant every cell: (Int, Int) {
+        cells.has(cell)
+          == ((rows - turn <= cell.0 < rows and 0 <= cell.1 < columns)
+            or (cell.0 == rows - 1 - turn
+              and if turn % 2 == 0 {
+                columns - step <= cell.1 < columns
+              } else {
+                0 <= cell.1 < step
+              }))
+      }
+
       cells.push((rows - 1 - turn, if turn % 2 == 0 { columns - 1 - step } else { step }))
     }
   }
