@@ -43,6 +43,8 @@ pub fn change(chamber: ChamberSpec, channel_count: Size, from: Setting, to: Sett
 
 // Turns every supply off, and returns the channels that still don't read zero when the time is up.
 pub fn zero_currents(chamber: ChamberSpec, channel_count: Size) -> List<Int> {
+  claim before Probes.set_current(_, current) { current == 0 }
+
   for channel in 0..channel_count {
     invariant every done in 0..channel { Probes.set_current(done, 0) called }
 

@@ -17,6 +17,7 @@ import ./survey { Survey }
 // There's no way around the functions whose claims state the safety rules.
 claim never uses Chamber.move_to except [survey.run]
 claim never uses Probes.set_current except [chamber.zero_currents, ramp.measure]
+claim never uses ramp.measure except [survey.run]
 
 // Maps the critical current of simulated superconducting samples over temperature and field.
 type Command =

@@ -58,6 +58,15 @@ pub fn run(wanted: Experiment) -> Survey {
     }
   }
 
+  // A sample gets at most one ramp at a setting, so a safety stop is final there. A setting gets
+  // one `measure_all`, which gives a channel one `measure_sample`, which makes one ramp at most.
+  claim before measure_all(_, setting, _, _) { measure_all(setting: setting) never called }
+  claim never uses measure_sample except [measure_all]
+  claim never uses ramp.measure except [measure_sample]
+
+  // A ramp keeps to the limits of the sample that's on its channel.
+  claim before ramp.measure(_, job) { wanted.samples.get(job.channel) == job.sample }
+
   grid = Grid(wanted.temperatures_k, wanted.fields_t)
   count = wanted.samples.size
   var visited = Map<Setting, List<Outcome>>(), neighbors = List.filled(count, Neighbors())
@@ -106,15 +115,33 @@ fn measure_all(
   intents: [Intent],
   arrival: Arrival,
 ) -> List<Outcome> {
-  timeline.together(intents.size, channel => match (intents[channel], arrival) {
-    (:skip(reason), _) => Outcome.skipped(reason)
+  claim every channel: Int { measure_sample(channel: channel).calls.size <= 1 }
+  claim before measure_sample(_, at, _, _, _) { at == setting }
+
+  timeline.together(intents.size, channel => {
+    measure_sample(wanted, setting, channel, intents[channel], arrival)
+  })
+}
+
+fn measure_sample(
+  wanted: Experiment,
+  setting: Setting,
+  channel: Int,
+  intent: Intent,
+  arrival: Arrival,
+) -> Outcome {
+  claim ramp.measure.calls.size <= 1
+  claim before ramp.measure(_, job) { job.channel == channel and job.setting == setting }
+
+  match (intent, arrival) {
+    (:skip(reason), _) => :skipped(reason)
     (:ramp_from(_), :unstable) => :skipped(:unstable)
     (:ramp_from(_), :blocked(channels)) => :skipped(:blocked(channels))
     (:ramp_from(suggested), :stable) => {
       job = Job { channel, sample: wanted.samples[channel], setting, suggested }
       :measured(ramp.measure(wanted.chamber, job))
     }
-  })
+  }
 }
 
 fn Outcome.bracket(self) -> Bracket {
