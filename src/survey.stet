@@ -28,6 +28,20 @@ pub data Survey {
   live_channels: List<Int>,  // those whose currents weren't confirmed to be zero at the end
 }
 
+// Whatever the outcome says did happen, to this channel at this setting.
+spec fn had_cause(setting: Setting, channel: Int, outcome: Outcome) -> Bool {
+  match outcome {
+    :measured(found) => any ramp.measure(_, job) returned made {
+      job.setting == setting and job.channel == channel and made == found
+    }
+    :skipped(:unstable) => chamber.change(to: setting) returned :unstable
+    :skipped(:blocked(live)) => any chamber.change(_, _, _, to) returned :blocked(channels) {
+      to == setting and channels == live
+    }
+    :skipped(:above_max(_) | :out_of_range) => true
+  }
+}
+
 pub fn run(wanted: Experiment) -> Survey {
   // The chamber changes only when every sample's latest reading of its current is zero.
   claim before Chamber.move_to(_) {
@@ -67,11 +81,48 @@ pub fn run(wanted: Experiment) -> Survey {
   // A ramp keeps to the limits of the sample that's on its channel.
   claim before ramp.measure(_, job) { wanted.samples.get(job.channel) == job.sample }
 
+  // Each setting that was asked for gets one point, with an outcome for each sample.
+  claim plan.has_no_repeats(result.points.map(point => point.setting))
+  claim every setting: Setting {
+    result.points.any(point => point.setting == setting)
+      == (wanted.temperatures_k.has(setting.temperature) and wanted.fields_t.has(setting.field))
+  }
+
+  claim every point in result.points { point.outcomes.size == wanted.samples.size }
+
+  // An outcome belongs to its own sample and setting.
+  claim every point in result.points {
+    every channel, outcome in point.outcomes {
+      had_cause(point.setting, channel, outcome)
+        and (outcome is :skipped(:out_of_range))
+          == not plan.is_reachable(wanted.chamber, point.setting)
+    }
+  }
+
+  // No ramp's result is lost.
+  claim every ramp.measure(_, job) returned made {
+    any point in result.points {
+      point.setting == job.setting and point.outcomes.get(job.channel) == :measured(made)
+    }
+  }
+
   grid = Grid(wanted.temperatures_k, wanted.fields_t)
   count = wanted.samples.size
   var visited = Map<Setting, List<Outcome>>(), neighbors = List.filled(count, Neighbors())
   var position = plan.starting_setting(wanted.chamber), changes = 0
-  for setting in grid.reachable(wanted.chamber).route(wanted.chamber) {
+  route = grid.reachable(wanted.chamber).route(wanted.chamber)
+  for done, setting in route {
+    invariant every at: Setting { visited.has(at) == route[..done].has(at) }
+    invariant every at, outcomes in visited {
+      outcomes.size == count and every channel, outcome in outcomes {
+        had_cause(at, channel, outcome) and outcome is not :skipped(:out_of_range)
+      }
+    }
+
+    invariant every ramp.measure(_, job) returned made {
+      visited.get(job.setting) is some(outcomes) and outcomes.get(job.channel) == :measured(made)
+    }
+
     intents = List.filled_by(count, channel => {
       intent(wanted.samples[channel], neighbors[channel].suggestion(grid, setting))
     })
@@ -117,6 +168,19 @@ fn measure_all(
 ) -> List<Outcome> {
   claim every channel: Int { measure_sample(channel: channel).calls.size <= 1 }
   claim before measure_sample(_, at, _, _, _) { at == setting }
+  claim result.size == intents.size
+  claim every channel, outcome in result {
+    match (intents[channel], arrival) {
+      (:skip(reason), _) => outcome == :skipped(reason)
+      (:ramp_from(_), :unstable) => outcome == :skipped(:unstable)
+      (:ramp_from(_), :blocked(channels)) => outcome == :skipped(:blocked(channels))
+      (:ramp_from(_), :stable) => outcome is :measured(_) and had_cause(setting, channel, outcome)
+    }
+  }
+
+  claim every ramp.measure(_, job) returned made {
+    job.setting == setting and result.get(job.channel) == :measured(made)
+  }
 
   timeline.together(intents.size, channel => {
     measure_sample(wanted, setting, channel, intents[channel], arrival)
