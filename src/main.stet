@@ -38,6 +38,14 @@ fn run(command: Command) -> u8 {
 fn read_experiment(file: cli.File) -> Experiment { experiment.parse(io.read(file.path())) }
 
 fn measure(wanted: Experiment) -> u8 {
+  // It prints the table of this experiment's survey, and nothing else.
+  claim survey.run.calls.size <= 1
+  claim if succeeds {
+    last survey.run(given) returned results
+      and given == wanted
+      and io.printed() == report.results_table(wanted.samples, results).bytes
+  }
+
   results = with Chamber = Cryostat(wanted.chamber) {
     with Probes = Rack(wanted.samples) { survey.run(wanted) }
   }

@@ -1,10 +1,11 @@
 // Writes what the commands print, as CSV.
 import csv
+import ./bracket { Bracket }
 import ./experiment { ChamberSpec, Sample }
 import ./journal { Entry, Event }
 import ./plan
 import ./ramp { Ending, Ramp }
-import ./survey { Outcome, Skip, Survey }
+import ./survey { Outcome, Point, Skip, Survey }
 import ./units { Setting, plain }
 
 fn table_with(header: [Text]) -> csv.Writer {
@@ -22,24 +23,78 @@ pub fn route_table(chamber: ChamberSpec, route: [Setting]) -> Text {
   writer.take_text()
 }
 
+const results_header: List<Text> = [
+  "sample", "temperature_k", "field_t", "status", "low_a", "high_a", "readings", "discarded",
+  "reason", "note",
+]
+
+spec fn line(cells: [Text]) -> [u8] { csv.format_row(cells, cells.size, ',') + "\n".bytes }
+
 // One row for each sample at each setting. A sample's rows are together.
 pub fn results_table(samples: [Sample], results: Survey) -> Text {
-  var writer = table_with([
-    "sample", "temperature_k", "field_t", "status", "low_a", "high_a", "readings", "discarded",
-    "reason", "note",
-  ])
-  for channel, sample in samples {
-    for point in results.points {
-      place: List<Text> = [
-        sample.name,
-        plain(point.setting.temperature),
-        plain(point.setting.field),
-      ]
-      writer.write_row(place + outcome_cells(samples, point.outcomes[channel]))
+  claim result.bytes
+    == line(results_header) + range_list(0, samples.size).flat_map(
+      channel => results.points.flat_map(point => line(result_row(samples, channel, point)))
+    )
+
+  var writer = table_with(results_header)
+  for channel in 0..samples.size {
+    invariant not writer.escapes_formulas()
+      and writer.separator_byte() == ','
+      and writer.row_ending() == :lf
+    invariant writer.pending_text()
+      == line(results_header) + range_list(0, channel)
+        .flat_map(c => results.points.flat_map(point => line(result_row(samples, c, point))))
+
+    spec earlier = writer.pending_text()
+    for at, point in results.points {
+      invariant not writer.escapes_formulas()
+        and writer.separator_byte() == ','
+        and writer.row_ending() == :lf
+      invariant writer.pending_text()
+        == earlier + results.points[..at].flat_map(p => line(result_row(samples, channel, p)))
+
+      writer.write_row(result_row(samples, channel, point))
     }
   }
 
   writer.take_text()
+}
+
+fn result_row(samples: [Sample], channel: Int, point: Point) -> List<Text> {
+  claim result.size == results_header.size
+  claim result[0] == samples[channel].name
+  claim result[1] == plain(point.setting.temperature) and result[2] == plain(point.setting.field)
+  claim match point.outcomes[channel] {
+    :measured(ramp) => shows_bracket(ramp.bracket, result[3], result[4], result[5])
+      and result[6] == "{ramp.readings}"
+      and result[7] == "{ramp.discarded}"
+      and result[8] == if ramp.ending is :resolved { "" } else { ramp.ending.name }
+    :skipped(skip) => shows_bracket(Bracket(), result[3], result[4], result[5])
+      and result[8] == match skip {
+        :out_of_range => "out_of_range"
+        :unstable => "unstable"
+        :blocked(_) => "blocked"
+        :above_max(_) => "above_max"
+      }
+  }
+
+  place: List<Text> = [
+    samples[channel].name,
+    plain(point.setting.temperature),
+    plain(point.setting.field),
+  ]
+  place + outcome_cells(samples, point.outcomes[channel])
+}
+
+spec fn shows_bracket(bracket: Bracket, status: Str, low: Str, high: Str) -> Bool {
+  if bracket.high is some(current) {
+    status == "bracketed" and low == plain(bracket.low) and high == plain(current)
+  } else if bracket.low > 0 {
+    status == "lower_bound" and low == plain(bracket.low) and high == ""
+  } else {
+    status == "skipped" and low == "" and high == ""
+  }
 }
 
 type Status = bracketed | lower_bound | skipped
