@@ -12,10 +12,19 @@ pub data Evidence { current: Current, setting: Setting }
 // For each visited setting, the best evidence from there or from anywhere harsher. That carries a
 // suggestion across the points that were skipped.
 pub type Neighbors { best: Map<Setting, Evidence> }
+  claim every setting, evidence in @best { plan.is_as_harsh(evidence.setting, setting) }
+
+pub spec fn Neighbors.knows(self, evidence: Evidence) -> Bool {
+  any _, kept in @best { kept == evidence }
+}
 
 pub fn Neighbors.new() -> Neighbors { Neighbors { best: Map() } }
 
 pub fn Neighbors.suggestion(self, grid: Grid, setting: Setting) -> Evidence? {
+  claim if result is some(evidence) {
+    @knows(evidence) and plan.is_as_harsh(evidence.setting, setting)
+  }
+
   grid.harsher_neighbors(setting)
     .filter_map(neighbor => @best.get(neighbor))
     .max_by(evidence => evidence.current)
@@ -23,6 +32,12 @@ pub fn Neighbors.suggestion(self, grid: Grid, setting: Setting) -> Evidence? {
 
 // For a point that was skipped, pass a new Bracket.
 pub fn Neighbors.record(edit self, grid: Grid, setting: Setting, bracket: Bracket) {
+  claim every evidence: Evidence {
+    if @knows(evidence) {
+      (old self).knows(evidence) or evidence == Evidence { current: bracket.low, setting }
+    }
+  }
+
   // An earlier suggestion is passed on if it's higher, unless this bracket has shown it to be
   // wrong.
   @best[setting] = if @suggestion(grid, setting) is some(earlier)

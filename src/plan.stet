@@ -20,6 +20,10 @@ pub spec fn is_reachable(chamber: ChamberSpec, setting: Setting) -> Bool {
     and setting.field <= chamber.max_field_t
 }
 
+pub spec fn is_as_harsh(setting: Setting, other: Setting) -> Bool {
+  setting.temperature >= other.temperature and setting.field >= other.field
+}
+
 pub spec fn has_no_repeats<T: Exact>(items: [T]) -> Bool {
   every later in 0..items.size {
     every at in 0..later { not identical(items[at], items[later]) }
@@ -72,6 +76,8 @@ pub fn Grid.reachable(self, chamber: ChamberSpec) -> Grid {
 
 // The next warmer setting and the next stronger one, where the grid has them.
 pub fn Grid.harsher_neighbors(self, setting: Setting) -> List<Setting> {
+  claim every neighbor in result { is_as_harsh(neighbor, setting) }
+
   var neighbors = List<Setting>()
   warmer = @temperatures.partition_point(temperature => temperature <= setting.temperature)
   if @temperatures.get(warmer) is some(temperature) {

@@ -29,7 +29,7 @@ pub data Survey {
 }
 
 // Whatever the outcome says did happen, to this channel at this setting.
-spec fn had_cause(setting: Setting, channel: Int, outcome: Outcome) -> Bool {
+spec fn had_cause(wanted: Experiment, setting: Setting, channel: Int, outcome: Outcome) -> Bool {
   match outcome {
     :measured(found) => any ramp.measure(_, job) returned made {
       job.setting == setting and job.channel == channel and made == found
@@ -38,7 +38,16 @@ spec fn had_cause(setting: Setting, channel: Int, outcome: Outcome) -> Bool {
     :skipped(:blocked(live)) => any chamber.change(_, _, _, to) returned :blocked(channels) {
       to == setting and channels == live
     }
-    :skipped(:above_max(_) | :out_of_range) => true
+    :skipped(:above_max(harsher)) => plan.is_as_harsh(harsher, setting)
+      and wanted.samples.get(channel) is some(sample)
+      and was_carried(channel, sample.max_current_a, harsher)
+    :skipped(:out_of_range) => not plan.is_reachable(wanted.chamber, setting)
+  }
+}
+
+spec fn was_carried(channel: Int, current: Current, setting: Setting) -> Bool {
+  any ramp.measure(_, job) returned made {
+    job.setting == setting and job.channel == channel and made.bracket.low == current
   }
 }
 
@@ -62,6 +71,9 @@ pub fn run(wanted: Experiment) -> Survey {
       and settled_by == wanted.chamber
       and to == job.setting
   }
+
+  // The chamber is never sent outside its range.
+  claim before Chamber.move_to(setting) { plan.is_reachable(wanted.chamber, setting) }
 
   // Each change is timed from where the chamber was last sent.
   claim before chamber.change(_, _, from, _) {
@@ -90,12 +102,11 @@ pub fn run(wanted: Experiment) -> Survey {
 
   claim every point in result.points { point.outcomes.size == wanted.samples.size }
 
-  // An outcome belongs to its own sample and setting.
+  // An outcome belongs to its own sample and setting, and no point is skipped without cause.
   claim every point in result.points {
     every channel, outcome in point.outcomes {
-      had_cause(point.setting, channel, outcome)
-        and (outcome is :skipped(:out_of_range))
-          == not plan.is_reachable(wanted.chamber, point.setting)
+      had_cause(wanted, point.setting, channel, outcome)
+        and (plan.is_reachable(wanted.chamber, point.setting) or outcome is :skipped(:out_of_range))
     }
   }
 
@@ -114,14 +125,15 @@ pub fn run(wanted: Experiment) -> Survey {
   for done, setting in route {
     invariant every at: Setting { visited.has(at) == route[..done].has(at) }
     invariant every at, outcomes in visited {
-      outcomes.size == count and every channel, outcome in outcomes {
-        had_cause(at, channel, outcome) and outcome is not :skipped(:out_of_range)
-      }
+      outcomes.size == count
+        and every channel, outcome in outcomes { had_cause(wanted, at, channel, outcome) }
     }
 
     invariant every ramp.measure(_, job) returned made {
       visited.get(job.setting) is some(outcomes) and outcomes.get(job.channel) == :measured(made)
     }
+
+    invariant are_founded(neighbors)
 
     intents = List.filled_by(count, channel => {
       intent(wanted.samples[channel], neighbors[channel].suggestion(grid, setting))
@@ -138,7 +150,12 @@ pub fn run(wanted: Experiment) -> Survey {
     }
 
     outcomes = measure_all(wanted, setting, intents, arrival)
-    for channel, outcome in outcomes { neighbors[channel].record(grid, setting, outcome.bracket()) }
+    for channel, outcome in outcomes {
+      invariant are_founded(neighbors)
+
+      neighbors[channel].record(grid, setting, outcome.bracket())
+    }
+
     visited[setting] = outcomes
   }
 
@@ -149,6 +166,17 @@ pub fn run(wanted: Experiment) -> Survey {
   })
 
   Survey { points, changes, elapsed: timeline.now(), live_channels }
+}
+
+// All the evidence that's kept for a channel comes from that channel's ramps.
+spec fn are_founded(neighbors: [Neighbors]) -> Bool {
+  every channel, kept in neighbors {
+    every evidence: Evidence {
+      if kept.knows(evidence) {
+        evidence.current == 0 or was_carried(channel, evidence.current, evidence.setting)
+      }
+    }
+  }
 }
 
 // What to do with one sample at a setting, judging by its neighbors.
@@ -174,7 +202,8 @@ fn measure_all(
       (:skip(reason), _) => outcome == :skipped(reason)
       (:ramp_from(_), :unstable) => outcome == :skipped(:unstable)
       (:ramp_from(_), :blocked(channels)) => outcome == :skipped(:blocked(channels))
-      (:ramp_from(_), :stable) => outcome is :measured(_) and had_cause(setting, channel, outcome)
+      (:ramp_from(_), :stable) =>
+        outcome is :measured(_) and had_cause(wanted, setting, channel, outcome)
     }
   }
 
