@@ -39,12 +39,6 @@ spec fn times_read(current: Amps) -> Int {
   Probes.read.calls.count(call => call.result is some(some(reading)) and reading.current == current)
 }
 
-// A ramp's last step is the command before its final zero. With no such step, any current will do.
-spec fn was_last_step(current: Amps) -> Bool {
-  commands = Probes.set_current.calls
-  commands.size < 2 or commands[commands.size - 2].args.current == current
-}
-
 pub fn measure(chamber: ChamberSpec, job: Job) -> Ramp {
   // After a voltage that's unsafe or unknown, the only current that's set is zero.
   claim before Probes.set_current(_, current) {
@@ -73,20 +67,9 @@ pub fn measure(chamber: ChamberSpec, job: Job) -> Ramp {
   claim result.bracket.low == 0 or was_read(chamber, job, result.bracket.low, false)
   claim if result.bracket.high is some(high) { was_read(chamber, job, high, true) }
 
-  // It ends only for the cause that it names, and no other sample's reading can be that cause.
+  // Its ending is the one that `climb` gave, and no other sample's reading can have caused it.
+  claim last climb(chamber, job) returned ramp and result == ramp
   claim before Probes.read(channel) { channel == job.channel }
-  claim match result.ending {
-    :resolved =>
-      result.bracket.high is some(high) and high - result.bracket.low <= job.sample.resolution_a
-    :above_max => result.bracket.high is none and result.bracket.low == job.sample.max_current_a
-    :safety_stop => last Probes.read(_) returned some(reading) and not is_safe(reading, job.sample)
-    :drifted => last Probes.read(_) returned some(reading)
-      and not is_held(chamber, job.setting, reading.conditions)
-      and (settle returned false or times_read(reading.current) > chamber.max_retries)
-    :no_reading => last Probes.read(_) returned none
-    :supply_fault =>
-      last Probes.read(_) returned some(reading) and not was_last_step(reading.current)
-  }
 
   // An unsafe voltage is always reported.
   claim every Probes.read(_) returned answer {
@@ -108,6 +91,21 @@ pub fn measure(chamber: ChamberSpec, job: Job) -> Ramp {
 }
 
 fn climb(chamber: ChamberSpec, job: Job) -> Ramp {
+  // It ends only for the cause that it names.
+  claim match result.ending {
+    :resolved =>
+      result.bracket.high is some(high) and high - result.bracket.low <= job.sample.resolution_a
+    :above_max => result.bracket.high is none and result.bracket.low == job.sample.max_current_a
+    :safety_stop => last Probes.read(_) returned some(reading) and not is_safe(reading, job.sample)
+    :drifted => last Probes.read(_) returned some(reading)
+      and not is_held(chamber, job.setting, reading.conditions)
+      and (settle returned false or times_read(reading.current) > chamber.max_retries)
+    :no_reading => last Probes.read(_) returned none
+    :supply_fault => last Probes.read(_) returned some(reading)
+      and last Probes.set_current(_, asked) returned _
+      and reading.current != asked
+  }
+
   sample = job.sample
   var bracket = Bracket(), readings = 0, discarded = 0, retries = 0
   while bracket.next_current(sample, job.suggested) is some(current) {
@@ -116,6 +114,7 @@ fn climb(chamber: ChamberSpec, job: Job) -> Ramp {
     }
 
     invariant if bracket.high is some(high) { high <= sample.max_current_a }
+    invariant bracket.low <= sample.max_current_a
 
     Probes.set_current(job.channel, current)
     timeline.pause(sample.reading_s)
