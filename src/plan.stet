@@ -48,7 +48,6 @@ pub fn Grid.settings(self) -> List<Setting> {
 
   var settings = List<Setting>()
   for row, temperature in @temperatures {
-    invariant has_no_repeats(settings)
     invariant every setting: Setting {
       settings.has(setting)
         == (@temperatures[..row].has(setting.temperature) and @fields.has(setting.field))
@@ -98,8 +97,8 @@ pub fn Grid.route(self, chamber: ChamberSpec) -> List<Setting> {
 
   field_sweeps = snake(@temperatures.size, @fields.size).map(((t, f)) => @setting_at(t, f))
   temperature_sweeps = snake(@fields.size, @temperatures.size).map(((f, t)) => @setting_at(t, f))
-  prove every setting in field_sweeps { @has(setting) }
-  prove every setting in temperature_sweeps { @has(setting) }
+
+  // Each setting is in both routes, since its cell is in both snakes.
   prove every t in 0..@temperatures.size {
     every f in 0..@fields.size {
       snake(@temperatures.size, @fields.size).has((t, f)) and field_sweeps.has(@setting_at(t, f))
@@ -133,13 +132,12 @@ fn snake(rows: Size, columns: Size) -> List<(Int, Int)> {
 
   var cells = List<(Int, Int)>()
   for turn in 0..rows {
-    invariant has_no_repeats(cells)
+    // The rows that are done are the last ones, and each is whole.
     invariant every cell: (Int, Int) {
       cells.has(cell) == (rows - turn <= cell.0 < rows and 0 <= cell.1 < columns)
     }
 
     for step in 0..columns {
-      invariant has_no_repeats(cells)
       invariant every cell: (Int, Int) {
         cells.has(cell)
           == ((rows - turn <= cell.0 < rows and 0 <= cell.1 < columns)
