@@ -22,10 +22,11 @@ pub fn change(chamber: ChamberSpec, channel_count: Size, from: Setting, to: Sett
 
   claim before Probes.set_current(_, current) { current == 0 and Probes.read_current never called }
 
-  // It's stable only if it was sent to this setting, and was then seen to hold it.
+  // It's stable or unstable only if it was sent to this setting, and was then seen to be so.
   claim before Chamber.move_to(setting) { setting == to }
   claim before settle(_, _) { Chamber.move_to called }
   claim (result is :stable) == (settle(chamber, to) returned true)
+  claim (result is :unstable) == (settle(chamber, to) returned false)
 
   // It's blocked only by channels that didn't read zero, and then the chamber is left alone.
   claim (result is :blocked(_)) == (Chamber.move_to never called)
@@ -78,6 +79,8 @@ fn live_channels(channel_count: Size) -> List<Int> {
 
 // Waits until the chamber has held the setting for `stable_s`. Returns false if it hasn't in time.
 pub fn settle(chamber: ChamberSpec, setting: Setting) -> Bool {
+  // The answer is that of its last look, and each look covers the past `stable_s`. The instruments'
+  // own uses of the clock don't count.
   claim last Chamber.conditions_since(_) returned recent
     and result == is_held(chamber, setting, recent)
   claim before Chamber.conditions_since(start) {
