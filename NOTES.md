@@ -9,6 +9,9 @@
   that carried its maximum current is skipped at every milder setting, on the same assumption.
 - **Should a bracket allow for noise?** It doesn't. One reading decides each current, so noise, or a
   drift that stays within tolerance, can leave the real limit a little outside a narrow bracket.
+- **Does a low end of 0 have to be read?** Rule 4 has no exception, but no ramp reads a voltage at
+  zero current. A sample that's past its limit at the smallest current that was tried gets a bracket
+  from 0, on the grounds that any sample carries that.
 
 ## Rules that must always hold
 1. The chamber changes only when every sample's current is confirmed to be zero.

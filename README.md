@@ -69,21 +69,48 @@ name ends in its unit, and is required unless a default is shown here.
 A period is written `{"from_s": 100, "until_s": 160}`, in seconds since the run began.
 
 ## What's proved
-These hold whatever the instruments answer.
-- The chamber changes only when every sample's latest reading of its current is zero, and no supply
-  has been set since.
-- Within a ramp, every step is read before the next, and after a voltage that's above the safety
-  limit or missing, the only current that's set is zero.
-- Each end of a ramp's bracket, other than a low end of 0, is a current that was read on that side
-  of the criterion, with the temperature and the field reported to be in tolerance.
-- A ramp touches only its own supply, never asks for more than its sample's maximum, and ends by
-  setting zero. One that ends as resolved is as narrow as was asked for.
+These hold whatever the instruments answer. Those about results are for runs that finish.
+
+**The chamber**
+- It changes only when every sample's latest reading of its current is zero, and no supply has been
+  set since. It's never sent outside its range, and the route has each reachable setting once.
+- A ramp starts only after the chamber was sent to its setting, and was then reported to have been
+  in tolerance for the past `stable_s`. After a drift, its next current waits for the same.
+
+**The samples**
+- Every step of a ramp is read before the next. After a voltage that's above the safety limit or
+  missing, the only current that the ramp sets is zero. A sample gets at most one ramp at a setting,
+  and nothing but a ramp turns a supply on, so it gets no more current there.
+- A ramp sets and reads only its own sample, never asks for more than that sample's maximum, and
+  ends by setting zero.
+
+**The results**
+- `measure` prints one row for each sample at each setting that was asked for. If the sample had a
+  ramp there, the row has that ramp's bracket and reason, and otherwise it has a reason for the skip.
+- Each end of a bracket, other than a low end of 0, is a current that was read on that side of the
+  criterion, with the temperature and the field reported to be in tolerance.
+- A row with no reason is as narrow as was asked for, and a ramp that read an unsafe voltage says
+  `safety_stop`.
+- A reason is given only if what it names did happen, so one sample's safety stop is never the
+  reason in another's row. `drifted` needs a reading that was out of tolerance, and then a wait that
+  failed or that one current's retries to be used up. A skip for `above_max` needs that sample to
+  have carried its maximum at a setting that's at least as warm and as strong.
+
+The proofs stop at the instruments and the clock, whose answers they take as given. They don't say
+that a wait lasts its full time before it fails, or that a run finishes. They begin with the
+experiment as it was read, and they take the writing of a number as text, and Stet's CSV writer, as
+they are.
 
 ## What's only tested
-- That each sample gets at most one ramp at a setting, with its own limits, and that a ramp goes on
-  to resolve its bracket when nothing is wrong.
-- The order of the settings, the wait for stability, the neighbors' suggestions and the skips.
-- That every point gets a row, and that the rows say what the ramps found.
-- The simulation and its clock, and that the brackets hold the simulated samples' real limits. Whole
-  runs are audited with generated faults and with their tasks in different orders, and a script
-  checks 12 samples at 10,000 settings, which takes under a second to measure.
+- That `unstable`, `blocked` and `drifted` come only after the whole wait that the file allows.
+- The order of the settings and of the rows, the time that a change takes, and which currents a ramp
+  tries, including the neighbors' suggestions.
+- Reading the file, the counts of readings, the notes, the summary, the exit codes, and what `plan`
+  and `trace` print.
+- The simulation and its clock, and that the brackets hold the simulated samples' real limits, as
+  nearly as their noise allows.
+
+Whole runs are audited, with generated noise and faults and with their tasks in different orders
+(src/audit.tests). The audit works out each bracket and each reason again from the commands and
+readings, and checks the length of each wait. A script checks 12 samples at 10,000 settings, which
+take about a second to measure.
