@@ -68,6 +68,14 @@ test "a stuck supply holds the chamber where it is" {
   expect Chamber.move_to.calls.map(call => call.args.setting) == [at(50, 3)]
 }
 
+test "a supply that's slow to discharge blocks one change, and not all that follow" {
+  // It needs a second longer than a change waits for it.
+  slow = tape("slow", SampleModel { ..tape_model, discharge_s: 61 })
+  survey = simulated_run(Experiment { ..two_fields([slow]), fields_t: [0, 1, 2, 3] })
+  expect survey.lines() == ["blocked([0])", "65", "blocked([0])", "48"]
+  expect survey.live_channels.is_empty()
+}
+
 test "after a blocked change, the next is timed from where the chamber really is" {
   // The supply sticks during the ramp at 6 T, and is free in time for the change to 0 T. With no
   // time to spare, the chamber only settles there if it's given the whole way from 6 T.
