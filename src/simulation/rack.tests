@@ -40,6 +40,53 @@ test "a stuck supply obeys its last command once it's free" {
   }
 }
 
+// These are small, so that commands often repeat, and land in a fall or in a stuck period.
+type Tick = Int where 0 <= it < 12
+type Level = Int where 0 <= it <= 2
+
+test "the current is that of a supply that's followed second by second" (
+  commands: [Level?; 12],
+  spells: [(Tick, Tick)?; 2],
+  discharge: Tick,
+) {
+  stuck = spells.filter_map(spell => spell.map(((start, length)) => Period {
+    from_s: Seconds(start),
+    until_s: Seconds(start + length + 1),
+  }))
+
+  model = SampleModel { ..tape_model, stuck, discharge_s: Seconds(discharge) }
+  with Probes = Rack([tape("a", model)]) {
+    var asked = 0, obeyed = 0, last_on = 0, seconds_left = 0
+    for second in 0..36 {
+      // A command that was put off is obeyed before one that comes in the same second.
+      is_free = not stuck.any(period => period.covers(Seconds(second)))
+      if is_free and asked > 0 {
+        last_on = asked
+        seconds_left = discharge
+      }
+
+      if commands.get(second) is some(some(level)) {
+        Probes.set_current(0, Amps(level))
+        asked = level
+      }
+
+      if is_free { obeyed = asked }
+      if obeyed > 0 {
+        expect Probes.read_current(0) == Amps(obeyed)
+        last_on = obeyed
+        seconds_left = discharge
+      } else if seconds_left > 0 {
+        expect Probes.read_current(0) == Amps.from_ratio(last_on * seconds_left, discharge, :up)
+        seconds_left -= 1
+      } else {
+        expect Probes.read_current(0) == 0
+      }
+
+      timeline.pause(1)
+    }
+  }
+}
+
 test "silent meters give no answer" {
   silent: List<Period> = [Period { from_s: 0, until_s: 1 }]
   with Probes = Rack([tape("a", SampleModel { ..tape_model, silent })]) {
