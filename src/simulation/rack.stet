@@ -6,34 +6,49 @@ import /src/timeline
 import /src/units { Amps, Current, Microvolts, Seconds }
 import ./physics
 
+// At this time, a supply starts from one current toward another.
+data Change { time: Seconds = 0, from: Amps = 0, to: Amps = 0 }
+
 type Channel {
   sample: Sample,
   noise: random.Rng,
-  asked: Amps = 0,
   asked_at: Seconds = 0,
-  obeys_at: Seconds = 0,  // later than `asked_at` if the supply was stuck
-  earlier: Amps = 0,      // what was flowing at `asked_at`
+  latest: Change = Change {},   // it's still to come if the supply is stuck
+  earlier: Change = Change {},  // what the supply follows until then
 }
 
 fn Channel.set_current(edit self, current: Amps, now: Seconds) {
-  @earlier = @current(now)
-  @asked = current
   @asked_at = now
-  var obeys_at = now
-  while @sample.simulated.stuck.first_where(period => period.covers(obeys_at)) is some(period) {
-    obeys_at = period.until_s
+  @earlier = @change_at(now)
+  @latest = if current == @earlier.to {
+    @earlier
+  } else {
+    Change { time: @free_at(now), from: @earlier.to, to: current }
+  }
+}
+
+fn Channel.change_at(self, now: Seconds) -> Change {
+  if now < @latest.time { @earlier } else { @latest }
+}
+
+// The first time from now on at which the supply isn't stuck.
+fn Channel.free_at(self, now: Seconds) -> Seconds {
+  var time = now
+  while @sample.simulated.stuck.first_where(period => period.covers(time)) is some(period) {
+    time = period.until_s
   }
 
-  @obeys_at = obeys_at
+  time
 }
 
 // A supply reaches a new current at once, but takes a while to fall to zero.
 fn Channel.current(self, now: Seconds) -> Amps {
-  if now < @obeys_at { return @earlier }
+  change = @change_at(now)
   discharge = @sample.simulated.discharge_s
-  left = discharge - (now - @obeys_at)
-  if @asked > 0 or left <= 0 { return @asked }
-  @earlier.mul_div(left.units, discharge.units, :up) else panic("a part is smaller than the whole")
+  left = discharge - (now - change.time)
+  if change.to > 0 or left <= 0 { return change.to }
+  change.from.mul_div(left.units, discharge.units, :up)
+    else panic("a part is smaller than the whole")
 }
 
 fn Channel.is_silent(self, now: Seconds) -> Bool {
