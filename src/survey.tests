@@ -1,7 +1,7 @@
 import ./experiment { ChamberSpec, Sample }
 import ./fixtures { at, disturbed, small_chamber, tape, tape_model }
 import ./simulation/cryostat { Cryostat }
-import ./simulation/models { Period, SampleModel }
+import ./simulation/models { ChamberModel, Period, SampleModel }
 import ./simulation/rack { Rack }
 
 fn simulated_run(wanted: Experiment) -> Survey {
@@ -57,6 +57,13 @@ test "a setting that's out of range is skipped without a change" {
 test "a setting that doesn't settle is skipped, and the run goes on" {
   expect simulated_run(two_fields([tape(), half], disturbed(0, 2100, 1))).lines()
     == ["75 37", "unstable unstable"]
+}
+
+test "a cooler that's slow to recover goes on recovering while the field changes" {
+  // It's back in tolerance 2,310 s after it first reaches 40 K, and one wait is 1,830 s.
+  simulated = ChamberModel { overshoot_k: 1, recovery_s: 2500 }
+  wanted = two_fields([tape()], ChamberSpec { ..small_chamber(), simulated })
+  expect simulated_run(Experiment { ..wanted, temperatures_k: [40] }).lines() == ["84", "unstable"]
 }
 
 test "a stuck supply holds the chamber where it is" {
