@@ -28,6 +28,34 @@ test "the cooler overshoots, and comes back" {
   }
 }
 
+data Move { is_cold: Bool, is_strong: Bool, seconds: u8 }
+
+// The conditions at the end of each move's time. The cooler overshoots, and is slow to come back.
+// A move is left out unless `is_sent` says otherwise, given the setting before it and its own.
+fn history(moves: [Move], is_sent: fn(Setting, Setting) -> Bool) -> List<Conditions> {
+  simulated = ChamberModel { overshoot_k: 0.7, recovery_s: 300 }
+  with Chamber = Cryostat(ChamberSpec { ..small_chamber(), field_t_per_min: 0.7, simulated }) {
+    var from = at(50, 0), seen = List<Conditions>()
+    for move in moves {
+      to = at(if move.is_cold { 49 } else { 50 }, if move.is_strong { 1 } else { 0 })
+      if is_sent(from, to) { Chamber.move_to(to) }
+      from = to
+      timeline.pause(Seconds(move.seconds))
+      seen.push(Chamber.conditions_since(timeline.now()))
+    }
+
+    seen
+  }
+}
+
+test "each control's course depends only on the changes to its own setting" (moves: List<Move>) {
+  both = history(moves, (_, _) => true)
+  cooler = history(moves, (from, to) => from.temperature != to.temperature)
+  magnet = history(moves, (from, to) => from.field != to.field)
+  expect both.map(seen => seen.warmest) == cooler.map(seen => seen.warmest)
+  expect both.map(seen => seen.strongest) == magnet.map(seen => seen.strongest)
+}
+
 test "the extremes are those of a thermometer that's read at every tick" (
   bumps: List<(u8, u8, i8)>,
   recovery: u8,
