@@ -13,6 +13,8 @@ data Corner { time: Seconds, value: Int }
 
 fn Curve.flat(value: Int) -> Curve { Curve { corners: [Corner { time: 0, value }] } }
 
+fn Curve.target(self) -> Int { @corners[@corners.size - 1].value }
+
 fn Curve.at(self, time: Seconds) -> Int {
   require time >= @corners[0].time
 
@@ -42,14 +44,20 @@ pub fn Cryostat.new(spec: ChamberSpec) -> Cryostat {
 }
 
 pub Cryostat is Chamber {
+  // A control whose setting stays the same goes on as it was.
   fn move_to(edit self, setting: Setting) {
     target = setting.temperature.units
-    direction = (target - @temperature.at(timeline.now())).sign()
-    peak = target + direction * @spec.simulated.overshoot_k.units
-    @temperature = @temperature.ramp_to(peak, @spec.temperature_k_per_min.units)
-    recovered = @temperature.corners[1].time + @spec.simulated.recovery_s
-    @temperature.corners.push(Corner { time: recovered, value: target })
-    @field = @field.ramp_to(setting.field.units, @spec.field_t_per_min.units)
+    if target != @temperature.target() {
+      direction = (target - @temperature.at(timeline.now())).sign()
+      peak = target + direction * @spec.simulated.overshoot_k.units
+      @temperature = @temperature.ramp_to(peak, @spec.temperature_k_per_min.units)
+      recovered = @temperature.corners[1].time + @spec.simulated.recovery_s
+      @temperature.corners.push(Corner { time: recovered, value: target })
+    }
+
+    if setting.field.units != @field.target() {
+      @field = @field.ramp_to(setting.field.units, @spec.field_t_per_min.units)
+    }
   }
 
   fn conditions_since(self, time: Seconds) -> Conditions {
