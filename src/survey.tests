@@ -36,6 +36,11 @@ test "each sample gets its own bracket, in whatever order the tasks run" {
   expect survey.changes == 2 and survey.live_channels.is_empty()
 }
 
+test "a bracket holds the limit however small the criterion is" {
+  expect simulated_run(two_fields([Sample { ..tape(), criterion_uv: 0.001 }])).lines()
+    == ["75", "48"]
+}
+
 test "the samples are ramped at the same time" {
   alone = simulated_run(two_fields([tape()])).elapsed
   together = simulated_run(two_fields([tape(), half, tape("twin")])).elapsed - alone
