@@ -270,11 +270,9 @@ fn expect_true_bracket(sample: Sample, setting: Setting, ramp: Ramp) {
   }
 }
 
-// The meter rounds to a thousandth of the criterion, which with an n of 25 is 0.002% of the
-// current.
 fn can_carry(sample: Sample, setting: Setting, current: Current) -> Bool {
   highest = physics.critical_current(sample.simulated, setting.temperature - 0.1, setting.field)
-  F64(current) <= highest * apparent_limit(sample, F64(sample.simulated.noise_uv)) * 1.00002
+  F64(current) <= highest * apparent_limit(sample, F64(sample.simulated.noise_uv))
 }
 
 // Where the limit seems to be, as a multiple of the real one, if the meter reads this much too low.

@@ -49,9 +49,8 @@ assert len({(row["sample"], row["temperature_k"], row["field_t"]) for row in row
 assert any(row["discarded"] != "0" for row in rows)
 for row in rows:
     real = limit(samples[row["sample"]], float(row["temperature_k"]), float(row["field_t"]))
-    rounding = real * 0.00002  # The meter rounds to a thousandth of the criterion, and n is 25.
     if row["reason"] == "above_max":
-        assert real + rounding >= 400, row
+        assert real >= 400, row
     else:
         low, high = float(row["low_a"]), float(row["high_a"])
-        assert low <= real + rounding and real < high and high - low <= 0.25, row
+        assert low <= real < high and high - low <= 0.25, row

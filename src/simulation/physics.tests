@@ -1,10 +1,24 @@
+import ./models { Exponent }
 import /src/fixtures { tape, tape_model }
-import /src/units { Current, Field, Temperature }
+import /src/units { Current, Field, PositiveCurrent, Temperature }
 
 test "the voltage meets the criterion at the limit, and is steep around it" {
   expect voltage(tape(), 75, 50, 0) == 1 and voltage(tape(), 48, 50, 3) == 1
   expect voltage(tape(), 50, 50, 0) == 0
   expect voltage(tape(), 82.5, 50, 0) == 10.835
+}
+
+test "a voltage is above the criterion just when the current is above the limit" (
+  limit: PositiveCurrent,
+  nanovolts: u16,
+  n_value: Exponent,
+  microamps_past: i8,
+) {
+  // With this resistance, Ohm's law is above the criterion at any current.
+  model = SampleModel { ..tape_model, critical_current_a: limit, n_value, normal_ohms: 1000 }
+  sample = Sample { ..tape("a", model), criterion_uv: Microvolts.units(Int(nanovolts) + 1) }
+  current = max(limit + Amps.units(microamps_past), 0)
+  expect (voltage(sample, current, 0, 0) > sample.criterion_uv) == (current > limit)
 }
 
 test "a sample that's too warm, or in too strong a field, is a resistor" {
