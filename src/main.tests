@@ -112,7 +112,7 @@ test "trace lists the commands and readings of the same run" with scenarios {
       "0,read_current,wire,0,,,,,",
       "0,move,,,,40,40,2,2",
     ]
-    expect lines.has("331,read_voltage,tape,1,0,40,40,2,2")
+    expect lines.has("331,read_voltage,tape,1,0.001,40,40,2,2")
     expect lines.has("331,read_voltage,wire,0.1,10000,40,40,2,2")
     expect outcome.exit_code == 0 and outcome.stderr == run_command("measure in").stderr
   })

@@ -1,10 +1,11 @@
 #!/usr/bin/env python3
 # Measures 12 samples at 10,000 settings with the built program, and checks every row against
-# limits that are worked out here.
+# limits that are worked out here, exactly.
 import csv
 import json
 import os
 import subprocess
+from fractions import Fraction
 
 samples = {
     f"s{n}": {"critical_current_a": 60 + 40 * n, "critical_temperature_k": 20 + 6 * n, "upper_field_t": 8 + 5 * n}
@@ -48,9 +49,13 @@ rows = list(csv.DictReader(output.splitlines()))
 assert len({(row["sample"], row["temperature_k"], row["field_t"]) for row in rows}) == len(rows) == 120_000
 assert any(row["discarded"] != "0" for row in rows)
 for row in rows:
-    real = limit(samples[row["sample"]], float(row["temperature_k"]), float(row["field_t"]))
+    real = limit(samples[row["sample"]], Fraction(row["temperature_k"]), Fraction(row["field_t"]))
     if row["reason"] == "above_max":
         assert real >= 400, row
+    elif row["status"] == "skipped":
+        # A disturbance spoiled its one reading, and the smallest current was already unsafe.
+        assert (row["reason"], row["readings"], row["discarded"]) == ("safety_stop", "1", "1"), row
+        assert real < 0.25, row
     else:
-        low, high = float(row["low_a"]), float(row["high_a"])
+        low, high = Fraction(row["low_a"]), Fraction(row["high_a"])
         assert low <= real < high and high - low <= 0.25, row

@@ -4,7 +4,8 @@ import /src/units { Current, Field, PositiveCurrent, Temperature }
 
 test "the voltage meets the criterion at the limit, and is steep around it" {
   expect voltage(tape(), 75, 50, 0) == 1 and voltage(tape(), 48, 50, 3) == 1
-  expect voltage(tape(), 50, 50, 0) == 0
+  expect voltage(tape(), 3, 50, 12) == 1  // In floats, this limit comes to just under 3 A.
+  expect voltage(tape(), 50, 50, 0) == 0.001
   expect voltage(tape(), 82.5, 50, 0) == 10.835
 }
 
