@@ -20,6 +20,13 @@ test "the slower control decides how long a change takes" {
   expect travel_times(small_chamber(), [at(48, 1), at(48.5, 4), at(48.5, 4)]) == [120, 180, 0]
 }
 
+test "a route may take more milliseconds than an Int holds" {
+  // Each sweep of the field takes 6e12 ms.
+  chamber = ChamberSpec { ..small_chamber(), field_t_per_min: 0.0001 }
+  sweeps = List.filled_by(1_600_000, step => at(50, if step % 2 == 0 { 10_000 } else { 0 }))
+  expect route_time(chamber, sweeps) > route_time(chamber, sweeps[..2])
+}
+
 test "a route visits each setting once, a step at a time, after a harsher neighbor" (
   temperatures: List<Temperature>,
   fields: List<Field>,
