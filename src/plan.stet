@@ -91,6 +91,8 @@ pub fn Grid.harsher_neighbors(self, setting: Setting) -> List<Setting> {
 
 // Sweeps the field at each temperature, unless the other way round takes less time.
 pub fn Grid.route(self, chamber: ChamberSpec) -> List<Setting> {
+  claim never panics
+
   // It goes to each of the grid's settings once, and nowhere else.
   claim has_no_repeats(result)
   claim every setting: Setting { result.has(setting) == @has(setting) }
