@@ -187,6 +187,7 @@ pub fn travel_times(chamber: ChamberSpec, route: [Setting]) -> List<Seconds> {
   })
 }
 
-fn route_time(chamber: ChamberSpec, route: [Setting]) -> Seconds {
-  travel_times(chamber, route).sum()
+// In milliseconds. A long route's time may be too large for Seconds.
+fn route_time(chamber: ChamberSpec, route: [Setting]) -> i128 {
+  travel_times(chamber, route).sum(time => i128(time.units))
 }
