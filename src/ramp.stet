@@ -48,6 +48,13 @@ pub fn measure(chamber: ChamberSpec, job: Job) -> Ramp {
       }
   }
 
+  // Nor is there any wait then, so the current isn't left on.
+  claim before timeline.pause(_) {
+    every Probes.read(_) returned answer {
+      answer is some(reading) and is_safe(reading, job.sample)
+    }
+  }
+
   // No step goes unread, so an unsafe voltage can't be stepped past.
   claim before Probes.set_current(_, current) {
     current == 0
@@ -76,7 +83,11 @@ pub fn measure(chamber: ChamberSpec, job: Job) -> Ramp {
     answer is not some(reading) or is_safe(reading, job.sample) or result.ending is :safety_stop
   }
 
-  // After a drift, no current flows until the chamber is stable again.
+  // After a drift, the supply is set to zero, and stays so until the chamber is stable again.
+  claim before settle(_, _) {
+    last Probes.set_current(_, current) returned _ and current == 0
+  }
+
   claim before Probes.set_current(_, current) {
     current == 0
       or after Probes.read(_) returned some(reading) {
