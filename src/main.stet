@@ -15,7 +15,8 @@ import ./simulation/rack { Rack }
 import ./survey { Survey }
 
 // There's no way around the functions whose claims state the safety rules.
-claim never uses Chamber.move_to except [survey.run]
+claim never uses Chamber.move_to except [chamber.change]
+claim never uses chamber.change except [survey.run]
 claim never uses Probes.set_current except [chamber.zero_currents, ramp.measure]
 claim never uses ramp.measure except [survey.run]
 
@@ -38,12 +39,14 @@ fn run(command: Command) -> u8 {
 fn read_experiment(file: cli.File) -> Experiment { experiment.parse(io.read(file.path())) }
 
 fn measure(wanted: Experiment) -> u8 {
-  // It prints the table of this experiment's survey, and nothing else.
+  // It prints the table of this experiment's survey and nothing else, and exits with 1 if a current
+  // wasn't confirmed to be zero.
   claim survey.run.calls.size <= 1
   claim if succeeds {
     last survey.run(given) returned results
       and given == wanted
       and io.printed() == report.results_table(wanted.samples, results).bytes
+      and result == if results.live_channels.is_empty() { 0 } else { 1 }
   }
 
   results = with Chamber = Cryostat(wanted.chamber) {

@@ -64,6 +64,22 @@ pub fn run(wanted: Experiment) -> Survey {
     }
   }
 
+  // It ends with no warning only if every current read zero, after the last time that any was set.
+  claim if result.live_channels.is_empty() {
+    every channel in 0..wanted.samples.size { last Probes.read_current(channel) returned some(0) }
+  }
+
+  claim if result.live_channels.is_empty() {
+    after Probes.set_current(_, _) returned _ {
+      every channel in 0..wanted.samples.size { Probes.read_current(channel) called }
+    }
+  }
+
+  // It blames only channels that didn't read zero.
+  claim every channel in result.live_channels {
+    not last Probes.read_current(channel) returned some(0)
+  }
+
   // A ramp starts only if the latest change was to its setting, and ended with the chamber stable.
   claim before ramp.measure(spec, job) {
     spec == wanted.chamber
