@@ -35,6 +35,11 @@ spec fn was_read(chamber: ChamberSpec, job: Job, current: Current, is_past_limit
   }
 }
 
+spec fn is_within_a_step(sample: Sample, carried: Amps, current: Amps) -> Bool {
+  current - carried <= sample.resolution_a
+    or (current - carried).units * 100 <= carried.units * sample.step_percent
+}
+
 spec fn times_read(current: Amps) -> Int {
   Probes.read.calls.count(call => call.result is some(some(reading)) and reading.current == current)
 }
@@ -69,6 +74,13 @@ pub fn measure(chamber: ChamberSpec, job: Job) -> Ramp {
   }
 
   claim last Probes.set_current(_, current) returned _ and current == 0
+
+  // Past what was suggested, it never jumps more than a step above what the sample has carried.
+  claim before Probes.set_current(_, current) {
+    current <= max(job.suggested, job.sample.resolution_a) or any carried: Current {
+      was_read(chamber, job, carried, false) and is_within_a_step(job.sample, carried, current)
+    }
+  }
 
   // Each end of the bracket comes from a reading that was in tolerance.
   claim result.bracket.low == 0 or was_read(chamber, job, result.bracket.low, false)
@@ -126,6 +138,10 @@ fn climb(chamber: ChamberSpec, job: Job) -> Ramp {
 
     invariant if bracket.high is some(high) { high <= sample.max_current_a }
     invariant bracket.low <= sample.max_current_a
+    invariant bracket.low == 0 or was_read(chamber, job, bracket.low, false)
+    invariant if bracket.high is some(high) {
+      high <= job.suggested or is_within_a_step(sample, bracket.low, high)
+    }
 
     Probes.set_current(job.channel, current)
     timeline.pause(sample.reading_s)

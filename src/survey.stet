@@ -109,6 +109,13 @@ pub fn run(wanted: Experiment) -> Survey {
   // A ramp keeps to the limits of the sample that's on its channel.
   claim before ramp.measure(_, job) { wanted.samples.get(job.channel) == job.sample }
 
+  // A ramp is only told to start from what its own sample carried at a setting at least as harsh.
+  claim before ramp.measure(_, job) {
+    job.suggested == 0 or any harsher: Setting {
+      plan.is_as_harsh(harsher, job.setting) and was_carried(job.channel, job.suggested, harsher)
+    }
+  }
+
   // Each setting that was asked for gets one point, with an outcome for each sample.
   claim plan.has_no_repeats(result.points.map(point => point.setting))
   claim every setting: Setting {
