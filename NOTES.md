@@ -1,23 +1,35 @@
 # Notes
 
 ## Open questions
+- **Does an unsafe voltage count if it comes and goes between two readings?** Here it doesn't, since
+  the voltage is read once, at the end of each step. A sample that a brief disturbance drives normal
+  has its reading discarded, and then gets that current again. A meter that held its peak could stop
+  the ramp instead.
 - **Is a sample measured again after a safety stop?** The spec stops "that sample's ramp". Here that
   ends its measurement at that setting, with no second try, and it gets a new ramp at the next one.
+  So the example's Nb3Sn strand is stopped six times. It could be left out of the rest of the run,
+  or of the settings that are at least as warm and as strong.
 - **May the order assume that a limit falls as temperature and field rise?** Here it does. The run
   starts at the warmest, strongest setting, so that every later ramp has a neighbor whose limit is
-  a safe place to start. From a cold chamber, that costs one extra trip to the far corner. A sample
-  that carried its maximum current is skipped at every milder setting, on the same assumption.
+  a safe place to start. From a cold chamber, that costs one extra trip to the far corner, which can
+  nearly double the travel time. Starting at the nearest corner would save it, but more ramps would
+  have to climb from `resolution_a`. A sample that carried its maximum current is skipped at every
+  milder setting, on the same assumption.
 - **Should a bracket allow for noise?** It doesn't. One reading decides each current, so noise, or a
   drift that stays within tolerance, can leave the real limit a little outside a narrow bracket.
-- **Does a low end of 0 have to be read?** Rule 4 has no exception, but no ramp reads a voltage at
+  Noise that's above the criterion can leave it far outside, with no warning: 1.1 µV against 1 µV
+  gives 5 to 6 A for a limit of 48 A. Repeated readings could confirm each end, or such a file could
+  be refused.
+- **Does a low end of 0 have to be read?** Here it doesn't, and no ramp reads a voltage at
   zero current. A sample that's past its limit at the smallest current that was tried gets a bracket
-  from 0, on the grounds that any sample carries that.
+  from 0, on the grounds that any sample carries that. A reading there would show only the noise.
 
 ## Rules that must always hold
 1. The chamber changes only when every sample's current is confirmed to be zero.
 2. A voltage above the safety limit stops that sample's ramp before any further step.
 3. Readings taken while the temperature was outside its tolerance never narrow a bracket.
 4. Each end of a bracket is a current that I can trust: it was really read, on that side of the limit.
+   The one exception is a low end of 0.
 5. My sample is never asked to carry more than its maximum current, and its supply is set to zero
    when its ramp ends.
 6. Every sample gets an answer at every setting that I asked for: a bracket, or the reason for none.
@@ -33,7 +45,9 @@
 - Currents are multiples of `resolution_a`, apart from `max_current_a` itself.
 - Zero means a reading of exactly zero. A meter that doesn't answer confirms nothing.
 - A current that isn't confirmed to be zero skips that setting for every sample. The run tries again
-  at the next one.
+  at the next one. The first setting needs this check even if the chamber starts there.
+- A simulated supply, cooler or magnet that's told to go where it's already going carries on as it
+  was. The simulated voltage is rounded up to 0.001 µV.
 - A voltage counts by its size, whatever its sign. One that equals the criterion or the safety limit
   isn't above it, and a condition at the edge of its tolerance is inside it.
 - A reading is out of tolerance if the temperature or the field was, at any moment since its current

@@ -37,7 +37,8 @@ The voltage was within the sample's criterion at `low_a`, unless that's 0, and a
 | `blocked` | The chamber couldn't go there, since a current wasn't confirmed to be zero |
 
 The exit code is 0 even if points were skipped. It's 1 if a current wasn't confirmed to be zero at
-the end, 2 for a mistake in the command or the file, and 3 if output was lost.
+the end, 2 for a mistake in the command or the file, and 3 if output was lost. A pipe that closes
+early, as with `| head`, ends it quietly with 141.
 
 ## The experiment's file
 It's JSON, with `temperatures_k`, `fields_t`, `chamber` and `samples`. Start from the example. A
@@ -75,14 +76,19 @@ These hold whatever the instruments answer. Those about results are for runs tha
 - It changes only when every sample's latest reading of its current is zero, and no supply has been
   set since. It's never sent outside its range, and the route has each reachable setting once.
 - A ramp starts only after the chamber was sent to its setting, and was then reported to have been
-  in tolerance for the past `stable_s`. After a drift, its next current waits for the same.
+  in tolerance for the past `stable_s`. After a drift, its supply is set to zero, and its next
+  current waits for the same.
 
 **The samples**
-- Every step of a ramp is read before the next. After a voltage that's above the safety limit or
-  missing, the only current that the ramp sets is zero. A sample gets at most one ramp at a setting,
-  and nothing but a ramp turns a supply on, so it gets no more current there.
+- Every step of a ramp is read before the next. After a reading that's above the safety limit or
+  missing, the ramp sets zero with no wait, and no other current. A sample gets at most one ramp at
+  a setting, and nothing but a ramp turns a supply on, so it gets no more current there.
 - A ramp sets and reads only its own sample, never asks for more than that sample's maximum, and
   ends by setting zero.
+- A ramp asks for no more than `resolution_a`, or what its sample carried at a setting that's at
+  least as warm and as strong, or one step above what it has carried at this one.
+- Once it has printed its results, `measure` exits with 0 if every current has read zero since the
+  last one was set, and otherwise with 1.
 
 **The results**
 - `measure` prints one row for each sample at each setting that was asked for. If the sample had a
@@ -104,11 +110,11 @@ they are.
 ## What's only tested
 - That `unstable`, `blocked` and `drifted` come only after the whole wait that the file allows.
 - The order of the settings and of the rows, the time that a change takes, and which currents a ramp
-  tries, including the neighbors' suggestions.
-- Reading the file, the counts of readings, the notes, the summary, the exit codes, and what `plan`
-  and `trace` print.
+  tries within the limits above, including that it uses its neighbors' suggestions at all.
+- Reading the file, the counts of readings, the notes, the summary, the other exit codes, and what
+  `plan` and `trace` print.
 - The simulation and its clock, and that the brackets hold the simulated samples' real limits, as
-  nearly as their noise allows.
+  nearly as their noise and the chamber's tolerance allow. Keep the criterion well above the noise.
 
 Whole runs are audited, with generated noise and faults and with their tasks in different orders
 (src/audit.tests). The audit works out each bracket and each reason again from the commands and
