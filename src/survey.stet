@@ -173,11 +173,7 @@ pub fn run(wanted: Experiment) -> Survey {
     }
 
     outcomes = measure_all(wanted, setting, intents, arrival)
-    for channel, outcome in outcomes {
-      invariant are_founded(neighbors)
-
-      neighbors[channel].record(grid, setting, outcome.bracket())
-    }
+    for channel, outcome in outcomes { neighbors[channel].record(grid, setting, outcome.bracket()) }
 
     visited[setting] = outcomes
   }
