@@ -3,7 +3,7 @@ import ./instruments { Chamber, Conditions }
 import ./simulation/cryostat { Cryostat }
 import ./simulation/models { ChamberModel, Disturbance, Period, SampleModel }
 import ./simulation/rack { Rack }
-import ./units { Amps, Microvolts, Seconds }
+import ./units { Amps, Kelvin, Microvolts, Seconds }
 
 data Seen { low: Current, high: Current?, ending: Ending, currents: List<Current> }
 
@@ -121,5 +121,109 @@ test "the safety limit itself is safe, with the leads either way round"
   with Probes = FixedProbe { voltage: voltage * each(1, -1) } {
     job = Job { channel: 0, sample: tape(), setting: at(50, 0), suggested: 66 }
     expect measure(small_chamber(), job).ending == ending
+  }
+}
+
+// Stands between a ramp and its sample, and keeps watch on the sample's real voltage. It reads that
+// from a twin on channel 1, which gets the same currents, and whose meters always answer.
+shared type Watch { limit: Microvolts, was_unsafe: Bool = false, is_over: Bool = false }
+
+Watch is Probes {
+  fn set_current(edit self, channel: Int, current: Current) {
+    @note(real_voltage())
+    expect current == 0 or not @was_unsafe
+    for each_channel in [channel, 1] { Probes.set_current(each_channel, current) }
+    @note(real_voltage())
+  }
+
+  forward read_current, read
+}
+
+fn real_voltage() -> Microvolts {
+  (Probes.read(1) else panic("the twin's meters always answer")).voltage
+}
+
+fn Watch.note(edit self, voltage: Microvolts) {
+  if voltage > @limit { @was_unsafe = true }
+}
+
+fn Watch.stop(edit self) { @is_over = true }
+
+// Times are in milliseconds, the clock's finest, so a ramp is short enough to watch at every one.
+type Tick = Int where 0 <= it < 24
+type FewTicks = Int where 0 <= it < 8
+
+data Spell { start: Tick, length: FewTicks }
+
+fn Spell.period(self) -> Period {
+  Period { from_s: Seconds.units(@start), until_s: Seconds.units(@start + @length + 1) }
+}
+
+// A strong one puts the tape above 10 µV from 73 A, and a quench makes it a resistor.
+table Warming | offset_k: Kelvin {
+  cooling     | -1
+  slight      | 1
+  strong      | 8
+  quench      | 60
+}
+
+data Trouble {
+  warmings: [(Spell, Warming)?; 3],
+  stuck: Spell?,
+  silent: Spell?,
+  discharge: Tick,
+  stable: FewTicks,
+  is_tolerant: Bool,
+}
+
+test "a ramp stops just when the real voltage was unsafe, at any moment" (trouble: Trouble) {
+  disturbances = trouble.warmings.filter_map(warming => warming.map(((spell, size)) => {
+    Disturbance { during: spell.period(), offset_k: size.offset_k }
+  }))
+
+  chamber = ChamberSpec {
+    ..small_chamber(),
+    tolerance_k: if trouble.is_tolerant { 8 } else { 0.1 },
+    stable_s: Seconds.units(trouble.stable),
+    settle_timeout_s: 0.004,
+    max_retries: 2,
+    simulated: ChamberModel { disturbances },
+  }
+
+  model = SampleModel {
+    ..tape_model,
+    discharge_s: Seconds.units(trouble.discharge),
+    stuck: [trouble.stuck].filter_map(spell => spell.map(one => one.period())),
+  }
+
+  silent = [trouble.silent].filter_map(spell => spell.map(one => one.period()))
+  sample = Sample {
+    ..tape("a", SampleModel { ..model, silent }),
+    safety_limit_uv: 10,
+    reading_s: 0.003,
+  }
+
+  job = Job { channel: 0, sample, setting: at(50, 0), suggested: 66 }
+  with Chamber = Cryostat(chamber) {
+    with Probes = Rack([sample, tape("twin", model)]) {
+      with Probes = Watch { limit: 10 } {
+        endings = timeline.together(2, task => {
+          if task == 0 {
+            ending = measure(chamber, job).ending
+            Probes.stop()
+            return some(ending)
+          }
+
+          while not Probes.is_over {
+            Probes.note(real_voltage())
+            timeline.pause(0.001)
+          }
+
+          none
+        })
+
+        expect endings[0] == :no_reading or (endings[0] == :safety_stop) == Probes.was_unsafe
+      }
+    }
   }
 }
