@@ -27,7 +27,7 @@ Witness is Chamber {
     seen
   }
 
-  forward move_to
+  forward move_to, conditions_between
 }
 
 pub fn Run.new(wanted: Experiment) -> Run {
@@ -163,6 +163,7 @@ fn expect_safe_commands(wanted: Experiment, entries: [Entry]) {
         limit = wanted.samples[channel].safety_limit_uv
         if not (-limit <= reading.voltage <= limit) { is_stopped[channel] = true }
       }
+      :read_peak(_, _) => {}
     }
   }
 }

@@ -8,6 +8,9 @@ pub port Chamber {
 
   // The time mustn't be before the latest move.
   conditions_since(time: Seconds) -> Conditions
+
+  // The same for a stretch that's over. Both of its ends count.
+  conditions_between(from: Seconds, until: Seconds) -> Conditions
 }
 
 // Each sample's own supply and meters. Its channel is its place in the experiment's list. A meter's
@@ -16,10 +19,13 @@ pub port Probes {
   set_current(channel: Int, current: Current)
   read_current(channel: Int) -> Amps?
   read(channel: Int) -> Reading?
+
+  // The largest voltage, without noise, at any moment since the current was set.
+  read_peak(channel: Int) -> Microvolts?
 }
 
-// The conditions are those of the whole time since the current was set.
-pub data Reading { current: Amps, voltage: Microvolts, conditions: Conditions }
+// The peak and the conditions are those of the whole time since the current was set.
+pub data Reading { current: Amps, voltage: Microvolts, peak: Microvolts, conditions: Conditions }
 
 // The extremes over a stretch of time, so that even a brief excursion shows.
 pub data Conditions { coldest: Kelvin, warmest: Kelvin, weakest: Tesla, strongest: Tesla }

@@ -3,7 +3,7 @@ import ./experiment { Experiment }
 import ./instruments { Chamber, Probes, Reading }
 import ./survey { Survey }
 import ./timeline
-import ./units { Amps, Current, Seconds, Setting }
+import ./units { Amps, Current, Microvolts, Seconds, Setting }
 
 pub data Entry { time: Seconds, event: Event }
 
@@ -13,6 +13,7 @@ pub type Event =
   | set_current(channel: Int, current: Current)
   | read_current(channel: Int, answer: Amps?)
   | read_voltage(channel: Int, answer: Reading?)
+  | read_peak(channel: Int, answer: Microvolts?)
 
 shared port Journal = Entries { add, all }
 
@@ -30,7 +31,7 @@ Tap is Chamber {
     Chamber.move_to(setting)
   }
 
-  forward conditions_since
+  forward conditions_since, conditions_between
 }
 
 Tap is Probes {
@@ -48,6 +49,12 @@ Tap is Probes {
   fn read(self, channel: Int) -> Reading? {
     answer = Probes.read(channel)
     Journal.add(:read_voltage(channel, answer))
+    answer
+  }
+
+  fn read_peak(self, channel: Int) -> Microvolts? {
+    answer = Probes.read_peak(channel)
+    Journal.add(:read_peak(channel, answer))
     answer
   }
 }

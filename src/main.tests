@@ -105,15 +105,15 @@ test "trace lists the commands and readings of the same run" with scenarios {
     outcome = run_command("trace in")
     lines = outcome.stdout.lines()
     expect lines[..6] == [
-      "time_s,event,sample,current_a,voltage_uv,coldest_k,warmest_k,weakest_t,strongest_t",
-      "0,set_current,tape,0,,,,,",
-      "0,set_current,wire,0,,,,,",
-      "0,read_current,tape,0,,,,,",
-      "0,read_current,wire,0,,,,,",
-      "0,move,,,,40,40,2,2",
+      "time_s,event,sample,current_a,voltage_uv,coldest_k,warmest_k,weakest_t,strongest_t,peak_uv",
+      "0,set_current,tape,0,,,,,,",
+      "0,set_current,wire,0,,,,,,",
+      "0,read_current,tape,0,,,,,,",
+      "0,read_current,wire,0,,,,,,",
+      "0,move,,,,40,40,2,2,",
     ]
-    expect lines.has("331,read_voltage,tape,1,0.001,40,40,2,2")
-    expect lines.has("331,read_voltage,wire,0.1,10000,40,40,2,2")
+    expect lines.has("331,read_voltage,tape,1,0.001,40,40,2,2,0.001")
+    expect lines.has("331,read_voltage,wire,0.1,10000,40,40,2,2,10000")
     expect outcome.exit_code == 0 and outcome.stderr == run_command("measure in").stderr
   })
 }

@@ -111,8 +111,10 @@ FixedProbe is Probes {
 
   fn read(self, _channel: Int) -> Reading? {
     conditions = Conditions { coldest: 50, warmest: 50, weakest: 0, strongest: 0 }
-    Reading { current: @current, voltage: @voltage, conditions }
+    Reading { current: @current, voltage: @voltage, peak: 0, conditions }
   }
+
+  fn read_peak(self, _channel: Int) -> Microvolts? { 0 }
 }
 
 test "the safety limit itself is safe, with the leads either way round"
@@ -136,7 +138,7 @@ Watch is Probes {
     @note(real_voltage())
   }
 
-  forward read_current, read
+  forward read_current, read, read_peak
 }
 
 fn real_voltage() -> Microvolts {

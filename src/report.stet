@@ -160,7 +160,7 @@ pub fn summary(results: Survey) -> Text {
 pub fn journal_table(samples: [Sample], entries: [Entry]) -> Text {
   header: List<Text> = [
     "time_s", "event", "sample", "current_a", "voltage_uv", "coldest_k", "warmest_k", "weakest_t",
-    "strongest_t",
+    "strongest_t", "peak_uv",
   ]
   var writer = table_with(header)
   for entry in entries {
@@ -195,6 +195,19 @@ fn event_cells(samples: [Sample], event: Event) -> List<Text> {
       plain(reading.conditions.warmest),
       plain(reading.conditions.weakest),
       plain(reading.conditions.strongest),
+      plain(reading.peak),
+    ]
+    :read_peak(channel, none) => ["read_peak", samples[channel].name]
+    :read_peak(channel, some(peak)) => [
+      "read_peak",
+      samples[channel].name,
+      "",
+      "",
+      "",
+      "",
+      "",
+      "",
+      plain(peak),
     ]
   }
 }

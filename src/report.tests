@@ -34,7 +34,8 @@ test "a trace leaves the cells of a missing answer empty" {
   entries = [
     Entry { time: 1.5, event: :read_current(1, none) },
     Entry { time: 2, event: :read_voltage(1, none) },
+    Entry { time: 3, event: :read_peak(1, none) },
   ]
   expect journal_table([tape("a"), tape("b")], entries).lines()[1..]
-    == ["1.5,read_current,b,,,,,,", "2,read_voltage,b,,,,,,"]
+    == ["1.5,read_current,b,,,,,,,", "2,read_voltage,b,,,,,,,", "3,read_peak,b,,,,,,,"]
 }

@@ -61,10 +61,14 @@ pub Cryostat is Chamber {
   }
 
   fn conditions_since(self, time: Seconds) -> Conditions {
-    now = timeline.now()
-    var conditions = @conditions_at(now)
-    for moment in @turning_points() + [time] {
-      if not (time <= moment < now) { continue }
+    @conditions_between(time, timeline.now())
+  }
+
+  fn conditions_between(self, from: Seconds, until: Seconds) -> Conditions {
+    var conditions = @conditions_at(until)
+    if from == until { return conditions }
+    for moment in @turning_points() + [from] {
+      if not (from <= moment < until) { continue }
       then = @conditions_at(moment)
       conditions = Conditions {
         coldest: min(conditions.coldest, then.coldest),

@@ -1,7 +1,7 @@
 // A simulated supply and meters for each sample. The samples feel whatever Chamber reports.
 import random
 import /src/experiment { Sample }
-import /src/instruments { Chamber, Probes, Reading }
+import /src/instruments { Chamber, Conditions, Probes, Reading }
 import /src/timeline
 import /src/units { Amps, Current, Microvolts, Seconds }
 import ./physics
@@ -51,6 +51,51 @@ fn Channel.current(self, now: Seconds) -> Amps {
     else panic("a part is smaller than the whole")
 }
 
+// A stretch of time, with both of its ends. The voltage in it is never above `ceiling`.
+data Stretch { from: Seconds, until: Seconds, ceiling: Microvolts, is_reached: Bool }
+
+// The ceiling is the voltage if the largest current, temperature and field all came at once. They
+// do, unless more than one of them changes.
+fn Channel.stretch(self, from: Seconds, until: Seconds, conditions: Conditions) -> Stretch {
+  // Between two commands, a current rises only by jumping to a level that it then keeps.
+  (first, last) = (@current(from), @current(until))
+  changes = [
+    first != last or @change_at(from) != @change_at(until),
+    conditions.coldest != conditions.warmest,
+    conditions.weakest != conditions.strongest,
+  ]
+
+  Stretch {
+    from,
+    until,
+    ceiling: physics.voltage(@sample, max(first, last), conditions.warmest, conditions.strongest),
+    is_reached: changes.count(does_change => does_change) <= 1,
+  }
+}
+
+// Of two with the same ceiling, the shorter comes first, or a level voltage would be searched at
+// every millisecond.
+fn is_searched_first(a: Stretch, b: Stretch) -> Bool {
+  (a.ceiling, b.until - b.from) > (b.ceiling, a.until - a.from)
+}
+
+// A current can fall while the sample warms, so the peak may be at any moment. This halves the
+// stretch whose ceiling is highest, until that's one that the voltage reaches. `conditions` are
+// those since the current was set.
+fn Channel.peak(self, now: Seconds, conditions: Conditions) -> Microvolts {
+  var highest = @stretch(@asked_at, now, conditions), others = Heap<Stretch>()
+  while not highest.is_reached {
+    middle = highest.from + (highest.until - highest.from).div(2, :down)
+    for (from, until) in [(highest.from, middle), (middle + 0.001, highest.until)] {
+      others.push(@stretch(from, until, Chamber.conditions_between(from, until)), is_searched_first)
+    }
+
+    highest = others.pop(is_searched_first) else panic("two were just added")
+  }
+
+  highest.ceiling
+}
+
 fn Channel.is_silent(self, now: Seconds) -> Bool {
   @sample.simulated.silent.any(period => period.covers(now))
 }
@@ -62,7 +107,12 @@ fn Channel.read(edit self, now: Seconds) -> Reading? {
   noise = @sample.simulated.noise_uv.units
   voltage = physics.voltage(@sample, current, present.warmest, present.strongest)
     + Microvolts.units(@noise.between(-noise, noise))
-  Reading { current, voltage, conditions: Chamber.conditions_since(@asked_at) }
+  conditions = Chamber.conditions_since(@asked_at)
+  Reading { current, voltage, peak: @peak(now, conditions), conditions }
+}
+
+fn Channel.read_peak(self, now: Seconds) -> Microvolts? {
+  if @is_silent(now) { none } else { @peak(now, Chamber.conditions_since(@asked_at)) }
 }
 
 pub shared type Rack { channels: List<Channel> }
@@ -84,4 +134,6 @@ pub Rack is Probes {
   }
 
   fn read(edit self, channel: Int) -> Reading? { @channels[channel].read(timeline.now()) }
+
+  fn read_peak(self, channel: Int) -> Microvolts? { @channels[channel].read_peak(timeline.now()) }
 }

@@ -1,15 +1,16 @@
-import /src/fixtures { disturbed, small_chamber, tape, tape_model }
-import /src/instruments { Conditions }
+import /src/fixtures { at, disturbed, small_chamber, tape, tape_model }
+import /src/experiment { ChamberSpec }
 import ./cryostat { Cryostat }
-import ./models { Period, SampleModel }
+import ./models { ChamberModel, Disturbance, Period, SampleModel }
+import /src/units { Kelvin, Tesla }
 
-test "a reading has the voltage now, and the conditions since the current was set" {
+test "a reading has the voltage now, and the peak and the conditions since the current was set" {
   with Chamber = Cryostat(disturbed(1, 2, 5)) {
     with Probes = Rack([tape("a"), tape("b")]) {
       Probes.set_current(1, 75)
       timeline.pause(3)
       conditions = Conditions { coldest: 50, warmest: 55, weakest: 0, strongest: 0 }
-      expect Probes.read(1) == Reading { current: 75, voltage: 1, conditions }
+      expect Probes.read(1) == Reading { current: 75, voltage: 1, peak: 6.137, conditions }
       expect Probes.read_current(0) == 0
     }
   }
@@ -87,12 +88,94 @@ test "the current is that of a supply that's followed second by second" (
   }
 }
 
-test "silent meters give no answer" {
+fn ticks(start: Tick, length: Tick) -> Period {
+  Period { from_s: Seconds.units(start * 3), until_s: Seconds.units(start * 3 + length + 1) }
+}
+
+// The current, the temperature and the field can all be changing at once.
+test "the peak is that of a meter that's read at every tick" (
+  commands: [Level?; 8],
+  bumps: [(Tick, Tick, i8)?; 3],
+  stuck: [(Tick, Tick)?; 2],
+  discharge: Tick,
+  target: (Level, Level),
+) {
+  disturbances = bumps.filter_map(bump => bump.map(((start, length, size)) => Disturbance {
+    during: ticks(start, length),
+    offset_k: Kelvin.units(Int(size) * 400),
+  }))
+
+  chamber = ChamberSpec {
+    ..small_chamber(),
+    start_field_t: 1,
+    temperature_k_per_min: 10_000,
+    field_t_per_min: 2000,
+    simulated: ChamberModel { overshoot_k: 2, recovery_s: 0.02, disturbances },
+  }
+
+  model = SampleModel {
+    ..tape_model,
+    stuck: stuck.filter_map(spell => spell.map(((start, length)) => ticks(start, length))),
+    discharge_s: Seconds.units(discharge * 5),
+  }
+
+  with Chamber = Cryostat(chamber) {
+    with Probes = Rack([tape("a", model)]) {
+      Chamber.move_to(at(Kelvin(49 + target.0), Tesla(target.1)))
+      var peak: Microvolts = 0
+      for tick in 0..60 {
+        if tick % 4 == 0 and commands.get(tick / 4) is some(some(level)) {
+          Probes.set_current(0, Amps(level * 45))
+          peak = 0
+        }
+
+        reading = Probes.read(0) else panic("it answers")
+        peak = max(peak, reading.voltage)
+        expect reading.peak == peak and Probes.read_peak(0) == peak
+        timeline.pause(0.001)
+      }
+    }
+  }
+}
+
+test "a peak is found in the middle of a long fall, without trying every tick" {
+  // The tape warms by 1 mK every second, and is a resistor from 100 K, with half of its 10 A left.
+  chamber = ChamberSpec { ..small_chamber(), temperature_k_per_min: 0.06 }
+  model = SampleModel { ..tape_model, critical_current_a: 1_000_000, discharge_s: 100_000 }
+  with Chamber = Cryostat(chamber) {
+    with Probes = Rack([tape("a", model)]) {
+      Chamber.move_to(at(200, 0))
+      Probes.set_current(0, 10)
+      Probes.set_current(0, 0)
+      timeline.pause(10_000)
+      expect Probes.read_peak(0) == 0.001  // It has been level so far.
+      timeline.pause(100_000)
+      expect Probes.read_peak(0) == 500_000
+      expect Chamber.conditions_between.calls.size < 200
+    }
+  }
+}
+
+test "silent meters give no answer, and keep their peak" {
   silent: List<Period> = [Period { from_s: 0, until_s: 1 }]
-  with Probes = Rack([tape("a", SampleModel { ..tape_model, silent })]) {
-    expect Probes.read(0) is none and Probes.read_current(0) is none
+  with Probes = Rack([tape("a", SampleModel { ..tape_model, silent, discharge_s: 1 })]) {
+    Probes.set_current(0, 75)
+    Probes.set_current(0, 0)
+    expect Probes.read(0) is none and Probes.read_current(0) is none and Probes.read_peak(0) is none
     timeline.pause(1)
-    expect Probes.read(0) is not none and Probes.read_current(0) == 0
+    expect Probes.read(0) is not none and Probes.read_current(0) == 0 and Probes.read_peak(0) == 1
+  }
+}
+
+test "a peak has no noise, and looking at it draws none" {
+  noisy = tape("a", SampleModel { ..tape_model, noise_uv: 0.5 })
+  with Probes = Rack([noisy, noisy]) {
+    for channel in 0..2 { Probes.set_current(channel, 75) }
+    for _ in 0..10 {
+      expect Probes.read_peak(0) == 1
+      reading = Probes.read(0)
+      expect reading?.peak == 1 and reading == Probes.read(1)
+    }
   }
 }
 
