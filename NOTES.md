@@ -1,10 +1,6 @@
 # Notes
 
 ## Open questions
-- **Does an unsafe voltage count if it comes and goes between two readings?** Here it doesn't, since
-  the voltage is read once, at the end of each step. A sample that a brief disturbance drives normal
-  has its reading discarded, and then gets that current again. A meter that held its peak could stop
-  the ramp instead.
 - **Is a sample measured again after a safety stop?** The spec stops "that sample's ramp". Here that
   ends its measurement at that setting, with no second try, and it gets a new ramp at the next one.
   So the example's Nb3Sn strand is stopped six times. It could be left out of the rest of the run,
@@ -26,8 +22,9 @@
 
 ## Rules that must always hold
 1. The chamber changes only when every sample's current is confirmed to be zero.
-2. A voltage above the safety limit stops that sample's ramp before any further step.
-3. Readings taken while the temperature was outside its tolerance never narrow a bracket.
+2. If my sample's voltage passes the safety limit at any moment of a ramp, however briefly, that
+   ramp gives it no further step.
+3. A reading that was out of tolerance never narrows a bracket, and nor does a peak.
 4. Each end of a bracket is a current that I can trust: it was really read, on that side of the limit.
    The one exception is a low end of 0.
 5. My sample is never asked to carry more than its maximum current, and its supply is set to zero
@@ -52,8 +49,16 @@
   isn't above it, and a condition at the edge of its tolerance is inside it.
 - A reading is out of tolerance if the temperature or the field was, at any moment since its current
   was set. The sample then waits at zero until the chamber is stable, and tries that current again.
-- An unsafe voltage stops the ramp even if its reading was out of tolerance. If it was in tolerance,
-  it also becomes the bracket's high end.
+- An unsafe reading stops the ramp even if it was out of tolerance, or unsafe only through noise. If
+  it was in tolerance, it also becomes the bracket's high end.
+- An unsafe peak gives `safety_stop`, ahead of `supply_fault` or `drifted`. The voltage at the end of
+  that step still narrows the bracket, if its reading was in tolerance and at the right current.
+- Every command to a supply clears its meter's peak, so a peak never stops a later ramp. A meter that
+  was silent still has its peak.
+- If the meters don't answer when a wait after a drift ends, the ramp ends with `no_reading`. That
+  look isn't counted in `readings` or `discarded`, and draws no noise.
+- A drift with no retries left ends the ramp at once, with no wait and so no look after one.
+- The simulation's moments are whole milliseconds.
 - Rows come by sample, then by rising temperature, then by rising field. A value that the grid
   repeats is measured once.
 - The file is refused for an unknown name, or for a number that's finer or larger than

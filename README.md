@@ -28,13 +28,20 @@ The voltage was within the sample's criterion at `low_a`, unless that's 0, and a
 | Reason | What happened |
 |-|-|
 | `above_max` | The sample carried its maximum current, here or at a warmer or stronger setting |
-| `safety_stop` | A voltage was above the safety limit, as it usually is in the normal state |
+| `safety_stop` | A reading or a peak was above the safety limit, as it usually is in the normal state |
 | `drifted` | The chamber left its tolerance during the ramp, and didn't come back for long enough |
 | `no_reading` | The sample's meters didn't answer |
 | `supply_fault` | Its supply didn't give the current that was set |
 | `out_of_range` | The chamber can't reach the setting |
 | `unstable` | The chamber didn't settle there in time |
 | `blocked` | The chamber couldn't go there, since a current wasn't confirmed to be zero |
+
+Each sample's meter holds its peak: the largest voltage, without noise, at any moment since its
+supply was last set. The peak is looked at with every reading, and when a wait after a drift ends,
+whether or not the chamber came back. One that's above the safety limit stops the ramp, and none
+narrows a bracket. **Nothing is looked at once a ramp has ended,** so an unsafe voltage goes
+unreported if it comes while the current is falling after that, or while a stuck supply keeps it on.
+In `trace`, the peak is in `peak_uv`, and the look after a wait is a `read_peak` row.
 
 The exit code is 0 even if points were skipped. It's 1 if a current wasn't confirmed to be zero at
 the end, 2 for a mistake in the command or the file, and 3 if output was lost. A pipe that closes

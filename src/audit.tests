@@ -10,7 +10,7 @@ import ./simulation/physics
 import ./simulation/rack { Rack }
 import ./survey { Outcome, Point, Survey }
 import ./timeline
-import ./units { Current, Seconds, Setting }
+import ./units { Current, Microvolts, Seconds, Setting }
 
 // The journal leaves out the looks at the chamber's conditions, so they're kept beside it, by the
 // start and the end of the time that each covers.
@@ -69,7 +69,8 @@ fn Run.audit_outcome(self, channel: Int, setting: Setting, outcome: Outcome) {
     :skipped(:blocked(_) | :out_of_range) => expect stay.is_empty()
     :skipped(:above_max(harsher)) => {
       expect harsher.temperature >= setting.temperature and harsher.field >= setting.field
-      expect @point_at(harsher).outcomes[channel] is :measured(ramp) and ramp.ending == :above_max
+      expect @point_at(harsher).outcomes[channel] is :measured(ramp)
+        and ramp.bracket.low == sample.max_current_a
       expect can_carry(sample, setting, sample.max_current_a)
     }
   }
@@ -158,12 +159,16 @@ fn expect_safe_commands(wanted: Experiment, entries: [Entry]) {
         is_confirmed_off[channel] = false
       }
       :read_current(channel, answer) => is_confirmed_off[channel] = answer == 0
-      :read_voltage(channel, none) => is_stopped[channel] = true
+      :read_voltage(channel, none) | :read_peak(channel, none) => is_stopped[channel] = true
       :read_voltage(channel, some(reading)) => {
         limit = wanted.samples[channel].safety_limit_uv
-        if not (-limit <= reading.voltage <= limit) { is_stopped[channel] = true }
+        if not (-limit <= reading.voltage <= limit) or reading.peak > limit {
+          is_stopped[channel] = true
+        }
       }
-      :read_peak(_, _) => {}
+      :read_peak(channel, some(peak)) => {
+        if peak > wanted.samples[channel].safety_limit_uv { is_stopped[channel] = true }
+      }
     }
   }
 }
@@ -177,8 +182,10 @@ fn stay_at(setting: Setting, entries: [Entry]) -> [Entry] {
   entries[start..start + 1 + length]
 }
 
-// A current that was set, and the meters' answer for it.
-data Step { current: Current, set_at: Seconds, answer: Reading?, read_at: Seconds }
+// A current that was set, the meters' answer for it, and the look that ended any wait after that.
+data Step { current: Current, set_at: Seconds, answer: Reading?, read_at: Seconds, look: PeakLook? }
+
+data PeakLook { time: Seconds, answer: Microvolts? }
 
 fn steps_of(channel: Int, stay: [Entry]) -> List<Step> {
   var steps = List<Step>(), unread: Current = 0, set_at: Seconds = 0
@@ -191,8 +198,14 @@ fn steps_of(channel: Int, stay: [Entry]) -> List<Step> {
       }
       :read_voltage(whose, answer) if whose == channel => {
         expect unread > 0
-        steps.push(Step { current: unread, set_at, answer, read_at: entry.time })
+        steps.push(Step { current: unread, set_at, answer, read_at: entry.time, look: none })
         unread = 0
+      }
+      :read_peak(whose, answer) if whose == channel => {
+        // Nothing has cleared the peak since the wait began.
+        edit step = steps[steps.size - 1]
+        expect step.look is none and unread == 0 and set_at == step.read_at
+        step.look = PeakLook { time: entry.time, answer }
       }
       else => {}
     }
@@ -234,20 +247,30 @@ fn expect_bracket_was_read(
 fn Step.trouble(self, chamber: ChamberSpec, sample: Sample, setting: Setting) -> Ending? {
   reading = @answer else return :no_reading
   if reading.voltage.abs() > sample.safety_limit_uv { return :safety_stop }
+  if reading.peak > sample.safety_limit_uv { return :safety_stop }
   if reading.current != @current { return :supply_fault }
   if is_held(chamber, setting, reading.conditions) { none } else { :drifted }
 }
 
-// A ramp only gets past trouble by trying a drifted current again, once the chamber is stable. It
-// only gives up for trouble, and for a drift only when its retries or its time have run out.
+fn PeakLook.trouble(self, sample: Sample) -> Ending? {
+  peak = @answer else return :no_reading
+  if peak > sample.safety_limit_uv { :safety_stop } else { none }
+}
+
+// A ramp only gets past trouble by trying a drifted current again, once the chamber is stable and
+// the peak has been seen to be safe. It only gives up for trouble, and for a drift only when its
+// retries or its time have run out.
 fn Run.expect_ending_had_cause(self, sample: Sample, setting: Setting, steps: [Step], ramp: Ramp) {
+  chamber = @wanted.chamber
   for at, step in steps {
-    trouble = step.trouble(@wanted.chamber, sample, setting)
+    var trouble = step.trouble(chamber, sample, setting), retry_at: Seconds? = none
     retries = steps[..at].count(earlier => earlier.current == step.current)
-    retry_at = if trouble == :drifted and retries < @wanted.chamber.max_retries {
-      @stable_after(step.read_at, setting)
-    } else {
-      none
+    expect (step.look is not none) == (trouble == :drifted and retries < chamber.max_retries)
+    if step.look is some(look) {
+      stable_at = @stable_after(step.read_at, setting)
+      deadline = step.read_at + chamber.stable_s + chamber.settle_timeout_s
+      expect look.time == (stable_at else deadline)
+      if look.trouble(sample) is some(worse) { trouble = worse } else { retry_at = stable_at }
     }
 
     if steps.get(at + 1) is some(next) {

@@ -142,6 +142,26 @@ test "each way of giving up on a point passes the audit" {
   run.audit()
 }
 
+test "each way that a peak can end a ramp passes the audit" {
+  // The spike makes the fragile sample a resistor for 1 ms: in a step, or just after a drift.
+  spike = (Spell { start: 14, length: 0 }, i8(127))
+  drift = (Spell { start: 13, length: 1 }, i8(-10))
+  fragile = Specimen { ..sound, amps: 255, critical_kelvin: 20 }
+  (ending, first, bump): (Str, Specimen, (Spell, i8)?) = each(
+    ("safety_stop", fragile, none),
+    ("safety_stop", fragile, drift),
+    ("no_reading", Specimen { ..fragile, silent: Spell { start: 15, length: 10 } }, drift),
+  )
+
+  bumps: [(Spell, i8)?; 4] = [spike, bump, none, none]
+  run = Run(Trial { first, others: [sound, none], bumps, is_wide: true }.experiment())
+  expect run.results.points.last()?.outcomes[0] is some(:measured(ramp))
+    and ramp.ending.name == ending
+    and ramp.bracket.high is none
+  expect run.entries.any(entry => entry.event is :read_peak(0, _)) == (bump is not none)
+  run.audit()
+}
+
 test "the rules hold when a negative voltage stops a ramp" {
   first = Specimen { ..sound, is_touchy: true, noise: :loud }
   wanted = Trial { first, others: [sound, none], bumps: [none; 4], is_wide: true }.experiment()

@@ -212,6 +212,26 @@ test "a peak that equals the safety limit is safe" with scenarios {
   ])
 }
 
+test "trace shows each reading's peak, and the look after a wait" with scenarios {
+  coarse = wire().replace(`"resolution_a": 5`, `"resolution_a": 20`)
+  with_experiment(at_20_k([("31.1", "31.9", "0.5"), ("32.5", "33", "25")], [coarse]), () => {
+    expect run_command("trace in").stdout.lines()[1..] == [
+      "0,set_current,wire,0,,,,,,",
+      "0,read_current,wire,0,,,,,,",
+      "0,move,,,,20,20,0,0,",
+      "30,set_current,wire,20,,,,,,",
+      "31,read_voltage,wire,20,0.001,20,20,0,0,0.001",
+      "31,set_current,wire,40,,,,,,",
+      "32,read_voltage,wire,40,0.001,20,20.5,0,0,0.001",
+      "32,set_current,wire,0,,,,,,",
+      "63,read_peak,wire,,,,,,,3000000",
+      "63,set_current,wire,0,,,,,,",
+      "63,set_current,wire,0,,,,,,",
+      "63,read_current,wire,0,,,,,,",
+    ]
+  })
+}
+
 // Each mistake replaces one part of the small experiment.
 table Mistake      | part: Str           | replacement: Str      | message: Str {
   empty_grid       | "[0, 2]"            | "[]"                  | `"fields_t": can't be empty`

@@ -159,7 +159,7 @@ fn climb(chamber: ChamberSpec, job: Job) -> Ramp {
     }
 
     // An unsafe voltage counts whether or not the reading was good enough to narrow the bracket.
-    if voltage > sample.safety_limit_uv {
+    if max(voltage, reading.peak.abs()) > sample.safety_limit_uv {
       return Ramp { bracket, ending: :safety_stop, readings, discarded }
     }
 
@@ -170,7 +170,19 @@ fn climb(chamber: ChamberSpec, job: Job) -> Ramp {
     if not is_in_tolerance {
       // Warming lowers the limit, so the sample waits with no current.
       Probes.set_current(job.channel, 0)
-      if retries == chamber.max_retries or not settle(chamber, job.setting) {
+      if retries == chamber.max_retries {
+        return Ramp { bracket, ending: :drifted, readings, discarded }
+      }
+
+      // The current takes a while to fall, and setting another would clear the peak.
+      is_stable = settle(chamber, job.setting)
+      peak = Probes.read_peak(job.channel)
+        else return Ramp { bracket, ending: :no_reading, readings, discarded }
+      if peak.abs() > sample.safety_limit_uv {
+        return Ramp { bracket, ending: :safety_stop, readings, discarded }
+      }
+
+      if not is_stable {
         return Ramp { bracket, ending: :drifted, readings, discarded }
       }
 

@@ -101,8 +101,30 @@ test "a reading at the wrong current ends the ramp, and narrows nothing" {
     == Seen { low: 60, high: none, ending: :supply_fault, currents: [60, 66, 0] }
 }
 
-// A sample that shows this voltage at any current.
-type FixedProbe { voltage: Microvolts, current: Current = 0 }
+test "an unsafe peak is reported ahead of the wrong current" {
+  expect ramp_from_60(
+    tape("a", SampleModel { ..tape_model, stuck: fault }),
+    disturbed(1.2, 1.4, 60),
+  ) == Seen { low: 60, high: none, ending: :safety_stop, currents: [60, 66, 0] }
+}
+
+test "a ramp that's out of retries has ended, so it doesn't wait or look again" {
+  // The warming at 1.5 s is unsafe, since 45 A is still flowing.
+  disturbances =
+    disturbed(0.4, 0.6, 1).simulated.disturbances + disturbed(1.5, 2, 60).simulated.disturbances
+  chamber = ChamberSpec {
+    ..small_chamber(),
+    max_retries: 0,
+    simulated: ChamberModel { disturbances },
+  }
+
+  expect ramp_from_60(tape(), chamber)
+    == Seen { low: 0, high: none, ending: :drifted, currents: [60, 0, 0] }
+  expect timeline.now() == 1 and Probes.read_peak never called
+}
+
+// A sample that shows this voltage and this peak at any current.
+type FixedProbe { voltage: Microvolts, peak: Microvolts, current: Current = 0 }
 
 FixedProbe is Probes {
   fn set_current(edit self, _channel: Int, current: Current) { @current = current }
@@ -111,16 +133,18 @@ FixedProbe is Probes {
 
   fn read(self, _channel: Int) -> Reading? {
     conditions = Conditions { coldest: 50, warmest: 50, weakest: 0, strongest: 0 }
-    Reading { current: @current, voltage: @voltage, peak: 0, conditions }
+    Reading { current: @current, voltage: @voltage, peak: @peak, conditions }
   }
 
-  fn read_peak(self, _channel: Int) -> Microvolts? { 0 }
+  fn read_peak(self, _channel: Int) -> Microvolts? { @peak }
 }
 
 test "the safety limit itself is safe, with the leads either way round"
     with Chamber = Cryostat(small_chamber()) {
   (voltage, ending): (Microvolts, Ending) = each((100, :resolved), (100.001, :safety_stop))
-  with Probes = FixedProbe { voltage: voltage * each(1, -1) } {
+  shown = voltage * each(1, -1)
+  probe = each(FixedProbe { voltage: shown, peak: 0 }, FixedProbe { voltage: 2, peak: shown })
+  with Probes = take probe {
     job = Job { channel: 0, sample: tape(), setting: at(50, 0), suggested: 66 }
     expect measure(small_chamber(), job).ending == ending
   }

@@ -54,6 +54,14 @@ test "a safety stop ends one sample's ramp, at one setting" {
   expect simulated_run(two_fields([touchy, half])).lines() == ["78 37", "safety_stop 24"]
 }
 
+test "a peak stops only its own sample, in whatever order the tasks run" {
+  // At 215.5 s each sample has 6 A, and only the first is a resistor at 90 K.
+  fragile = tape("fragile", SampleModel { ..tape_model, critical_temperature_k: 80 })
+  sturdy = tape("sturdy", SampleModel { ..tape_model, critical_temperature_k: 1000 })
+  wanted = two_fields([fragile, sturdy], disturbed(215.5, 215.501, 40))
+  expect simulate(only: [], () => simulated_run(wanted)).lines() == ["60 99", "safety_stop 72"]
+}
+
 test "a setting that's out of range is skipped without a change" {
   survey = simulated_run(two_fields([tape()], ChamberSpec { ..small_chamber(), max_field_t: 2 }))
   expect survey.lines() == ["75", "out_of_range"] and survey.changes == 1
