@@ -87,9 +87,11 @@ These hold whatever the instruments answer. Those about results are for runs tha
   current waits for the same.
 
 **The samples**
-- Every step of a ramp is read before the next. After a reading that's above the safety limit or
-  missing, the ramp sets zero with no wait, and no other current. A sample gets at most one ramp at
-  a setting, and nothing but a ramp turns a supply on, so it gets no more current there.
+- Every step of a ramp is read before the next, and after any wait, the ramp looks at the peak before
+  it sets its supply. After a reading or a peak that's above the safety limit or missing, the ramp
+  sets zero with no wait, and no other current. A sample gets at most one ramp at a setting, and
+  nothing but a ramp turns a supply on, so it gets no more current there. That a meter's peak really
+  is the largest voltage is only tested.
 - A ramp sets and reads only its own sample, never asks for more than that sample's maximum, and
   ends by setting zero.
 - A ramp asks for no more than `resolution_a`, or what its sample carried at a setting that's at
@@ -101,9 +103,10 @@ These hold whatever the instruments answer. Those about results are for runs tha
 - `measure` prints one row for each sample at each setting that was asked for. If the sample had a
   ramp there, the row has that ramp's bracket and reason, and otherwise it has a reason for the skip.
 - Each end of a bracket, other than a low end of 0, is a current that was read on that side of the
-  criterion, with the temperature and the field reported to be in tolerance.
-- A row with no reason is as narrow as was asked for, and a ramp that read an unsafe voltage says
-  `safety_stop`.
+  criterion, with the temperature and the field reported to be in tolerance. The voltage that was
+  read decides the side, and never the peak.
+- A row with no reason is as narrow as was asked for. A ramp that saw an unsafe voltage or peak says
+  `safety_stop`, and one whose meters didn't answer after a wait says `no_reading`.
 - A reason is given only if what it names did happen, so one sample's safety stop is never the
   reason in another's row. `drifted` needs a reading that was out of tolerance, and then a wait that
   failed or that one current's retries to be used up. A skip for `above_max` needs that sample to
@@ -123,6 +126,7 @@ they are.
 - The simulation and its clock, and that the brackets hold the simulated samples' real limits, as
   nearly as their noise and the chamber's tolerance allow. Keep the criterion well above the noise.
 
+A meter's peak is compared with a reading at every millisecond, and so is a ramp's decision to stop.
 Whole runs are audited, with generated noise and faults and with their tasks in different orders
 (src/audit.tests). The audit works out each bracket and each reason again from the commands and
 readings, and checks the length of each wait. A script checks 12 samples at 10,000 settings, which

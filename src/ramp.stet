@@ -4,7 +4,7 @@ import ./chamber { settle }
 import ./experiment { ChamberSpec, Sample }
 import ./instruments { Probes, Reading, is_held }
 import ./timeline
-import ./units { Amps, Current, Setting }
+import ./units { Amps, Current, Microvolts, Setting }
 
 // Why a ramp ended.
 pub type Ending =
@@ -21,8 +21,20 @@ pub data Ramp { bracket: Bracket, ending: Ending, readings: Int, discarded: Int 
 pub data Job { channel: Int, sample: Sample, setting: Setting, suggested: Current }
 
 // These are worded from the spec, and share nothing with the code that they judge.
+spec fn is_safe_voltage(voltage: Microvolts, sample: Sample) -> Bool {
+  -sample.safety_limit_uv <= voltage <= sample.safety_limit_uv
+}
+
 spec fn is_safe(reading: Reading, sample: Sample) -> Bool {
-  -sample.safety_limit_uv <= reading.voltage <= sample.safety_limit_uv
+  is_safe_voltage(reading.voltage, sample) and is_safe_voltage(reading.peak, sample)
+}
+
+// The meters have always answered, and no voltage or peak has been unsafe.
+spec fn all_was_safe(sample: Sample) -> Bool {
+  every Probes.read(_) returned answer { answer is some(reading) and is_safe(reading, sample) }
+    and every Probes.read_peak(_) returned answer {
+      answer is some(peak) and is_safe_voltage(peak, sample)
+    }
 }
 
 // This current was read on this side of the criterion, while the chamber held the setting.
@@ -46,17 +58,16 @@ spec fn times_read(current: Amps) -> Int {
 
 pub fn measure(chamber: ChamberSpec, job: Job) -> Ramp {
   // After a voltage that's unsafe or unknown, the only current that's set is zero.
-  claim before Probes.set_current(_, current) {
-    current == 0
-      or every Probes.read(_) returned answer {
-        answer is some(reading) and is_safe(reading, job.sample)
-      }
-  }
+  claim before Probes.set_current(_, current) { current == 0 or all_was_safe(job.sample) }
 
   // Nor is there any wait then, so the current isn't left on.
-  claim before timeline.pause(_) {
-    every Probes.read(_) returned answer {
-      answer is some(reading) and is_safe(reading, job.sample)
+  claim before timeline.pause(_) { all_was_safe(job.sample) }
+
+  // No moment goes unwatched. Setting a supply clears its peak, so after any wait, the peak is
+  // looked at before anything is set, even zero.
+  claim before Probes.set_current(_, _) {
+    after timeline.pause(_) returned _ {
+      Probes.read(job.channel) called or Probes.read_peak(job.channel) called
     }
   }
 
@@ -89,10 +100,18 @@ pub fn measure(chamber: ChamberSpec, job: Job) -> Ramp {
   // Its ending is the one that `climb` gave, and no other sample's reading can have caused it.
   claim last climb(chamber, job) returned ramp and result == ramp
   claim before Probes.read(channel) { channel == job.channel }
+  claim before Probes.read_peak(channel) { channel == job.channel }
 
   // An unsafe voltage is always reported.
   claim every Probes.read(_) returned answer {
     answer is not some(reading) or is_safe(reading, job.sample) or result.ending is :safety_stop
+  }
+
+  claim every Probes.read_peak(_) returned answer {
+    match answer {
+      some(peak) => is_safe_voltage(peak, job.sample) or result.ending is :safety_stop
+      none => result.ending is :no_reading
+    }
   }
 
   // After a drift, the supply is set to zero, and stays so until the chamber is stable again.
@@ -119,11 +138,13 @@ fn climb(chamber: ChamberSpec, job: Job) -> Ramp {
     :resolved =>
       result.bracket.high is some(high) and high - result.bracket.low <= job.sample.resolution_a
     :above_max => result.bracket.high is none and result.bracket.low == job.sample.max_current_a
-    :safety_stop => last Probes.read(_) returned some(reading) and not is_safe(reading, job.sample)
+    :safety_stop => (last Probes.read(_) returned some(reading)
+        and not is_safe(reading, job.sample))
+      or (last Probes.read_peak(_) returned some(peak) and not is_safe_voltage(peak, job.sample))
     :drifted => last Probes.read(_) returned some(reading)
       and not is_held(chamber, job.setting, reading.conditions)
       and (settle returned false or times_read(reading.current) > chamber.max_retries)
-    :no_reading => last Probes.read(_) returned none
+    :no_reading => last Probes.read(_) returned none or last Probes.read_peak(_) returned none
     :supply_fault => last Probes.read(_) returned some(reading)
       and last Probes.set_current(_, asked) returned _
       and reading.current != asked
