@@ -252,6 +252,26 @@ test "a mistake in the file is refused, and named" with scenarios {
   })
 }
 
+test "noise that's more than half of the criterion is refused, and its sample named"
+    with scenarios {
+  loud = wire("loud", ", \"noise_uv\": {each("1.1", "0.501")}, \"seed\": 1")
+    .replace(`"resolution_a": 5`, `"resolution_a": 1`)
+  (samples, place): (List<Text>, Int) = each(([loud], 0), ([wire(), loud], 1))
+  command = each("measure", "plan", "trace")
+  with_experiment(at_20_k([], samples), () => {
+    expect run_command("{command} in") == CommandResult {
+      exit_code: 2,
+      stderr: "icmap: samples[{place}] (loud): noise_uv can't be more than half of criterion_uv\n",
+    }
+  })
+}
+
+test "noise of exactly half the criterion is accepted" with scenarios {
+  noisy = wire("wire", `, "n_value": 60, "noise_uv": 0.5`)
+    .replace(`"critical_current_a": 100`, `"critical_current_a": 96`)
+  expect_rows(at_20_k([], [noisy]), ["wire,20,0,bracketed,70,75,15,0,,"])
+}
+
 test "a missing file is refused" with scenarios {
   with_experiment(small, () => {
     expect run_command("plan x")
