@@ -58,4 +58,13 @@ pub type ReadingTime = Wait where it > 0
 pub type Percent = Int where 1 <= it <= 100
 
 // A misspelled name is refused, since it might be that of a safety limit.
-pub fn parse(source: [u8]) -> Experiment { json.decode_strict<Experiment>(source) }
+pub fn parse(source: [u8]) -> Experiment {
+  // Noise alone never takes a reading more than halfway to the criterion.
+  claim if succeeds {
+    every sample in result.samples {
+      sample.simulated.noise_uv <= sample.criterion_uv - sample.simulated.noise_uv
+    }
+  }
+
+  json.decode_strict<Experiment>(source)
+}

@@ -1,8 +1,10 @@
+import json
 import ./experiment { ChamberSpec, Sample }
 import ./fixtures { at, disturbed, small_chamber, tape, tape_model }
 import ./simulation/cryostat { Cryostat }
 import ./simulation/models { ChamberModel, Period, SampleModel }
 import ./simulation/rack { Rack }
+import ./units { Microvolts }
 
 fn simulated_run(wanted: Experiment) -> Survey {
   with Chamber = Cryostat(wanted.chamber) {
@@ -39,6 +41,28 @@ test "each sample gets its own bracket, in whatever order the tasks run" {
 test "a bracket holds the limit however small the criterion is" {
   expect simulated_run(two_fields([Sample { ..tape(), criterion_uv: 0.001 }])).lines()
     == ["75", "48"]
+}
+
+// The margins are those in README.md, and don't grow with the noise.
+test "any file that's accepted has its real limits in its brackets, or nearly" (
+  criterion_nv: u16,
+  noise_nv: u16,
+  seed: Int,
+) {
+  model = SampleModel { ..tape_model, noise_uv: Microvolts.units(noise_nv), seed }
+  criterion_uv = Microvolts.units(Int(criterion_nv) + 1)
+  noisy = Sample { ..tape("noisy", model), criterion_uv, resolution_a: 0.1 }
+  wanted = experiment.parse(json.encode(two_fields([half, noisy]))) catch _ {
+    expect model.noise_uv * 2 > criterion_uv
+    return
+  }
+
+  for at, point in simulated_run(wanted).points {
+    real = [75.0, 48.0][at]
+    expect point.outcomes[1] is :measured(ramp)
+      and ramp.bracket.high is some(high)
+      and F64(ramp.bracket.low) * (1.0 - 0.0161) <= real <= F64(high) * (1.0 + 0.0282)
+  }
 }
 
 test "the samples are ramped at the same time" {
