@@ -11,11 +11,6 @@
   nearly double the travel time. Starting at the nearest corner would save it, but more ramps would
   have to climb from `resolution_a`. A sample that carried its maximum current is skipped at every
   milder setting, on the same assumption.
-- **Should a bracket allow for noise?** It doesn't. One reading decides each current, so noise, or a
-  drift that stays within tolerance, can leave the real limit a little outside a narrow bracket.
-  Noise that's above the criterion can leave it far outside, with no warning: 1.1 µV against 1 µV
-  gives 5 to 6 A for a limit of 48 A. Repeated readings could confirm each end, or such a file could
-  be refused.
 - **Does a low end of 0 have to be read?** Here it doesn't, and no ramp reads a voltage at
   zero current. A sample that's past its limit at the smallest current that was tried gets a bracket
   from 0, on the grounds that any sample carries that. A reading there would show only the noise.
@@ -40,6 +35,7 @@
 - A ramp starts one step below the most that its sample carried at a warmer or stronger setting, or
   at `resolution_a` if there's none. It climbs until it passes the limit, and then halves the bracket.
 - Currents are multiples of `resolution_a`, apart from `max_current_a` itself.
+- One reading decides each current, and a bracket isn't widened for noise.
 - Zero means a reading of exactly zero. A meter that doesn't answer confirms nothing.
 - A current that isn't confirmed to be zero skips that setting for every sample. The run tries again
   at the next one. The first setting needs this check even if the chamber starts there.
@@ -63,4 +59,5 @@
   repeats is measured once.
 - The file is refused for an unknown name, or for a number that's finer or larger than
   src/units.stet and src/simulation/models.stet allow, such as a temperature finer than 1 mK.
+- If several samples have too much noise, the message names the first.
 - Ctrl-C ends a run with no results. The equipment is simulated, so nothing is left on.

@@ -70,11 +70,16 @@ name ends in its unit, and is required unless a default is shown here.
 | `step_percent` = 10, `reading_s` = 1 | The largest rise in a ramp, unless `resolution_a` is larger, and how long a reading takes. Lower the first if a steep sample has safety stops |
 | `simulated`: `critical_current_a`, `critical_temperature_k`, `upper_field_t` | Ic0, Tc and B0, where the limit is Ic0 · s · (1 − B / (B0 · s))², and s = 1 − (T / Tc)² |
 | `simulated`: `n_value` = 25, `normal_ohms` = 0.1 | The voltage is the criterion times (I / Ic)^n, up to that of this resistance |
-| `simulated`: `noise_uv` = 0, `seed` = 0 | The most that a voltage is off by, and the seed of that noise |
+| `simulated`: `noise_uv` = 0, `seed` = 0 | The most that a voltage is off by, which can be up to half of `criterion_uv`, and the seed of that noise |
 | `simulated`: `discharge_s` = 2 | How long its current takes to fall to zero |
 | `simulated`: `stuck` = [], `silent` = [] | Periods in which its supply puts off its commands, or its meters don't answer |
 
 A period is written `{"from_s": 100, "until_s": 160}`, in seconds since the run began.
+
+A file is refused if any sample's `noise_uv` is more than half of its `criterion_uv`, so 0.5 against 1
+runs and 0.501 doesn't. With that much noise and the default `n_value`, the real limit can still be
+about 1.6% below `low_a`, or 2.8% above `high_a`. A smaller `n_value` widens that, and so does a
+drift that stays within tolerance.
 
 ## What's proved
 These hold whatever the instruments answer. Those about results are for runs that finish.
@@ -112,19 +117,24 @@ These hold whatever the instruments answer. Those about results are for runs tha
   failed or that one current's retries to be used up. A skip for `above_max` needs that sample to
   have carried its maximum at a setting that's at least as warm and as strong.
 
+**The file**
+- Its reader accepts it only if each sample's `noise_uv` is at most half of its `criterion_uv`. That
+  all three commands then stop, with the right message, is only tested.
+
 The proofs stop at the instruments and the clock, whose answers they take as given. They don't say
 that a wait lasts its full time before it fails, or that a run finishes. They begin with the
-experiment as it was read, and they take the writing of a number as text, and Stet's CSV writer, as
+experiment as it was decoded, and they take the writing of a number as text, and Stet's CSV writer, as
 they are.
 
 ## What's only tested
 - That `unstable`, `blocked` and `drifted` come only after the whole wait that the file allows.
 - The order of the settings and of the rows, the time that a change takes, and which currents a ramp
   tries within the limits above, including that it uses its neighbors' suggestions at all.
-- Reading the file, the counts of readings, the notes, the summary, the other exit codes, and what
-  `plan` and `trace` print.
+- Reading the file, including that noise within the limit is accepted.
+- The counts of readings, the notes, the summary, the other exit codes, and what `plan` and `trace`
+  print.
 - The simulation and its clock, and that the brackets hold the simulated samples' real limits, as
-  nearly as their noise and the chamber's tolerance allow. Keep the criterion well above the noise.
+  nearly as their noise and the chamber's tolerance allow.
 
 A meter's peak is compared with a reading at every millisecond, and so is a ramp's decision to stop.
 Whole runs are audited, with generated noise and faults and with their tasks in different orders

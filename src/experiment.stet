@@ -57,6 +57,9 @@ pub type Retries = Int where it >= 0
 pub type ReadingTime = Wait where it > 0
 pub type Percent = Int where 1 <= it <= 100
 
+// With this much noise, a bracket could be far from the limit and still look good.
+pub data LoudNoise { channel: Int, name: Text }
+
 // A misspelled name is refused, since it might be that of a safety limit.
 pub fn parse(source: [u8]) -> Experiment {
   // Noise alone never takes a reading more than halfway to the criterion.
@@ -66,5 +69,12 @@ pub fn parse(source: [u8]) -> Experiment {
     }
   }
 
-  json.decode_strict<Experiment>(source)
+  wanted = json.decode_strict<Experiment>(source)
+  for channel, sample in wanted.samples {
+    if sample.simulated.noise_uv * 2 > sample.criterion_uv {
+      fail LoudNoise { channel, name: sample.name }
+    }
+  }
+
+  wanted
 }

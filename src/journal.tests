@@ -9,7 +9,7 @@ import ./units { Kelvin, Microvolts }
 data Spell { start: u8, length: u8 }
 
 // The criterion is 1 µV and a touchy sample's safety limit is 2 µV, so the loudest noise can pass
-// either one, with either sign.
+// either one, with either sign. A file can't ask for that much, but a ramp has to be safe with any.
 table Noise | size: Microvolts {
   quiet     | 0
   faint     | 0.3

@@ -93,6 +93,10 @@ fn main() -> u8 {
       LostOutput(lost) => io.report(3, "icmap: output was lost: {lost.cause}")
       io.Error(problem) => io.report(2, "icmap: {problem}")
       json.Error(problem) => io.report(2, "icmap: {problem}")
+      experiment.LoudNoise(loud) => io.report(
+        2,
+        "icmap: samples[{loud.channel}] ({loud.name}): noise_uv can't be more than half of criterion_uv",
+      )
     }
   }
 }

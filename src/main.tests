@@ -272,6 +272,16 @@ test "noise of exactly half the criterion is accepted" with scenarios {
   expect_rows(at_20_k([], [noisy]), ["wire,20,0,bracketed,70,75,15,0,,"])
 }
 
+test "noise that's accepted can still make a reading negative, or unsafe" with scenarios {
+  // At 75 A the real voltage is 1 µV, which is safe.
+  touchy = wire("wire", `, "noise_uv": 0.5, "seed": 1`)
+    .replace(`"safety_limit_uv": 100`, `"safety_limit_uv": 1.001`)
+  with_experiment(at_20_k([], [touchy]), () => {
+    expect run_command("trace in").stdout.contains(",-0.")
+    expect run_command("measure in").stdout.lines()[1] == "wire,20,0,bracketed,70,75,15,0,{stopped}"
+  })
+}
+
 test "a missing file is refused" with scenarios {
   with_experiment(small, () => {
     expect run_command("plan x")
