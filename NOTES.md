@@ -1,19 +1,7 @@
 # Notes
 
 ## Open questions
-- **Is a sample measured again after a safety stop?** The spec stops "that sample's ramp". Here that
-  ends its measurement at that setting, with no second try, and it gets a new ramp at the next one.
-  So the example's Nb3Sn strand is stopped six times. It could be left out of the rest of the run,
-  or of the settings that are at least as warm and as strong.
-- **May the order assume that a limit falls as temperature and field rise?** Here it does. The run
-  starts at the warmest, strongest setting, so that every later ramp has a neighbor whose limit is
-  a safe place to start. From a cold chamber, that costs one extra trip to the far corner, which can
-  nearly double the travel time. Starting at the nearest corner would save it, but more ramps would
-  have to climb from `resolution_a`. A sample that carried its maximum current is skipped at every
-  milder setting, on the same assumption.
-- **Does a low end of 0 have to be read?** Here it doesn't, and no ramp reads a voltage at
-  zero current. A sample that's past its limit at the smallest current that was tried gets a bracket
-  from 0, on the grounds that any sample carries that. A reading there would show only the noise.
+None.
 
 ## Rules that must always hold
 1. The chamber changes only when every sample's current is confirmed to be zero.
@@ -28,6 +16,13 @@
 7. One sample's safety stop doesn't stop another's ramp.
 
 ## Other rules
+- A safety stop ends a sample's measurement at that setting, with no second try. The sample gets a
+  new ramp at the next one.
+- The route starts at the warmest, strongest corner, wherever the chamber is. It assumes that limits
+  fall as temperature and field rise, and so a sample that carried its maximum current is skipped at
+  every milder setting.
+- A low end of 0 isn't read. No ramp takes a reading at zero current, and a sample that's past its
+  limit at the smallest current that was tried gets a bracket from 0.
 - The route snakes through the grid. It sweeps the field at each temperature, unless sweeping the
   temperature at each field takes less travel time.
 - The chamber isn't taken to a setting that no sample needs, so `plan` may list more changes than a
