@@ -1,7 +1,12 @@
 # Notes
 
 ## Open questions
-None.
+1. A step stops at a point's earlier `high_a` "until the sample has carried that current". Where? It's
+   taken to mean in this ramp, which is the safer reading. If carrying it at a warmer or stronger
+   setting were enough, a sample that has improved would save a few steps.
+2. Should a safety stop outlive a row that's left out? As asked, such a row isn't printed. So if I
+   take a sample or a setting out of the experiment, resume, put it back and resume the new table, its
+   safety stops are forgotten.
 
 ## Rules that must always hold
 1. The chamber changes only when every sample's current is confirmed to be zero.
@@ -9,11 +14,14 @@ None.
    ramp gives it no further step.
 3. A reading that was out of tolerance never narrows a bracket, and nor does a peak.
 4. Each end of a bracket is a current that I can trust: it was really read, on that side of the limit.
-   The one exception is a low end of 0.
+   The one exception is a low end of 0. An earlier table is taken at its word.
 5. My sample is never asked to carry more than its maximum current, and its supply is set to zero
    when its ramp ends.
 6. Every sample gets an answer at every setting that I asked for: a bracket, or the reason for none.
 7. One sample's safety stop doesn't stop another's ramp.
+8. My sample never gets current at a setting where the earlier results show its safety stop.
+9. Both ends of a bracket come from one ramp.
+10. Resuming a finished map changes no row and never moves the chamber.
 
 ## Other rules
 - A safety stop ends a sample's measurement at that setting, with no second try. The sample gets a
@@ -56,3 +64,29 @@ None.
   src/units.stet and src/simulation/models.stet allow, such as a temperature finer than 1 mK.
 - If several samples have too much noise, the message names the first.
 - Ctrl-C ends a run with no results. The equipment is simulated, so nothing is left on.
+
+## Other rules, with `--resume`
+- Rows match by sample name, and by the values of temperature and field. They may come in any order.
+  One whose sample or setting isn't in the experiment is left out, and counts for nothing. One at a
+  setting that's in the experiment, but out of the chamber's range, counts like any other.
+- An earlier row is finished if its reason is `safety_stop`, if its ends are at most today's
+  `resolution_a` apart, or if its reason is `above_max` and an earlier `low_a` of that sample, there
+  or at a setting at least as warm and as strong, is at least today's `max_current_a`. It's printed
+  as it was, with numbers in their usual form, and its sample gets no current there.
+- Every earlier `low_a` counts as carried from the start, up to `max_current_a`. At an unfinished
+  point, a sample that carried its maximum, there or at such a setting, is skipped with `above_max`.
+  As without `--resume`, `out_of_range` comes ahead of that.
+- Any other point gets a new ramp, with nothing bracketed. It starts one step below the most that the
+  sample carried in either run, there or at such a setting, even if a later bracket lies below that.
+- A step, even the first, that would pass the point's earlier `high_a`, rounded up to a multiple of
+  `resolution_a`, stops there, until this ramp has carried that current.
+- The row has the new try's reason and note. It keeps the earlier status, ends and counts if the
+  earlier bracket lies within the new one and differs from it. A missing low end is 0, and a missing
+  high end is endless.
+- Each setting at which, by the earlier rows, no sample needs a ramp is dropped from both routes
+  before their travel times are compared.
+- A table with no row that matches gives the same run as no table.
+- A table is judged by itself, so a bad or repeated row is refused even if it would be left out.
+- `lower_bound` doesn't fit a `low_a` of 0, which `measure` prints as `skipped`.
+- A table's numbers count by their values, so 2e1 and 20.00000 are 20. They may be as fine and as
+  large as the experiment's. Blank lines and a byte-order mark are passed over.
