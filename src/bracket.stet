@@ -9,6 +9,12 @@ pub type Bracket { pub readonly low: Current, pub readonly high: Current? }
 // Nothing is known yet.
 pub fn Bracket.new() -> Bracket { Bracket { low: 0, high: none } }
 
+// Returns none unless `low` is below `high`.
+pub fn Bracket.between(low: Current, high: Current?) -> Bracket? {
+  if high is some(top) and top <= low { return none }
+  Bracket { low, high }
+}
+
 pub fn Bracket.is_open(self) -> Bool { @low == 0 and @high is none }
 
 pub fn Bracket.surrounds(self, current: Amps) -> Bool {

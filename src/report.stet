@@ -5,6 +5,7 @@ import ./experiment { ChamberSpec, Sample }
 import ./journal { Entry, Event }
 import ./plan
 import ./ramp { Ending, Ramp }
+import ./rows { Status, results_header }
 import ./survey { Outcome, Point, Skip, Survey }
 import ./units { Setting, plain }
 
@@ -22,11 +23,6 @@ pub fn route_table(chamber: ChamberSpec, route: [Setting]) -> Text {
 
   writer.take_text()
 }
-
-const results_header: List<Text> = [
-  "sample", "temperature_k", "field_t", "status", "low_a", "high_a", "readings", "discarded",
-  "reason", "note",
-]
 
 spec fn line(cells: [Text]) -> [u8] { csv.format_row(cells, cells.size, ',') + "\n".bytes }
 
@@ -97,12 +93,8 @@ spec fn shows_bracket(bracket: Bracket, status: Str, low: Str, high: Str) -> Boo
   }
 }
 
-type Status = bracketed | lower_bound | skipped
-
 fn status(outcome: Outcome) -> Status {
-  :measured(ramp) = outcome else return :skipped
-  if ramp.bracket.is_open() { return :skipped }
-  if ramp.bracket.high is none { :lower_bound } else { :bracketed }
+  if outcome is :measured(ramp) { rows.status(ramp.bracket) } else { :skipped }
 }
 
 fn outcome_cells(samples: [Sample], outcome: Outcome) -> List<Text> {
