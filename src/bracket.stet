@@ -9,6 +9,8 @@ pub type Bracket { pub readonly low: Current, pub readonly high: Current? }
 // Nothing is known yet.
 pub fn Bracket.new() -> Bracket { Bracket { low: 0, high: none } }
 
+pub fn Bracket.at_least(low: Current) -> Bracket { Bracket { low, high: none } }
+
 // Returns none unless `low` is below `high`.
 pub fn Bracket.between(low: Current, high: Current?) -> Bracket? {
   if high is some(top) and top <= low { return none }

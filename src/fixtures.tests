@@ -1,5 +1,6 @@
 // Values that several modules' tests start from.
 import ./experiment { ChamberSpec, Name, Sample }
+import ./rows { Table }
 import ./simulation/models { ChamberModel, Disturbance, Offset, Period, SampleModel }
 import ./units { Field, Seconds, Setting, Temperature }
 
@@ -40,3 +41,8 @@ pub fn tape(name: Name = "tape", simulated: SampleModel = tape_model) -> Sample 
 }
 
 pub fn at(temperature: Temperature, field: Field) -> Setting { Setting { temperature, field } }
+
+// An earlier table with these rows.
+pub fn table_of(lines: [Str]) -> Table {
+  rows.parse("{rows.results_header.join(",")}\n{lines.join("\n")}")
+}

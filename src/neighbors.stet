@@ -11,7 +11,7 @@ pub data Evidence { current: Current, setting: Setting }
 
 // For each visited setting, the best evidence from there or from anywhere harsher. That carries a
 // suggestion across the points that were skipped.
-pub type Neighbors { best: Map<Setting, Evidence> }
+pub type Neighbors { pub readonly best: Map<Setting, Evidence> }
   claim every setting, evidence in @best { plan.is_as_harsh(evidence.setting, setting) }
 
 pub spec fn Neighbors.knows(self, evidence: Evidence) -> Bool {
