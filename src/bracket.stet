@@ -31,8 +31,14 @@ pub fn Bracket.narrow(edit self, current: Current, is_past_limit: Bool) {
 
 // Returns none when the search is over. It starts a step below `suggested`, climbs until it passes
 // the limit, and then halves the bracket. The climb is in small steps because the voltage rises so
-// steeply that a current a fifth past the limit can already be unsafe.
-pub fn Bracket.next_current(self, sample: Sample, suggested: Current) -> Current? {
+// steeply that a current a fifth past the limit can already be unsafe. For the same reason, a
+// step stops at `earlier_high`, which the sample didn't carry in an earlier run.
+pub fn Bracket.next_current(
+  self,
+  sample: Sample,
+  suggested: Current,
+  earlier_high: Current?,
+) -> Current? {
   // Each try tells us something new, so the search ends.
   claim if result is some(current) { @surrounds(current) }
 
@@ -56,7 +62,13 @@ pub fn Bracket.next_current(self, sample: Sample, suggested: Current) -> Current
     Amps.units(@low.units * sample.step_percent / 100)
   }
 
-  min(@low + whole_steps(sample, rise), sample.max_current_a)
+  next = min(@low + whole_steps(sample, rise), sample.max_current_a)
+  stop = rounded_up(sample, earlier_high else return next)
+  if @low < stop { min(next, stop) } else { next }
+}
+
+fn rounded_up(sample: Sample, current: Current) -> Amps {
+  Amps.units(current.units.round_up(sample.resolution_a.units))
 }
 
 // Rounds down to a multiple of the resolution, but not to zero.

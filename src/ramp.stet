@@ -18,7 +18,13 @@ pub type Ending =
 // `discarded` counts the readings that were out of tolerance.
 pub data Ramp { bracket: Bracket, ending: Ending, readings: Int, discarded: Int }
 
-pub data Job { channel: Int, sample: Sample, setting: Setting, suggested: Current }
+pub data Job {
+  channel: Int,
+  sample: Sample,
+  setting: Setting,
+  suggested: Current,
+  earlier_high: Current? = none,  // this point's high end in an earlier run
+}
 
 // These are worded from the spec, and share nothing with the code that they judge.
 spec fn is_safe_voltage(voltage: Microvolts, sample: Sample) -> Bool {
@@ -152,8 +158,8 @@ fn climb(chamber: ChamberSpec, job: Job) -> Ramp {
 
   sample = job.sample
   var bracket = Bracket(), readings = 0, discarded = 0, retries = 0
-  while bracket.next_current(sample, job.suggested) is some(current) {
-    invariant if bracket.next_current(sample, job.suggested) is some(next) {
+  while bracket.next_current(sample, job.suggested, job.earlier_high) is some(current) {
+    invariant if bracket.next_current(sample, job.suggested, job.earlier_high) is some(next) {
       times_read(next) >= retries
     }
 
