@@ -67,6 +67,7 @@ fn Run.audit_outcome(self, channel: Int, setting: Setting, outcome: Outcome) {
     }
     :skipped(:unstable) => expect @stable_after(@arrival_time(setting), setting) is none
     :skipped(:blocked(_) | :out_of_range) => expect stay.is_empty()
+    :kept(_) => panic("there's no earlier table")
     :skipped(:above_max(harsher)) => {
       expect harsher.temperature >= setting.temperature and harsher.field >= setting.field
       expect @point_at(harsher).outcomes[channel] is :measured(ramp)

@@ -41,6 +41,8 @@ fn History.new(grid: Grid, name: Text, table: Table) -> History {
   History { rows: matched, carried }
 }
 
+pub fn Earlier.is_empty(self) -> Bool { @histories.all(history => history.rows.is_empty()) }
+
 pub fn Earlier.row(self, channel: Int, setting: Setting) -> read Row? {
   (try @histories.get(channel)).rows.get(setting)
 }

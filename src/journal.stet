@@ -1,4 +1,5 @@
 // Keeps a record of a run, by standing between the measurement and the instruments.
+import ./earlier { Earlier }
 import ./experiment { Experiment }
 import ./instruments { Chamber, Probes, Reading }
 import ./survey { Survey }
@@ -60,9 +61,9 @@ Tap is Probes {
 }
 
 // Runs the experiment, and returns what it asked of the instruments too, in order.
-pub fn record_run(wanted: Experiment) -> (Survey, List<Entry>) {
+pub fn record_run(wanted: Experiment, earlier: Earlier = Earlier()) -> (Survey, List<Entry>) {
   with Journal = Entries {} {
-    results = with Chamber, Probes = Tap {} { survey.run(wanted) }
+    results = with Chamber, Probes = Tap {} { survey.run(wanted, earlier) }
     (results, Journal.all())
   }
 }

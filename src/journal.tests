@@ -137,6 +137,7 @@ test "each way of giving up on a point passes the audit" {
   expect run.results.points.any(point => match point.outcomes[0] {
     :measured(ramp) => ramp.ending.name == reason
     :skipped(skip) => "{skip}".starts_with(reason)
+    :kept(_) => false
   })
 
   run.audit()

@@ -5,7 +5,7 @@ import ./experiment { ChamberSpec, Sample }
 import ./journal { Entry, Event }
 import ./plan
 import ./ramp { Ending, Ramp }
-import ./rows { Status, results_header }
+import ./rows { Finding, Status, results_header }
 import ./survey { Outcome, Point, Skip, Survey }
 import ./units { Setting, plain }
 
@@ -66,6 +66,7 @@ fn result_row(samples: [Sample], channel: Int, point: Point) -> List<Text> {
       and result[6] == "{ramp.readings}"
       and result[7] == "{ramp.discarded}"
       and result[8] == if ramp.ending is :resolved { "" } else { ramp.ending.name }
+    :kept(row) => shows_bracket(row.finding.bracket, result[3], result[4], result[5])
     :skipped(skip) => shows_bracket(Bracket(), result[3], result[4], result[5])
       and result[8] == match skip {
         :out_of_range => "out_of_range"
@@ -75,12 +76,21 @@ fn result_row(samples: [Sample], channel: Int, point: Point) -> List<Text> {
       }
   }
 
-  place: List<Text> = [
+  outcome = point.outcomes[channel]
+  found = finding(outcome)
+  (reason, note) = explanation(samples, outcome)
+  [
     samples[channel].name,
     plain(point.setting.temperature),
     plain(point.setting.field),
+    rows.status(found.bracket).name,
+    if found.bracket.is_open() { "" } else { plain(found.bracket.low) },
+    found.bracket.high.map(current => plain(current)) else "",
+    "{found.readings}",
+    "{found.discarded}",
+    reason,
+    note,
   ]
-  place + outcome_cells(samples, point.outcomes[channel])
 }
 
 spec fn shows_bracket(bracket: Bracket, status: Str, low: Str, high: Str) -> Bool {
@@ -93,23 +103,25 @@ spec fn shows_bracket(bracket: Bracket, status: Str, low: Str, high: Str) -> Boo
   }
 }
 
-fn status(outcome: Outcome) -> Status {
-  if outcome is :measured(ramp) { rows.status(ramp.bracket) } else { :skipped }
+fn finding(outcome: Outcome) -> Finding {
+  match outcome {
+    :measured(ramp) => Finding {
+      bracket: ramp.bracket,
+      readings: ramp.readings,
+      discarded: ramp.discarded,
+    }
+    :kept(row) => row.finding
+    :skipped(_) => Finding { bracket: Bracket(), readings: 0, discarded: 0 }
+  }
 }
 
-fn outcome_cells(samples: [Sample], outcome: Outcome) -> List<Text> {
-  name = status(outcome).name
+// A row's reason and its note.
+fn explanation(samples: [Sample], outcome: Outcome) -> (Text, Text) {
   match outcome {
-    :measured(ramp) => {
-      low = if ramp.bracket.is_open() { "" } else { plain(ramp.bracket.low) }
-      high = ramp.bracket.high.map(current => plain(current)) else ""
-      reason = if ramp.ending is :resolved { "" } else { ramp.ending.name }
-      [name, low, high, "{ramp.readings}", "{ramp.discarded}", reason, ending_note(ramp.ending)]
-    }
-    :skipped(skip) => {
-      (reason, note) = skip_words(samples, skip)
-      [name, "", "", "0", "0", reason, note]
-    }
+    :measured(ramp) =>
+      (if ramp.ending is :resolved { "" } else { ramp.ending.name }, ending_note(ramp.ending))
+    :skipped(skip) => skip_words(samples, skip)
+    :kept(row) => (if row.reason is some(reason) { reason.name } else { "" }, row.note)
   }
 }
 
@@ -141,7 +153,10 @@ pub fn unconfirmed(samples: [Sample], channels: [Int]) -> Text {
 
 pub fn summary(results: Survey) -> Text {
   counts = Status.all.map(wanted => {
-    count = results.points.sum(point => point.outcomes.count(outcome => status(outcome) == wanted))
+    count = results.points.sum(point => {
+      point.outcomes.count(outcome => rows.status(finding(outcome).bracket) == wanted)
+    })
+
     "{count} {wanted.name}"
   })
 

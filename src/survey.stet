@@ -1,22 +1,25 @@
 // Runs a whole experiment: each setting in turn, and at each one, all the samples at once.
 import ./bracket { Bracket }
 import ./chamber { Arrival }
+import ./earlier { Earlier }
 import ./experiment { Experiment, Sample }
 import ./instruments { Chamber, Probes }
 import ./neighbors { Evidence, Neighbors }
 import ./plan { Grid }
 import ./ramp { Job, Ramp }
+import ./rows { Row }
 import ./timeline
 import ./units { Current, Seconds, Setting }
 
-pub type Outcome = measured(Ramp) | skipped(Skip)
+// `kept` holds an earlier row that was finished.
+pub type Outcome = measured(Ramp) | skipped(Skip) | kept(Row)
 
 // Why a sample got no ramp at a setting.
 pub type Skip =
   | out_of_range        // the chamber can't reach the setting
   | unstable            // the chamber didn't settle there in time
   | blocked(List<Int>)  // these channels' currents weren't confirmed to be zero
-  | above_max(Setting)  // the sample carried its maximum current at this harsher setting
+  | above_max(Setting)  // the sample carried its maximum current at this setting, which is as harsh
 
 // `outcomes` has one for each sample, in the experiment's order.
 pub data Point { setting: Setting, outcomes: List<Outcome> }
@@ -29,11 +32,15 @@ pub data Survey {
 }
 
 // Whatever the outcome says did happen, to this channel at this setting.
-spec fn had_cause(wanted: Experiment, setting: Setting, channel: Int, outcome: Outcome) -> Bool {
+spec fn had_cause(
+  wanted: Experiment,
+  earlier: Earlier,
+  setting: Setting,
+  channel: Int,
+  outcome: Outcome,
+) -> Bool {
   match outcome {
-    :measured(found) => any ramp.measure(_, job) returned made {
-      job.setting == setting and job.channel == channel and made == found
-    }
+    :measured(found) => was_made(channel, setting, found)
     :skipped(:unstable) => chamber.change(to: setting) returned :unstable
     :skipped(:blocked(live)) => any chamber.change(_, _, _, to) returned :blocked(channels) {
       to == setting and channels == live
@@ -42,6 +49,13 @@ spec fn had_cause(wanted: Experiment, setting: Setting, channel: Int, outcome: O
       and wanted.samples.get(channel) is some(sample)
       and was_carried(channel, sample.max_current_a, harsher)
     :skipped(:out_of_range) => not plan.is_reachable(wanted.chamber, setting)
+    :kept(row) => earlier.row(channel, setting) == row
+  }
+}
+
+spec fn was_made(channel: Int, setting: Setting, found: Ramp) -> Bool {
+  any ramp.measure(_, job) returned made {
+    job.setting == setting and job.channel == channel and made == found
   }
 }
 
@@ -51,7 +65,7 @@ spec fn was_carried(channel: Int, current: Current, setting: Setting) -> Bool {
   }
 }
 
-pub fn run(wanted: Experiment) -> Survey {
+pub fn run(wanted: Experiment, earlier: Earlier = Earlier()) -> Survey {
   // The chamber changes only when every sample's latest reading of its current is zero.
   claim before Chamber.move_to(_) {
     every channel in 0..wanted.samples.size { last Probes.read_current(channel) returned some(0) }
@@ -128,7 +142,7 @@ pub fn run(wanted: Experiment) -> Survey {
   // An outcome belongs to its own sample and setting, and no point is skipped without cause.
   claim every point in result.points {
     every channel, outcome in point.outcomes {
-      had_cause(wanted, point.setting, channel, outcome)
+      had_cause(wanted, earlier, point.setting, channel, outcome)
         and (plan.is_reachable(wanted.chamber, point.setting) or outcome is :skipped(:out_of_range))
     }
   }
@@ -149,7 +163,7 @@ pub fn run(wanted: Experiment) -> Survey {
     invariant every at: Setting { visited.has(at) == route[..done].has(at) }
     invariant every at, outcomes in visited {
       outcomes.size == count
-        and every channel, outcome in outcomes { had_cause(wanted, at, channel, outcome) }
+        and every channel, outcome in outcomes { had_cause(wanted, earlier, at, channel, outcome) }
     }
 
     invariant every ramp.measure(_, job) returned made {
@@ -159,12 +173,13 @@ pub fn run(wanted: Experiment) -> Survey {
     invariant are_founded(neighbors)
 
     intents = List.filled_by(count, channel => {
-      intent(wanted.samples[channel], neighbors[channel].suggestion(grid, setting))
+      suggestion = neighbors[channel].suggestion(grid, setting)
+      intent(earlier, channel, wanted.samples[channel], setting, suggestion)
     })
 
     // The chamber isn't taken to a setting that no sample needs.
     var arrival = Arrival.stable
-    if intents.any(each => each is :ramp_from(_)) {
+    if intents.any(each => each is :ramp_from(_, _)) {
       arrival = chamber.change(wanted.chamber, count, position, setting)
       if arrival is not :blocked(_) {
         position = setting
@@ -173,7 +188,12 @@ pub fn run(wanted: Experiment) -> Survey {
     }
 
     outcomes = measure_all(wanted, setting, intents, arrival)
-    for channel, outcome in outcomes { neighbors[channel].record(grid, setting, outcome.bracket()) }
+    for channel, outcome in outcomes {
+      // In a resumed run, all that a sample carried goes on counting, whatever high ends it meets.
+      found = outcome.bracket()
+      lesson = if earlier.is_empty() { found } else { Bracket.at_least(found.low) }
+      neighbors[channel].record(grid, setting, lesson)
+    }
 
     visited[setting] = outcomes
   }
@@ -181,10 +201,19 @@ pub fn run(wanted: Experiment) -> Survey {
   live_channels = chamber.zero_currents(wanted.chamber, count)
   points = grid.settings().map(setting => Point {
     setting,
-    outcomes: visited.get(setting) else List.filled(count, Outcome.skipped(:out_of_range)),
+    outcomes: visited.get(setting) else out_of_range(wanted, earlier, setting),
   })
 
   Survey { points, changes, elapsed: timeline.now(), live_channels }
+}
+
+fn out_of_range(wanted: Experiment, earlier: Earlier, setting: Setting) -> List<Outcome> {
+  List.filled_by(wanted.samples.size, channel => {
+    match earlier.finished_row(channel, wanted.samples[channel], setting) {
+      some(row) => Outcome.kept(row)
+      none => Outcome.skipped(:out_of_range)
+    }
+  })
 }
 
 // All the evidence that's kept for a channel comes from that channel's ramps.
@@ -198,13 +227,30 @@ spec fn are_founded(neighbors: [Neighbors]) -> Bool {
   }
 }
 
-// What to do with one sample at a setting, judging by its neighbors.
-type Intent = ramp_from(Current) | skip(Skip)
+// What to do with one sample at a setting, judging by its neighbors and its earlier rows.
+type Intent = ramp_from(suggested: Current, earlier_high: Current?) | skip(Skip) | keep(Row)
 
-fn intent(sample: Sample, suggestion: Evidence?) -> Intent {
-  evidence = suggestion else return :ramp_from(0)
-  if evidence.current == sample.max_current_a { return :skip(:above_max(evidence.setting)) }
-  :ramp_from(evidence.current)
+fn intent(
+  earlier: Earlier,
+  channel: Int,
+  sample: Sample,
+  setting: Setting,
+  suggestion: Evidence?,
+) -> Intent {
+  if earlier.finished_row(channel, sample, setting) is some(row) { return :keep(row) }
+  earlier_high = earlier.row(channel, setting)?.finding.bracket.high
+  evidence =
+    larger(earlier.carried(channel, setting), suggestion) else return :ramp_from(0, earlier_high)
+  if evidence.current >= sample.max_current_a { return :skip(:above_max(evidence.setting)) }
+  :ramp_from(evidence.current, earlier_high)
+}
+
+fn larger(first: Evidence?, second: Evidence?) -> Evidence? {
+  if first is some(a) and second is some(b) and b.current > a.current {
+    b
+  } else {
+    first else second
+  }
 }
 
 fn measure_all(
@@ -218,11 +264,12 @@ fn measure_all(
   claim result.size == intents.size
   claim every channel, outcome in result {
     match (intents[channel], arrival) {
+      (:keep(row), _) => outcome == :kept(row)
       (:skip(reason), _) => outcome == :skipped(reason)
-      (:ramp_from(_), :unstable) => outcome == :skipped(:unstable)
-      (:ramp_from(_), :blocked(channels)) => outcome == :skipped(:blocked(channels))
-      (:ramp_from(_), :stable) =>
-        outcome is :measured(_) and had_cause(wanted, setting, channel, outcome)
+      (:ramp_from(_, _), :unstable) => outcome == :skipped(:unstable)
+      (:ramp_from(_, _), :blocked(channels)) => outcome == :skipped(:blocked(channels))
+      (:ramp_from(_, _), :stable) =>
+        outcome is :measured(found) and was_made(channel, setting, found)
     }
   }
 
@@ -246,11 +293,12 @@ fn measure_sample(
   claim before ramp.measure(_, job) { job.channel == channel and job.setting == setting }
 
   match (intent, arrival) {
+    (:keep(row), _) => :kept(row)
     (:skip(reason), _) => :skipped(reason)
-    (:ramp_from(_), :unstable) => :skipped(:unstable)
-    (:ramp_from(_), :blocked(channels)) => :skipped(:blocked(channels))
-    (:ramp_from(suggested), :stable) => {
-      job = Job { channel, sample: wanted.samples[channel], setting, suggested }
+    (:ramp_from(_, _), :unstable) => :skipped(:unstable)
+    (:ramp_from(_, _), :blocked(channels)) => :skipped(:blocked(channels))
+    (:ramp_from(suggested, earlier_high), :stable) => {
+      job = Job { channel, sample: wanted.samples[channel], setting, suggested, earlier_high }
       :measured(ramp.measure(wanted.chamber, job))
     }
   }

@@ -1,14 +1,14 @@
 import json
 import ./experiment { ChamberSpec, Sample }
-import ./fixtures { at, disturbed, small_chamber, tape, tape_model }
+import ./fixtures { at, disturbed, small_chamber, table_of, tape, tape_model }
 import ./simulation/cryostat { Cryostat }
 import ./simulation/models { ChamberModel, Period, SampleModel }
 import ./simulation/rack { Rack }
 import ./units { Microvolts }
 
-fn simulated_run(wanted: Experiment) -> Survey {
+fn simulated_run(wanted: Experiment, earlier: Earlier = Earlier()) -> Survey {
   with Chamber = Cryostat(wanted.chamber) {
-    with Probes = Rack(wanted.samples) { run(wanted) }
+    with Probes = Rack(wanted.samples) { run(wanted, earlier) }
   }
 }
 
@@ -24,6 +24,7 @@ fn Survey.lines(self) -> List<Text> {
       .map(outcome => match outcome {
         :measured(ramp) if ramp.ending is :resolved => "{ramp.bracket.low.to_int(:down)}"
         :measured(ramp) => "{ramp.ending}"
+        :kept(_) => "kept"
         :skipped(reason) => "{reason}"
       })
       .join(" ")
@@ -146,4 +147,68 @@ test "a limit that's known to be above the maximum isn't measured" {
 
   alone = simulated_run(two_fields([strong]))
   expect alone.points[0].outcomes == [skipped] and alone.changes == 1
+}
+
+fn resumed_run(wanted: Experiment, lines: [Str]) -> Survey {
+  simulated_run(wanted, Earlier.matching(wanted, table_of(lines)))
+}
+
+// The first current of each ramp so far, if there's one sample and no drift.
+fn first_currents() -> List<Current> {
+  currents = Probes.set_current.calls.map(call => call.args.current)
+  currents.split_where(current => current == 0).filter_map(ramp => ramp.first())
+}
+
+test "a sample gets no current at its earlier safety stop, while the others are ramped" {
+  survey = simulate(only: [], () => {
+    resumed_run(two_fields([tape(), half]), [
+      "tape,50,0,skipped,,,1,1,safety_stop,",
+      "tape,50,3,bracketed,10,90,1,0,safety_stop,",
+    ])
+  })
+
+  expect survey.lines() == ["kept 37", "kept 24"]
+  expect Probes.set_current.calls.all(call => call.args.channel == 1 or call.args.current == 0)
+}
+
+test "a finished row is kept even where the chamber can no longer go" {
+  wanted = two_fields([tape(), half], ChamberSpec { ..small_chamber(), max_field_t: 2 })
+  expect resumed_run(wanted, ["tape,50,3,bracketed,48,49,1,0,,"]).lines()
+    == ["75 37", "kept out_of_range"]
+}
+
+test "a ramp starts a step below the most that was carried, in either run" {
+  (line, first): (Str, List<Current>) = each(
+    ("tape,50,0,lower_bound,66,,1,0,drifted,", [1, 60]),
+    ("tape,50,0,lower_bound,22,,1,0,drifted,", [1, 43]),
+    ("tape,50,3,lower_bound,22,,1,0,drifted,", [20, 43]),
+    ("tape,50,3,lower_bound,55,,1,0,drifted,", [50, 50]),
+    ("tape,50,3,bracketed,44,45,1,0,,", [40]),
+    ("tape,50,0,bracketed,20,30,1,0,,", [1, 30]),
+  )
+
+  _ = resumed_run(two_fields([tape()]), [line])
+  expect first_currents() == first
+}
+
+test "what a resumed run carried crosses a kept row" {
+  wanted = Experiment { ..two_fields([tape()]), fields_t: [0, 1, 3] }
+  _ = resumed_run(wanted, ["tape,50,1,bracketed,0,1,1,0,safety_stop,"])
+  expect first_currents() == [1, 43]
+}
+
+test "what a resumed run carried still counts after a lower bracket" {
+  // The ramp at 1 T is 30 K too warm, which this chamber tolerates, so its first step is unsafe.
+  spec = ChamberSpec { ..disturbed(380, 420, 30), tolerance_k: 30 }
+  wanted = Experiment { ..two_fields([tape()], spec), fields_t: [0, 1, 3] }
+  (line, last): (Str, Current) = each(("tape", 43), ("gone", 1))
+  _ = resumed_run(wanted, ["{line},50,0,skipped,,,0,0,blocked,"])
+  expect first_currents() == [1, 43, last]
+}
+
+test "an earlier low end at or above the maximum skips that point and the milder ones" {
+  line = "tape,50,3,bracketed,{each(200, 250)},300,1,0,,"
+  survey = resumed_run(two_fields([tape()]), [line])
+  expect survey.points.all(point => point.outcomes == [Outcome.skipped(:above_max(at(50, 3)))])
+  expect Chamber.move_to never called
 }
