@@ -23,6 +23,11 @@ pub fn Bracket.surrounds(self, current: Amps) -> Bool {
   @low < current and (@high is not some(high) or current < high)
 }
 
+// A bracket lies within itself. A missing high end is endless.
+pub fn Bracket.lies_within(self, other: Bracket) -> Bool {
+  other.low <= @low and (other.high is not some(top) or (@high is some(high) and high <= top))
+}
+
 pub fn Bracket.narrow(edit self, current: Current, is_past_limit: Bool) {
   require @surrounds(current)
 

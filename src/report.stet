@@ -1,6 +1,7 @@
 // Writes what the commands print, as CSV.
 import csv
 import ./bracket { Bracket }
+import ./earlier { Earlier }
 import ./experiment { ChamberSpec, Sample }
 import ./journal { Entry, Event }
 import ./plan
@@ -27,10 +28,12 @@ pub fn route_table(chamber: ChamberSpec, route: [Setting]) -> Text {
 spec fn line(cells: [Text]) -> [u8] { csv.format_row(cells, cells.size, ',') + "\n".bytes }
 
 // One row for each sample at each setting. A sample's rows are together.
-pub fn results_table(samples: [Sample], results: Survey) -> Text {
+pub fn results_table(samples: [Sample], results: Survey, earlier: Earlier = Earlier()) -> Text {
   claim result.bytes
     == line(results_header) + range_list(0, samples.size).flat_map(
-      channel => results.points.flat_map(point => line(result_row(samples, channel, point)))
+      channel => results.points.flat_map(
+        point => line(result_row(samples, earlier, channel, point))
+      )
     )
 
   var writer = table_with(results_header)
@@ -39,25 +42,27 @@ pub fn results_table(samples: [Sample], results: Survey) -> Text {
       and writer.separator_byte() == ','
       and writer.row_ending() == :lf
     invariant writer.pending_text()
-      == line(results_header) + range_list(0, channel)
-        .flat_map(c => results.points.flat_map(point => line(result_row(samples, c, point))))
+      == line(results_header) + range_list(0, channel).flat_map(
+        c => results.points.flat_map(point => line(result_row(samples, earlier, c, point)))
+      )
 
-    spec earlier = writer.pending_text()
+    spec written = writer.pending_text()
     for at, point in results.points {
       invariant not writer.escapes_formulas()
         and writer.separator_byte() == ','
         and writer.row_ending() == :lf
       invariant writer.pending_text()
-        == earlier + results.points[..at].flat_map(p => line(result_row(samples, channel, p)))
+        == written
+          + results.points[..at].flat_map(p => line(result_row(samples, earlier, channel, p)))
 
-      writer.write_row(result_row(samples, channel, point))
+      writer.write_row(result_row(samples, earlier, channel, point))
     }
   }
 
   writer.take_text()
 }
 
-fn result_row(samples: [Sample], channel: Int, point: Point) -> List<Text> {
+fn result_row(samples: [Sample], earlier: Earlier, channel: Int, point: Point) -> List<Text> {
   claim result.size == results_header.size
   claim result[0] == samples[channel].name
   claim result[1] == plain(point.setting.temperature) and result[2] == plain(point.setting.field)
@@ -76,9 +81,8 @@ fn result_row(samples: [Sample], channel: Int, point: Point) -> List<Text> {
       }
   }
 
-  outcome = point.outcomes[channel]
-  found = finding(outcome)
-  (reason, note) = explanation(samples, outcome)
+  found = finding(earlier, channel, point)
+  (reason, note) = explanation(samples, point.outcomes[channel])
   [
     samples[channel].name,
     plain(point.setting.temperature),
@@ -103,16 +107,22 @@ spec fn shows_bracket(bracket: Bracket, status: Str, low: Str, high: Str) -> Boo
   }
 }
 
-fn finding(outcome: Outcome) -> Finding {
-  match outcome {
+// The new try's finding, unless the earlier one is narrower. They're never combined, since the
+// sample may have changed in between.
+fn finding(earlier: Earlier, channel: Int, point: Point) -> Finding {
+  new = match point.outcomes[channel] {
     :measured(ramp) => Finding {
       bracket: ramp.bracket,
       readings: ramp.readings,
       discarded: ramp.discarded,
     }
-    :kept(row) => row.finding
     :skipped(_) => Finding { bracket: Bracket(), readings: 0, discarded: 0 }
+    :kept(row) => return row.finding
   }
+
+  previous = earlier.row(channel, point.setting)?.finding else return new
+  is_narrower = previous.bracket.lies_within(new.bracket) and previous.bracket != new.bracket
+  if is_narrower { previous } else { new }
 }
 
 // A row's reason and its note.
@@ -151,17 +161,19 @@ pub fn unconfirmed(samples: [Sample], channels: [Int]) -> Text {
   "zero current wasn't confirmed for {names}"
 }
 
-pub fn summary(results: Survey) -> Text {
-  counts = Status.all.map(wanted => {
-    count = results.points.sum(point => {
-      point.outcomes.count(outcome => rows.status(finding(outcome).bracket) == wanted)
+pub fn summary(results: Survey, earlier: Earlier = Earlier()) -> Text {
+  statuses = results.points.flat_map(point => {
+    List.filled_by(point.outcomes.size, channel => {
+      rows.status(finding(earlier, channel, point).bracket)
     })
-
-    "{count} {wanted.name}"
   })
 
+  counts = Status.all.map(wanted => "{statuses.count(status => status == wanted)} {wanted.name}")
   changes = results.changes.with_noun("chamber change", "chamber changes")
-  "{counts.join(", ")}; {changes} in {plain(results.elapsed)} s of simulated time"
+  totals = "{counts.join(", ")}; {changes} in {plain(results.elapsed)} s of simulated time"
+  left_out = earlier.left_out else return totals
+  kept = results.points.sum(point => point.outcomes.count(outcome => outcome is :kept(_)))
+  "{totals}; {kept} kept, {left_out} left out"
 }
 
 pub fn journal_table(samples: [Sample], entries: [Entry]) -> Text {
