@@ -62,6 +62,16 @@ pub fn Earlier.finished_row(self, channel: Int, sample: Sample, setting: Setting
   if is_finished { row } else { none }
 }
 
+// The settings at which, by the earlier rows, no sample needs a ramp.
+pub fn Earlier.needless_settings(self, grid: Grid, samples: [Sample]) -> Set<Setting> {
+  Set.of(grid.settings().filter(setting => {
+    every channel, sample in samples {
+      @finished_row(channel, sample, setting) is not none
+        or @carried_maximum(channel, sample, setting)
+    }
+  }))
+}
+
 fn Earlier.carried_maximum(self, channel: Int, sample: Sample, setting: Setting) -> Bool {
   @carried(channel, setting) is some(evidence) and evidence.current >= sample.max_current_a
 }

@@ -61,6 +61,21 @@ test "a skip for above_max is finished only by its own sample, at a setting at l
   expect (earlier.finished_row(0, tape(), at(20, 1)) is not none) == is_finished
 }
 
+test "a setting is needless if each sample is finished there, or carried its maximum" {
+  earlier = Earlier.matching(
+    wanted(),
+    table_of([
+      "a,20,1,lower_bound,200,,1,0,no_reading,",
+      "b,10,0,bracketed,50,51,1,0,,",
+      "b,10,1,bracketed,50,52,1,0,,",
+      "b,20,1,skipped,,,1,1,safety_stop,",
+      "b,30,1,skipped,,,1,1,safety_stop,",
+    ]),
+  )
+  expect earlier.needless_settings(Grid([10, 20, 30], [0, 1, 2]), wanted().samples)
+    == Set.of([at(10, 0), at(20, 1)])
+}
+
 test "what's carried is the largest low end at any setting that's at least as harsh" (
   lows: [[u8?; 3]; 3],
 ) {

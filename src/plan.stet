@@ -89,8 +89,9 @@ pub fn Grid.harsher_neighbors(self, setting: Setting) -> List<Setting> {
   neighbors
 }
 
-// Sweeps the field at each temperature, unless the other way round takes less time.
-pub fn Grid.route(self, chamber: ChamberSpec) -> List<Setting> {
+// Sweeps the field at each temperature, unless the other way round takes less time. The chamber
+// won't go to the `dropped` settings, so they take no time, but they keep their places in the list.
+pub fn Grid.route(self, chamber: ChamberSpec, dropped: Set<Setting> = Set()) -> List<Setting> {
   claim never panics
 
   // It goes to each of the grid's settings once, and nowhere else.
@@ -114,11 +115,17 @@ pub fn Grid.route(self, chamber: ChamberSpec) -> List<Setting> {
     }
   }
 
-  if route_time(chamber, temperature_sweeps) < route_time(chamber, field_sweeps) {
+  if route_time(chamber, stops(temperature_sweeps, dropped))
+      < route_time(chamber, stops(field_sweeps, dropped)) {
     temperature_sweeps
   } else {
     field_sweeps
   }
+}
+
+// The settings of a route that the chamber goes to.
+pub fn stops(route: [Setting], dropped: Set<Setting>) -> List<Setting> {
+  route.filter(setting => not dropped.has(setting))
 }
 
 fn Grid.setting_at(self, temperature_index: Int, field_index: Int) -> Setting {

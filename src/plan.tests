@@ -10,6 +10,26 @@ test "a slow magnet visits each field once" {
     == [at(11, 5), at(10, 5), at(10, 0), at(11, 0)]
 }
 
+test "the routes are compared without their dropped settings, and a tie sweeps the field" {
+  grid = Grid([10, 12], [0, 1])
+  chamber = ChamberSpec { ..small_chamber(), start_temperature_k: 12 }
+  (dropped, expected): (List<Setting>, List<Setting>) = each(
+    ([at(10, 0)], [at(12, 1), at(12, 0), at(10, 1)]),
+    ([at(12, 1), at(10, 1)], [at(12, 0), at(10, 0)]),
+    (grid.settings(), []),
+  )
+
+  expect stops(grid.route(chamber, Set.of(dropped)), Set.of(dropped)) == expected
+
+  // Without these two, both routes take 3 minutes from here.
+  corners = Set.of([at(12, 1), at(10, 0)])
+  between = ChamberSpec { ..chamber, start_temperature_k: 11 }
+  expect stops(grid.route(between, corners), corners) == [at(12, 0), at(10, 1)]
+
+  colder = ChamberSpec { ..chamber, start_temperature_k: 10 }
+  expect stops(grid.route(colder, corners), corners) == [at(10, 1), at(12, 0)]
+}
+
 test "the chamber's range includes its ends" {
   expect Grid([1.999, 2, 300, 300.001], [12, 12.0001]).reachable(small_chamber()).settings()
     == [at(2, 12), at(300, 12)]

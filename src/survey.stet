@@ -158,7 +158,8 @@ pub fn run(wanted: Experiment, earlier: Earlier = Earlier()) -> Survey {
   count = wanted.samples.size
   var visited = Map<Setting, List<Outcome>>(), neighbors = List.filled(count, Neighbors())
   var position = plan.starting_setting(wanted.chamber), changes = 0
-  route = grid.reachable(wanted.chamber).route(wanted.chamber)
+  needless = earlier.needless_settings(grid, wanted.samples)
+  route = grid.reachable(wanted.chamber).route(wanted.chamber, needless)
   for done, setting in route {
     invariant every at: Setting { visited.has(at) == route[..done].has(at) }
     invariant every at, outcomes in visited {

@@ -212,3 +212,10 @@ test "an earlier low end at or above the maximum skips that point and the milder
   expect survey.points.all(point => point.outcomes == [Outcome.skipped(:above_max(at(50, 3)))])
   expect Chamber.move_to never called
 }
+
+test "the chamber takes the route that's shorter without the finished settings" {
+  spec = ChamberSpec { ..small_chamber(), start_temperature_k: 10 }
+  wanted = Experiment { ..two_fields([tape()], spec), temperatures_k: [10, 12], fields_t: [0, 1] }
+  _ = resumed_run(wanted, ["tape,12,1,bracketed,88,89,1,0,,", "tape,10,0,bracketed,99,100,1,0,,"])
+  expect Chamber.move_to.calls.map(call => call.args.setting) == [at(10, 1), at(12, 0)]
+}
