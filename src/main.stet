@@ -5,11 +5,13 @@ import json
 import system
 import ./chamber
 import ./ramp
+import ./earlier { Earlier }
 import ./experiment { Experiment }
 import ./instruments { Chamber, Probes }
 import ./journal
 import ./plan { Grid }
 import ./report
+import ./rows
 import ./simulation/cryostat { Cryostat }
 import ./simulation/rack { Rack }
 import ./survey { Survey }
@@ -22,61 +24,79 @@ claim never uses ramp.measure except [survey.run]
 
 // Maps the critical current of simulated superconducting samples over temperature and field.
 type Command =
-  | measure(file: cli.File)  // bracket each sample's limit at each setting
-  | plan(file: cli.File)     // list the chamber's changes in order, and measure nothing
-  | trace(file: cli.File)    // measure, and list every command and reading in place of the results
+  | measure(file: cli.File, Options)  // bracket each sample's limit at each setting
+  | plan(file: cli.File, Options)     // list the chamber's changes in order, and measure nothing
+  // measure, and list every command and reading in place of the results
+  | trace(file: cli.File, Options)
+
+data Options {
+  resume: cli.File?,  // a table that measure printed, whose finished rows are kept
+}
 
 Command is cli.Cli
+Options is cli.Cli { resume as "--resume OLD" }
 
 fn run(command: Command) -> u8 {
+  (file, options) = match command {
+    :measure(path, given) | :plan(path, given) | :trace(path, given) => (path, given)
+  }
+
+  wanted = experiment.parse(io.read(file.path()))
+  earlier = read_earlier(wanted, options.resume)
   match command {
-    :measure(file) => measure(read_experiment(file))
-    :plan(file) => print_plan(read_experiment(file))
-    :trace(file) => print_trace(read_experiment(file))
+    :measure(_, _) => measure(wanted, earlier)
+    :plan(_, _) => print_plan(wanted, earlier)
+    :trace(_, _) => print_trace(wanted, earlier)
   }
 }
 
-fn read_experiment(file: cli.File) -> Experiment { experiment.parse(io.read(file.path())) }
+fn read_earlier(wanted: Experiment, resume: cli.File?) -> Earlier {
+  file = resume else return Earlier()
+  Earlier.matching(wanted, rows.parse(io.read_text(file.path())))
+}
 
-fn measure(wanted: Experiment) -> u8 {
+fn measure(wanted: Experiment, earlier: Earlier) -> u8 {
   // It prints the table of this experiment's survey and nothing else, and exits with 1 if a current
   // wasn't confirmed to be zero.
   claim survey.run.calls.size <= 1
   claim if succeeds {
-    last survey.run(given) returned results
+    last survey.run(given, resumed) returned results
       and given == wanted
-      and io.printed() == report.results_table(wanted.samples, results).bytes
+      and identical(resumed, earlier)
+      and io.printed() == report.results_table(wanted.samples, results, earlier).bytes
       and result == if results.live_channels.is_empty() { 0 } else { 1 }
   }
 
   results = with Chamber = Cryostat(wanted.chamber) {
-    with Probes = Rack(wanted.samples) { survey.run(wanted) }
+    with Probes = Rack(wanted.samples) { survey.run(wanted, earlier) }
   }
 
-  print(report.results_table(wanted.samples, results))
-  conclude(wanted, results)
+  print(report.results_table(wanted.samples, results, earlier))
+  conclude(wanted, earlier, results)
 }
 
-fn print_trace(wanted: Experiment) -> u8 {
+fn print_trace(wanted: Experiment, earlier: Earlier) -> u8 {
   (results, entries) = with Chamber = Cryostat(wanted.chamber) {
-    with Probes = Rack(wanted.samples) { journal.record_run(wanted) }
+    with Probes = Rack(wanted.samples) { journal.record_run(wanted, earlier) }
   }
 
   print(report.journal_table(wanted.samples, entries))
-  conclude(wanted, results)
+  conclude(wanted, earlier, results)
 }
 
 // Sums the run up on standard error, and returns the exit code.
-fn conclude(wanted: Experiment, results: Survey) -> u8 {
-  io.print_error("icmap: {report.summary(results)}")
+fn conclude(wanted: Experiment, earlier: Earlier, results: Survey) -> u8 {
+  io.print_error("icmap: {report.summary(results, earlier)}")
   if results.live_channels.is_empty() { return 0 }
   warning = report.unconfirmed(wanted.samples, results.live_channels)
   io.report(1, "icmap: at the end, {system.unquoted_line(warning)}")
 }
 
-fn print_plan(wanted: Experiment) -> u8 {
+fn print_plan(wanted: Experiment, earlier: Earlier) -> u8 {
   grid = Grid(wanted.temperatures_k, wanted.fields_t).reachable(wanted.chamber)
-  print(report.route_table(wanted.chamber, grid.route(wanted.chamber)))
+  needless = earlier.needless_settings(grid, wanted.samples)
+  route = grid.route(wanted.chamber, needless)
+  print(report.route_table(wanted.chamber, plan.stops(route, needless)))
   0
 }
 
@@ -93,6 +113,10 @@ fn main() -> u8 {
       LostOutput(lost) => io.report(3, "icmap: output was lost: {lost.cause}")
       io.Error(problem) => io.report(2, "icmap: {problem}")
       json.Error(problem) => io.report(2, "icmap: {problem}")
+      rows.BadTable(bad) => io.report(
+        2,
+        "icmap: the earlier table, line {bad.line}: {system.unquoted_line(bad.problem)}",
+      )
       experiment.LoudNoise(loud) => io.report(
         2,
         "icmap: samples[{loud.channel}] ({loud.name}): noise_uv can't be more than half of criterion_uv",
