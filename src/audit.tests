@@ -1,10 +1,14 @@
 // Judges a whole run against the rules in NOTES.md, from its journal. It shares no code with the
-// ramp or the survey, so that a slip in those can't hide itself.
+// ramp, the survey or src/earlier.stet, so that a slip in those can't hide itself.
+import ./bracket { Bracket }
+import ./earlier { Earlier }
 import ./experiment { ChamberSpec, Experiment, Sample }
 import ./instruments { Chamber, Conditions, Probes, Reading }
 import ./journal { Entry }
 import ./plan { Grid }
 import ./ramp { Ending, Ramp }
+import ./report
+import ./rows { Finding, Row, Table }
 import ./simulation/cryostat { Cryostat }
 import ./simulation/physics
 import ./simulation/rack { Rack }
@@ -13,8 +17,16 @@ import ./timeline
 import ./units { Current, Microvolts, Seconds, Setting }
 
 // The journal leaves out the looks at the chamber's conditions, so they're kept beside it, by the
-// start and the end of the time that each covers.
-pub data Run { wanted: Experiment, results: Survey, entries: List<Entry>, looks: Looks }
+// start and the end of the time that each covers. `before` is the table that was resumed, and
+// `after` is the one that was printed.
+pub data Run {
+  wanted: Experiment,
+  before: Table,
+  results: Survey,
+  after: Table,
+  entries: List<Entry>,
+  looks: Looks,
+}
 
 pub type Looks = Map<(Seconds, Seconds), Conditions>
 
@@ -30,12 +42,17 @@ Witness is Chamber {
   forward move_to, conditions_between
 }
 
-pub fn Run.new(wanted: Experiment) -> Run {
+pub fn Run.new(wanted: Experiment, before: Table = Table()) -> Run {
+  earlier = Earlier.matching(wanted, before)
   with Chamber = Cryostat(wanted.chamber) {
     with Probes = Rack(wanted.samples) {
       with Chamber = Witness {} {
-        (results, entries) = journal.record_run(wanted)
-        Run { wanted, results, entries, looks: Chamber.looks }
+        (results, entries) = journal.record_run(wanted, earlier)
+        after = rows.parse(report.results_table(wanted.samples, results, earlier)) catch bad {
+          panic("its own table was refused: {bad.problem}")
+        }
+
+        Run { wanted, before, results, after, entries, looks: Chamber.looks }
       }
     }
   }
@@ -56,20 +73,25 @@ fn Run.audit_outcome(self, channel: Int, setting: Setting, outcome: Outcome) {
   sample = @wanted.samples[channel]
   stay = stay_at(setting, @entries)
   steps = steps_of(channel, stay)
-  expect steps.is_empty() == (outcome is :skipped(_))
-  expect (outcome is :skipped(:out_of_range)) == (setting.temperature == 1)
+  expect steps.is_empty() == (outcome is not :measured(_))
+  expect (outcome is :kept(_)) == @is_finished(sample, setting)
+  expect (outcome is :skipped(:out_of_range))
+    == (setting.temperature == 1 and outcome is not :kept(_))
+  @expect_row(sample, setting, outcome)
   match outcome {
     :measured(ramp) => {
       expect @stable_after(@arrival_time(setting), setting) == steps[0].set_at
       expect_true_bracket(sample, setting, ramp)
       expect_bracket_was_read(@wanted.chamber, sample, setting, steps, ramp)
       @expect_ending_had_cause(sample, setting, steps, ramp)
+      @expect_resumed_steps(channel, setting, steps)
     }
     :skipped(:unstable) => expect @stable_after(@arrival_time(setting), setting) is none
     :skipped(:blocked(_) | :out_of_range) => expect stay.is_empty()
-    :kept(_) => panic("there's no earlier table")
+    :kept(_) => {}
     :skipped(:above_max(harsher)) => {
       expect harsher.temperature >= setting.temperature and harsher.field >= setting.field
+      if @low_before(sample, harsher) >= sample.max_current_a { return }
       expect @point_at(harsher).outcomes[channel] is :measured(ramp)
         and ramp.bracket.low == sample.max_current_a
       expect can_carry(sample, setting, sample.max_current_a)
@@ -115,8 +137,14 @@ fn Run.stable_after(self, start: Seconds, setting: Setting) -> Seconds? {
 fn Run.expect_blocks_had_cause(self) {
   grid = Grid(@wanted.temperatures_k, @wanted.fields_t).reachable(@wanted.chamber)
   var blamed = List<List<Int>>()
-  for setting in grid.route(@wanted.chamber) {
-    needed = @point_at(setting).outcomes.filter(outcome => outcome is not :skipped(:above_max(_)))
+  dropped = grid.settings().filter(setting => @wanted.samples.all(sample => {
+    @is_finished(sample, setting) or @carried_before(sample, setting) >= sample.max_current_a
+  }))
+
+  for setting in grid.route(@wanted.chamber, Set.of(dropped)) {
+    needed = @point_at(setting).outcomes
+      .filter(outcome => outcome is not (:skipped(:above_max(_)) | :kept(_)))
+    expect needed.is_empty() or not dropped.has(setting)
     lists = needed.map(outcome => if outcome is :skipped(:blocked(live)) { live } else { [] })
     expect lists.all(list => list == lists[0])
     if not lists.is_empty() { blamed.push(lists[0]) }
@@ -303,4 +331,103 @@ fn can_carry(sample: Sample, setting: Setting, current: Current) -> Bool {
 // Where the limit seems to be, as a multiple of the real one, if the meter reads this much too low.
 fn apparent_limit(sample: Sample, error_uv: F64) -> F64 {
   max(1.0 + error_uv / F64(sample.criterion_uv), 0.0).pow(1.0 / F64(sample.simulated.n_value))
+}
+
+fn Run.as_harsh_as(self, setting: Setting) -> List<Setting> {
+  @results.points
+    .map(point => point.setting)
+    .filter(other => other.temperature >= setting.temperature and other.field >= setting.field)
+}
+
+fn Run.low_before(self, sample: Sample, setting: Setting) -> Current {
+  @before.get((sample.name, setting))?.finding.bracket.low else 0
+}
+
+fn Run.carried_before(self, sample: Sample, setting: Setting) -> Current {
+  @as_harsh_as(setting).map(other => @low_before(sample, other)).max() else 0
+}
+
+fn Run.is_finished(self, sample: Sample, setting: Setting) -> Bool {
+  row = @before.get((sample.name, setting)) else return false
+  (low, high) = ends(row.finding.bracket)
+  row.reason == :safety_stop
+    or high - low <= sample.resolution_a.units
+    or (row.reason == :above_max and @carried_before(sample, setting) >= sample.max_current_a)
+}
+
+// In microamps. No current is anywhere near the largest Int.
+fn ends(bracket: Bracket) -> (Int, Int) {
+  (bracket.low.units, bracket.high?.units else Int.max_value())
+}
+
+// A finished row is unchanged. Any other has all that one ramp found, and the new try's reason.
+fn Run.expect_row(self, sample: Sample, setting: Setting, outcome: Outcome) {
+  row = @after.get((sample.name, setting)) else panic("it has no row")
+  earlier = @before.get((sample.name, setting))
+  var expected = Finding { bracket: Bracket(), readings: 0, discarded: 0 }
+  reason = row.reason?.name else "resolved"
+  match outcome {
+    :kept(_) => {
+      expect row == earlier
+      return
+    }
+    :skipped(skip) => expect "{skip}".starts_with(reason)
+    :measured(ramp) => {
+      expect reason == ramp.ending.name
+      expected = Finding {
+        bracket: ramp.bracket,
+        readings: ramp.readings,
+        discarded: ramp.discarded,
+      }
+    }
+  }
+
+  if earlier is some(previous) {
+    (low, high) = ends(previous.finding.bracket)
+    (new_low, new_high) = ends(expected.bracket)
+    if (low > new_low and high <= new_high) or (low >= new_low and high < new_high) {
+      expected = previous.finding
+    }
+  }
+
+  expect row.finding == expected
+  if row.reason is none {
+    expect ends(expected.bracket).1 - ends(expected.bracket).0 <= sample.resolution_a.units
+  }
+}
+
+// A resumed ramp starts a step below the most that was carried in either run, and tries the earlier
+// high end, rounded up, before any current above that.
+fn Run.expect_resumed_steps(self, channel: Int, setting: Setting, steps: [Step]) {
+  if not @after.any((point, _) => @before.has(point)) { return }
+  sample = @wanted.samples[channel]
+  var most = @carried_before(sample, setting)
+  for other in @as_harsh_as(setting) {
+    if other != setting
+        and @has_come_first(other, setting)
+        and @point_at(other).outcomes[channel] is :measured(ramp) {
+      most = max(most, ramp.bracket.low)
+    }
+  }
+
+  unit = sample.resolution_a.units
+  stop = @before.get((sample.name, setting))?.finding.bracket.high
+      .map(high => (high.units + unit - 1) / unit * unit)
+    else Int.max_value()
+  first = max(most.units * 100 / (100 + sample.step_percent) / unit, 1) * unit
+  expect most < sample.max_current_a
+  expect steps[0].current.units == min(min(first, stop), sample.max_current_a.units)
+  if steps.find_where(step => step.current.units > stop) is some(at) {
+    expect steps[..at].any(step => {
+      step.current.units == stop
+        and step.answer is some(reading)
+        and reading.voltage.abs() <= sample.criterion_uv
+    })
+  }
+}
+
+// The route may come to a stronger or warmer setting only after this one.
+fn Run.has_come_first(self, other: Setting, setting: Setting) -> Bool {
+  until = @entries.find_where(entry => entry.event == :move(setting)) else panic("it had a ramp")
+  @entries[..until].any(entry => entry.event == :move(other))
 }

@@ -3,7 +3,7 @@ import ./audit { Run }
 import ./experiment { ChamberSpec, Sample }
 import ./fixtures { small_chamber, tape, tape_model }
 import ./simulation/models { ChamberModel, Disturbance, Period, SampleModel }
-import ./units { Kelvin, Microvolts }
+import ./units { Kelvin, Microvolts, PositiveCurrent, Temperature }
 
 // The chamber is quick and the times are small, so that faults often land in the middle of a ramp.
 data Spell { start: u8, length: u8 }
@@ -179,4 +179,54 @@ test "another sample's safety stops change nothing for this one" (own: Specimen,
   together = Run(Trial { ..trial, others: [touchy, none] }.experiment()).results
   expect alone.points.map(point => point.outcomes[0])
     == together.points.map(point => point.outcomes[0])
+}
+
+// How today's experiment differs from the earlier one, besides its trial.
+table Revision | resolution_a: PositiveCurrent | temperatures: List<Temperature> {
+  unchanged    | 1                             | [10, 30, 1, 20]
+  finer        | 0.3                           | [10, 30, 1, 20]
+  coarser      | 4                             | [10, 20]
+  regridded    | 1                             | [5, 10, 25, 30]
+}
+
+fn Revision.applied(self, wanted: Experiment) -> Experiment {
+  samples = wanted.samples.map(sample => Sample { ..sample, resolution_a: @resolution_a })
+  Experiment { ..wanted, temperatures_k: @temperatures, samples }
+}
+
+test "a resumed run keeps the rules, whatever has changed or goes wrong" (
+  first: Trial,
+  second: Trial?,
+  revision: Revision,
+) {
+  before = Run(Trial { ..first, is_wide: true }.experiment()).after
+  Run(revision.applied((second else first).experiment()), before).audit()
+}
+
+test "once a map is finished, resuming it changes nothing" (trial: Trial, revision: Revision) {
+  // With no faults, one run finishes whatever the troubled one left.
+  calm = Trial {
+    first: Specimen { ..trial.first, stuck: none, silent: none },
+    others: [Specimen { ..sound, max_amps: 70 }, none],
+    bumps: [none; 4],
+    is_wide: true,
+  }
+
+  wanted = revision.applied(calm.experiment())
+  finished = Run(wanted, Run(trial.experiment()).after).after
+  again = Run(wanted, finished)
+  expect again.after == finished
+  expect again.entries.all(entry => entry.event is :set_current(_, 0) | :read_current(_, _))
+}
+
+test "a resumed run keeps the rules in whatever order its tasks run" {
+  touchy = Specimen { ..sound, is_touchy: true }
+  mute = Specimen { ..sound, silent: Spell { start: 13, length: 200 } }
+  trial = Trial { first: touchy, others: [mute, sound], bumps: [none; 4], is_wide: true }
+  before = Run(trial.experiment()).after
+  expect before.any((_, row) => row.reason == :safety_stop)
+  expect before.any((_, row) => row.reason == :no_reading)
+
+  wanted = Revision.finer.applied(trial.experiment())
+  simulate(only: [], () => Run(wanted, before)).audit()
 }
