@@ -14,21 +14,92 @@ pub type Earlier {
 
 // One sample's rows. `carried` has the most that they show it to carry at each setting of the grid.
 type History { rows: Map<Setting, Row>, carried: Neighbors }
+  claim is_founded(@carried, @rows) and is_largest(@carried, @rows)
+  claim every setting, _ in @rows { @carried.best.has(setting) }
+
+spec fn is_founded(carried: Neighbors, matched: Map<Setting, Row>) -> Bool {
+  every _, evidence in carried.best {
+    evidence.current == 0
+      or matched.get(evidence.setting) is some(row) and row.finding.bracket.low == evidence.current
+  }
+}
+
+spec fn is_largest(carried: Neighbors, matched: Map<Setting, Row>) -> Bool {
+  every setting, evidence in carried.best {
+    every harsher, row in matched {
+      if plan.is_as_harsh(harsher, setting) { row.finding.bracket.low <= evidence.current }
+    }
+  }
+}
+
+// The earlier row at this setting has a low end of at least this current.
+pub spec fn Earlier.shows_carried(self, channel: Int, current: Current, setting: Setting) -> Bool {
+  @row(channel, setting) is some(row) and row.finding.bracket.low >= current
+}
+
+// The rule for claims, worded apart from the code that they judge.
+pub spec fn Earlier.is_finished(self, channel: Int, sample: Sample, setting: Setting) -> Bool {
+  row = @row(channel, setting) else return false
+  row.reason is some(:safety_stop)
+    or (row.finding.bracket.high is some(high)
+      and high <= row.finding.bracket.low + sample.resolution_a)
+    or (row.reason is some(:above_max) and any harsher: Setting {
+      plan.is_as_harsh(harsher, setting) and @shows_carried(channel, sample.max_current_a, harsher)
+    })
+}
 
 // For a run that resumes nothing.
 pub fn Earlier.new() -> Earlier { Earlier { histories: [], left_out: none } }
 
 pub fn Earlier.matching(wanted: Experiment, table: Table) -> Earlier {
+  // Each point of the experiment gets the table's row for that sample and setting, and no other.
+  claim every channel, sample in wanted.samples {
+    every setting: Setting {
+      result.row(channel, setting)
+        == if wanted.temperatures_k.has(setting.temperature)
+            and wanted.fields_t.has(setting.field) {
+              table.get((sample.name, setting))
+            } else {
+              none
+            }
+    }
+  }
+
   grid = Grid(wanted.temperatures_k, wanted.fields_t)
   histories = wanted.samples.map(sample => History(grid, sample.name, table))
   Earlier { left_out: table.size - histories.sum(history => history.rows.size), histories }
 }
 
 fn History.new(grid: Grid, name: Text, table: Table) -> History {
+  claim every setting: Setting {
+    result.rows.get(setting) == if grid.has(setting) { table.get((name, setting)) } else { none }
+  }
+
   var matched = Map<Setting, Row>(), carried = Neighbors()
 
   // In this order, each setting comes after all the harsher ones.
-  for setting in reverse grid.settings() {
+  settings = grid.settings()
+  for at, setting in reverse settings {
+    invariant every other: Setting { carried.best.has(other) == settings[at..].has(other) }
+    invariant every other: Setting {
+      matched.get(other) == if settings[at..].has(other) { table.get((name, other)) } else { none }
+    }
+
+    invariant is_founded(carried, matched)
+    invariant is_largest(carried, matched)
+
+    // Each harsher row is behind a neighbor, which has been done.
+    prove every neighbor in grid.harsher_neighbors(setting) { carried.best.has(neighbor) }
+    prove every other, _ in carried.best { not plan.is_as_harsh(setting, other) }
+    prove every harsher, row in matched {
+      if plan.is_as_harsh(harsher, setting) {
+        any neighbor in grid.harsher_neighbors(setting) {
+          carried.best.get(neighbor) is some(evidence)
+            and evidence.current >= row.finding.bracket.low
+        }
+      }
+    }
+
     var low: Current = 0
     if table.get((name, setting)) is some(row) {
       matched[setting] = row
@@ -47,13 +118,22 @@ pub fn Earlier.row(self, channel: Int, setting: Setting) -> read Row? {
   (try @histories.get(channel)).rows.get(setting)
 }
 
-// The largest earlier low end, here or at a harsher setting. It may be above today's maximum.
-pub fn Earlier.carried(self, channel: Int, setting: Setting) -> Evidence? {
-  (try @histories.get(channel)).carried.best.get(setting)
+// The largest earlier low end, here or at a harsher setting. It counts up to today's maximum.
+pub fn Earlier.carried(self, channel: Int, sample: Sample, setting: Setting) -> Evidence? {
+  claim if result is some(evidence) {
+    plan.is_as_harsh(evidence.setting, setting)
+      and (evidence.current == 0 or @shows_carried(channel, evidence.current, evidence.setting))
+  }
+
+  best = try (try @histories.get(channel)).carried.best.get(setting)
+  Evidence { ..best, current: min(best.current, sample.max_current_a) }
 }
 
 // The earlier row, if it's to be kept as it is.
 pub fn Earlier.finished_row(self, channel: Int, sample: Sample, setting: Setting) -> read Row? {
+  claim (result is not none) == @is_finished(channel, sample, setting)
+  claim result is none or result == @row(channel, setting)
+
   row = try @row(channel, setting)
   bracket = row.finding.bracket
   is_finished = row.reason == :safety_stop
@@ -73,5 +153,5 @@ pub fn Earlier.needless_settings(self, grid: Grid, samples: [Sample]) -> Set<Set
 }
 
 fn Earlier.carried_maximum(self, channel: Int, sample: Sample, setting: Setting) -> Bool {
-  @carried(channel, setting) is some(evidence) and evidence.current >= sample.max_current_a
+  @carried(channel, sample, setting)?.current == sample.max_current_a
 }

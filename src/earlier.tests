@@ -24,7 +24,7 @@ test "a row matches by its sample's name and its setting, or counts for nothing"
   )
   expect earlier.left_out == 3
   expect earlier.row(0, at(20, 1)) is none and earlier.row(1, at(20, 1)) is not none
-  expect earlier.carried(1, at(10, 0)) == Evidence { current: 50, setting: at(20, 1) }
+  expect earlier.carried(1, tape(), at(10, 0)) == Evidence { current: 50, setting: at(20, 1) }
 }
 
 table Case          | cells: Str                              | is_finished: Bool {
@@ -76,7 +76,7 @@ test "a setting is needless if each sample is finished there, or carried its max
     == Set.of([at(10, 0), at(20, 1)])
 }
 
-test "what's carried is the largest low end at any setting that's at least as harsh" (
+test "what's carried is the largest low end at any setting that's at least as harsh, up to 200 A" (
   lows: [[u8?; 3]; 3],
 ) {
   var table = Table(), known = List<Evidence>()
@@ -97,8 +97,9 @@ test "what's carried is the largest low end at any setting that's at least as ha
       evidence.setting.temperature >= here.temperature and evidence.setting.field >= here.field
     })
 
-    best = earlier.carried(0, here) else panic("each setting has an answer")
-    expect best.current == (harsher.map(evidence => evidence.current).max() else 0)
-    expect best.current == 0 or harsher.has(best)
+    best = earlier.carried(0, tape(), here) else panic("each setting has an answer")
+    expect best.current == min(harsher.map(evidence => evidence.current).max() else 0, 200)
+    expect best.current == 0
+      or harsher.any(row => row.setting == best.setting and row.current >= best.current)
   }
 }

@@ -38,6 +38,15 @@ pub fn Neighbors.record(edit self, grid: Grid, setting: Setting, bracket: Bracke
     }
   }
 
+  // With no high end, it keeps the most that was carried here or at a harsher neighbor.
+  claim @best.get(setting) is some(kept)
+    and kept.current >= bracket.low
+    and every neighbor in grid.harsher_neighbors(setting) {
+      if bracket.high is none and (old @best).get(neighbor) is some(evidence) {
+        kept.current >= evidence.current
+      }
+    }
+
   // An earlier suggestion is passed on if it's higher, unless this bracket has shown it to be
   // wrong.
   @best[setting] = if @suggestion(grid, setting) is some(earlier)

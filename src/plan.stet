@@ -45,6 +45,9 @@ pub fn Grid.new(temperatures: [Temperature], fields: [Field]) -> Grid {
 pub fn Grid.settings(self) -> List<Setting> {
   claim has_no_repeats(result)
   claim every setting: Setting { result.has(setting) == @has(setting) }
+  claim every later in 0..result.size {
+    every at in 0..later { not is_as_harsh(result[at], result[later]) }
+  }
 
   var settings = List<Setting>()
   for row, temperature in @temperatures {
@@ -76,6 +79,17 @@ pub fn Grid.reachable(self, chamber: ChamberSpec) -> Grid {
 // The next warmer setting and the next stronger one, where the grid has them.
 pub fn Grid.harsher_neighbors(self, setting: Setting) -> List<Setting> {
   claim every neighbor in result { is_as_harsh(neighbor, setting) }
+
+  // They lead to every harsher setting of the grid.
+  claim if @has(setting) {
+    every neighbor in result { @has(neighbor) and neighbor != setting }
+  }
+
+  claim every other: Setting {
+    if @has(other) and other != setting and is_as_harsh(other, setting) {
+      any neighbor in result { is_as_harsh(other, neighbor) }
+    }
+  }
 
   var neighbors = List<Setting>()
   warmer = @temperatures.partition_point(temperature => temperature <= setting.temperature)

@@ -4,7 +4,7 @@ import ./chamber { settle }
 import ./experiment { ChamberSpec, Sample }
 import ./instruments { Probes, Reading, is_held }
 import ./timeline
-import ./units { Amps, Current, Microvolts, Setting }
+import ./units { Amps, Current, Microvolts, PositiveCurrent, Setting }
 
 // Why a ramp ended.
 pub type Ending =
@@ -23,7 +23,7 @@ pub data Job {
   sample: Sample,
   setting: Setting,
   suggested: Current,
-  earlier_high: Current? = none,  // this point's high end in an earlier run
+  earlier_high: PositiveCurrent? = none,  // this point's high end in an earlier run
 }
 
 // These are worded from the spec, and share nothing with the code that they judge.
@@ -99,6 +99,14 @@ pub fn measure(chamber: ChamberSpec, job: Job) -> Ramp {
     }
   }
 
+  // It goes a whole `resolution_a` past an earlier high end only once it has carried that end.
+  claim before Probes.set_current(_, current) {
+    if job.earlier_high is some(high) {
+      current < high + job.sample.resolution_a
+        or any carried: Current { carried >= high and was_read(chamber, job, carried, false) }
+    }
+  }
+
   // Each end of the bracket comes from a reading that was in tolerance.
   claim result.bracket.low == 0 or was_read(chamber, job, result.bracket.low, false)
   claim if result.bracket.high is some(high) { was_read(chamber, job, high, true) }
@@ -168,6 +176,10 @@ fn climb(chamber: ChamberSpec, job: Job) -> Ramp {
     invariant bracket.low == 0 or was_read(chamber, job, bracket.low, false)
     invariant if bracket.high is some(high) {
       high <= job.suggested or is_within_a_step(sample, bracket.low, high)
+    }
+
+    invariant if bracket.high is some(high) and job.earlier_high is some(stop) {
+      high < stop + sample.resolution_a or bracket.low >= stop
     }
 
     Probes.set_current(job.channel, current)

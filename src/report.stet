@@ -66,19 +66,24 @@ fn result_row(samples: [Sample], earlier: Earlier, channel: Int, point: Point) -
   claim result.size == results_header.size
   claim result[0] == samples[channel].name
   claim result[1] == plain(point.setting.temperature) and result[2] == plain(point.setting.field)
+
+  // The status, both ends and both counts are all the earlier row's, or all the new try's.
+  claim match (point.outcomes[channel], earlier.row(channel, point.setting)) {
+    (:kept(row), _) => shows(row.finding, result)
+    (outcome, some(row)) if is_narrower(row.finding.bracket, tried(outcome).bracket) =>
+      shows(row.finding, result)
+    (outcome, _) => shows(tried(outcome), result)
+  }
+
   claim match point.outcomes[channel] {
-    :measured(ramp) => shows_bracket(ramp.bracket, result[3], result[4], result[5])
-      and result[6] == "{ramp.readings}"
-      and result[7] == "{ramp.discarded}"
-      and result[8] == if ramp.ending is :resolved { "" } else { ramp.ending.name }
-    :kept(row) => shows_bracket(row.finding.bracket, result[3], result[4], result[5])
-    :skipped(skip) => shows_bracket(Bracket(), result[3], result[4], result[5])
-      and result[8] == match skip {
-        :out_of_range => "out_of_range"
-        :unstable => "unstable"
-        :blocked(_) => "blocked"
-        :above_max(_) => "above_max"
-      }
+    :measured(ramp) => result[8] == if ramp.ending is :resolved { "" } else { ramp.ending.name }
+    :kept(row) => result[8] == (row.reason?.name else "") and result[9] == row.note
+    :skipped(skip) => result[8] == match skip {
+      :out_of_range => "out_of_range"
+      :unstable => "unstable"
+      :blocked(_) => "blocked"
+      :above_max(_) => "above_max"
+    }
   }
 
   found = finding(earlier, channel, point)
@@ -95,6 +100,27 @@ fn result_row(samples: [Sample], earlier: Earlier, channel: Int, point: Point) -
     reason,
     note,
   ]
+}
+
+spec fn tried(outcome: Outcome) -> Finding {
+  :measured(ramp) = outcome else return Finding { bracket: Bracket(), readings: 0, discarded: 0 }
+  Finding { bracket: ramp.bracket, readings: ramp.readings, discarded: ramp.discarded }
+}
+
+spec fn is_narrower(inner: Bracket, outer: Bracket) -> Bool {
+  inner.low >= outer.low and match (inner.high, outer.high) {
+    (some(high), some(top)) => high < top or (high == top and inner.low > outer.low)
+    (some(_), none) => true
+    (none, some(_)) => false
+    (none, none) => inner.low > outer.low
+  }
+}
+
+spec fn shows(found: Finding, cells: [Text]) -> Bool {
+  cells.size == results_header.size
+    and shows_bracket(found.bracket, cells[3], cells[4], cells[5])
+    and cells[6] == "{found.readings}"
+    and cells[7] == "{found.discarded}"
 }
 
 spec fn shows_bracket(bracket: Bracket, status: Str, low: Str, high: Str) -> Bool {

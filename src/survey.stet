@@ -9,7 +9,7 @@ import ./plan { Grid }
 import ./ramp { Job, Ramp }
 import ./rows { Row }
 import ./timeline
-import ./units { Current, Seconds, Setting }
+import ./units { Current, PositiveCurrent, Seconds, Setting }
 
 // `kept` holds an earlier row that was finished.
 pub type Outcome = measured(Ramp) | skipped(Skip) | kept(Row)
@@ -47,9 +47,22 @@ spec fn had_cause(
     }
     :skipped(:above_max(harsher)) => plan.is_as_harsh(harsher, setting)
       and wanted.samples.get(channel) is some(sample)
-      and was_carried(channel, sample.max_current_a, harsher)
+      and (was_carried(channel, sample.max_current_a, harsher)
+        or earlier.shows_carried(channel, sample.max_current_a, harsher))
     :skipped(:out_of_range) => not plan.is_reachable(wanted.chamber, setting)
     :kept(row) => earlier.row(channel, setting) == row
+  }
+}
+
+spec fn keeps_finished(
+  wanted: Experiment,
+  earlier: Earlier,
+  setting: Setting,
+  outcomes: [Outcome],
+) -> Bool {
+  every channel, outcome in outcomes {
+    wanted.samples.get(channel) is some(sample)
+      and (outcome is :kept(_)) == earlier.is_finished(channel, sample, setting)
   }
 }
 
@@ -126,8 +139,40 @@ pub fn run(wanted: Experiment, earlier: Earlier = Earlier()) -> Survey {
   // A ramp is only told to start from what its own sample carried at a setting at least as harsh.
   claim before ramp.measure(_, job) {
     job.suggested == 0 or any harsher: Setting {
-      plan.is_as_harsh(harsher, job.setting) and was_carried(job.channel, job.suggested, harsher)
+      plan.is_as_harsh(harsher, job.setting)
+        and (was_carried(job.channel, job.suggested, harsher)
+          or earlier.shows_carried(job.channel, job.suggested, harsher))
     }
+  }
+
+  // A ramp is told of its own point's earlier high end.
+  claim before ramp.measure(_, job) {
+    job.earlier_high == earlier.row(job.channel, job.setting)?.finding.bracket.high
+  }
+
+  // A sample never gets current while the chamber is at the setting of its earlier safety stop.
+  claim before Probes.set_current(channel, current) {
+    current == 0
+      or (last Chamber.move_to(setting) returned _
+        and earlier.row(channel, setting)?.reason != :safety_stop)
+  }
+
+  // Just the finished rows are kept, and their points get no ramp.
+  claim before ramp.measure(_, job) {
+    not earlier.is_finished(job.channel, job.sample, job.setting)
+  }
+
+  claim every point in result.points {
+    keeps_finished(wanted, earlier, point.setting, point.outcomes)
+  }
+
+  // The chamber only goes where a sample is unfinished, so a finished map never moves it.
+  claim before Chamber.move_to(setting) {
+    wanted.temperatures_k.has(setting.temperature)
+      and wanted.fields_t.has(setting.field)
+      and any channel, sample in wanted.samples {
+        not earlier.is_finished(channel, sample, setting)
+      }
   }
 
   // Each setting that was asked for gets one point, with an outcome for each sample.
@@ -143,7 +188,8 @@ pub fn run(wanted: Experiment, earlier: Earlier = Earlier()) -> Survey {
   claim every point in result.points {
     every channel, outcome in point.outcomes {
       had_cause(wanted, earlier, point.setting, channel, outcome)
-        and (plan.is_reachable(wanted.chamber, point.setting) or outcome is :skipped(:out_of_range))
+        and (plan.is_reachable(wanted.chamber, point.setting)
+          or outcome is :skipped(:out_of_range) | :kept(_))
     }
   }
 
@@ -167,11 +213,16 @@ pub fn run(wanted: Experiment, earlier: Earlier = Earlier()) -> Survey {
         and every channel, outcome in outcomes { had_cause(wanted, earlier, at, channel, outcome) }
     }
 
+    invariant every at, outcomes in visited { keeps_finished(wanted, earlier, at, outcomes) }
+
     invariant every ramp.measure(_, job) returned made {
       visited.get(job.setting) is some(outcomes) and outcomes.get(job.channel) == :measured(made)
     }
 
     invariant are_founded(neighbors)
+    invariant every measure_all(_, at, _, _) returned _ { visited.has(at) }
+
+    prove not visited.has(setting)
 
     intents = List.filled_by(count, channel => {
       suggestion = neighbors[channel].suggestion(grid, setting)
@@ -229,7 +280,7 @@ spec fn are_founded(neighbors: [Neighbors]) -> Bool {
 }
 
 // What to do with one sample at a setting, judging by its neighbors and its earlier rows.
-type Intent = ramp_from(suggested: Current, earlier_high: Current?) | skip(Skip) | keep(Row)
+type Intent = ramp_from(suggested: Current, earlier_high: PositiveCurrent?) | skip(Skip) | keep(Row)
 
 fn intent(
   earlier: Earlier,
@@ -240,9 +291,9 @@ fn intent(
 ) -> Intent {
   if earlier.finished_row(channel, sample, setting) is some(row) { return :keep(row) }
   earlier_high = earlier.row(channel, setting)?.finding.bracket.high
-  evidence =
-    larger(earlier.carried(channel, setting), suggestion) else return :ramp_from(0, earlier_high)
-  if evidence.current >= sample.max_current_a { return :skip(:above_max(evidence.setting)) }
+  evidence = larger(earlier.carried(channel, sample, setting), suggestion)
+    else return :ramp_from(0, earlier_high)
+  if evidence.current == sample.max_current_a { return :skip(:above_max(evidence.setting)) }
   :ramp_from(evidence.current, earlier_high)
 }
 
