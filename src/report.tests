@@ -31,6 +31,18 @@ test "any name and any current read back from their own cells" (
   expect header[5] == "high_a" and json.decode<Amps>(row[5]) == high
 }
 
+test "any name and any note survive being resumed" (start: Text, note: Text) {
+  name = "{start}{each("a", " ", ",", "\"", "\n", "\r", "\r\n")}"
+  row = rows.Row {
+    finding: Finding { bracket: Bracket(), readings: 1, discarded: 1 },
+    reason: :safety_stop,
+    note,
+  }
+
+  table = rows.parse(results_table([tape(name)], survey_of([:kept(row)])))
+  expect table.size == 1 and table.get((name, at(4.2, 0.0001))) == row
+}
+
 test "a trace leaves the cells of a missing answer empty" {
   entries = [
     Entry { time: 1.5, event: :read_current(1, none) },

@@ -1,6 +1,7 @@
 #!/usr/bin/env python3
 # Measures 12 samples at 10,000 settings with the built program, and checks every row against
-# limits that are worked out here, exactly.
+# limits that are worked out here, exactly. Then it resumes that table, as it is and with
+# narrower brackets.
 import csv
 import json
 import os
@@ -41,21 +42,42 @@ def limit(model, temperature, field):
     return model["critical_current_a"] * strength * (1 - field / (model["upper_field_t"] * strength)) ** 2
 
 
-with open("large.json", "w") as file:
-    json.dump(experiment, file)
-output = subprocess.check_output([os.environ["PROGRAM"], "measure", "large.json"], text=True, timeout=60)
-rows = list(csv.DictReader(output.splitlines()))
+def measure(*options):
+    with open("large.json", "w") as file:
+        json.dump(experiment, file)
+    command = [os.environ["PROGRAM"], "measure", "large.json", *options]
+    return subprocess.run(command, capture_output=True, text=True, timeout=60, check=True)
 
-assert len({(row["sample"], row["temperature_k"], row["field_t"]) for row in rows}) == len(rows) == 120_000
-assert any(row["discarded"] != "0" for row in rows)
-for row in rows:
-    real = limit(samples[row["sample"]], Fraction(row["temperature_k"]), Fraction(row["field_t"]))
-    if row["reason"] == "above_max":
-        assert real >= 400, row
-    elif row["status"] == "skipped":
-        # A disturbance spoiled its one reading, and the smallest current was already unsafe.
-        assert (row["reason"], row["readings"], row["discarded"]) == ("safety_stop", "1", "1"), row
-        assert real < 0.25, row
-    else:
-        low, high = Fraction(row["low_a"]), Fraction(row["high_a"])
-        assert low <= real < high and high - low <= 0.25, row
+
+def checked_rows(output, resolution):
+    rows = list(csv.DictReader(output.splitlines()))
+    assert len({(row["sample"], row["temperature_k"], row["field_t"]) for row in rows}) == len(rows) == 120_000
+    assert any(row["discarded"] != "0" for row in rows)
+    for row in rows:
+        real = limit(samples[row["sample"]], Fraction(row["temperature_k"]), Fraction(row["field_t"]))
+        if row["reason"] == "above_max":
+            assert real >= 400, row
+        elif row["status"] == "skipped":
+            # A disturbance spoiled its one reading, and the smallest current was already unsafe.
+            assert (row["reason"], row["readings"], row["discarded"]) == ("safety_stop", "1", "1"), row
+            assert real < 0.25, row
+        else:
+            low, high = Fraction(row["low_a"]), Fraction(row["high_a"])
+            assert low <= real < high and high - low <= (0.25 if row["reason"] else resolution), row
+    return rows
+
+
+first = measure().stdout
+rows = checked_rows(first, 0.25)
+
+header, *lines = first.splitlines()
+with open("old.csv", "w", newline="\r\n") as file:
+    file.write("\n".join([header, *reversed(lines), ""]))
+again = measure("--resume", "old.csv")
+assert again.stdout == first
+assert "; 0 chamber changes" in again.stderr and again.stderr.endswith("; 120000 kept, 0 left out\n")
+
+for sample in experiment["samples"]:
+    sample["resolution_a"] = 0.125
+for old, new in zip(rows, checked_rows(measure("--resume", "old.csv").stdout, 0.125)):
+    assert (old == new) == (old["reason"] != ""), (old, new)
