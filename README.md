@@ -11,6 +11,7 @@ suggest. It prints a bracket around each limit, or the reason that there's none.
     tmp/main trace examples/three-samples.json      # every command and reading, with its time
 
 Each prints CSV. Time is simulated too, so hours of cooling take no time, and a run repeats exactly.
+All three take `--resume OLD`, to carry on from an earlier table.
 
 ## The results
 These are some of the example's rows. A summary goes to standard error.
@@ -44,8 +45,39 @@ unreported if it comes while the current is falling after that, or while a stuck
 In `trace`, the peak is in `peak_uv`, and the look after a wait is a `read_peak` row.
 
 The exit code is 0 even if points were skipped. It's 1 if a current wasn't confirmed to be zero at
-the end, 2 for a mistake in the command or the file, and 3 if output was lost. A pipe that closes
+the end, 2 for a mistake in the command or a file, and 3 if output was lost. A pipe that closes
 early, as with `| head`, ends it quietly with 141.
+
+## Resuming a map
+To recover lost points, add settings or narrow the brackets, give the earlier results to a new run:
+
+    tmp/main measure experiment.json --resume old.csv > new.csv
+
+It prints the whole table, which can be resumed in turn. The limits, the clock and the chamber come
+from today's file. Print to another name, since the shell would empty `old.csv` before it's read.
+
+**A table doesn't record `criterion_uv`, so keep that the same.** If it has changed, the old rows
+are kept and built on all the same, with no warning.
+
+Rows match by sample name, temperature and field, in any order. One whose sample or setting isn't in
+the experiment is left out, **even a safety stop,** so keep the old table if you may want it back. An
+earlier row is *finished* if any of these holds. It's then printed as it was, and its sample gets no
+current at that setting.
+- Its reason is `safety_stop`, whatever today's limits are.
+- Its ends are at most `resolution_a` apart.
+- Its reason is `above_max`, and an earlier `low_a` of that sample, there or at a setting at least as
+  warm and as strong, is at least `max_current_a`.
+
+At any other point, each earlier `low_a` counts as carried. A sample that carried its maximum, there
+or at such a setting, is skipped. Otherwise a new ramp starts one step below the most that it carried
+in either run, and tries the point's earlier `high_a`, rounded up, before any larger current. The row
+has the new try's reason and note. It keeps the earlier status, ends and counts only if that bracket
+is narrower than the new one and lies within it, so the ends of two ramps are never mixed.
+
+The route leaves out the settings at which no sample needs a ramp. The summary counts every row, and
+ends like `; 5 kept, 0 left out`, for the finished rows and those that matched nothing. A bad table
+is refused with exit code 2, as in `icmap: the earlier table, line 3: a row needs 10 cells, and not 9`.
+A header alone is accepted.
 
 ## The experiment's file
 It's JSON, with `temperatures_k`, `fields_t`, `chamber` and `samples`. Start from the example. A
@@ -99,12 +131,12 @@ These hold whatever the instruments answer. Those about results are for runs tha
   is the largest voltage is only tested.
 - A ramp sets and reads only its own sample, never asks for more than that sample's maximum, and
   ends by setting zero.
-- A ramp asks for no more than `resolution_a`, or what its sample carried at a setting that's at
-  least as warm and as strong, or one step above what it has carried at this one.
+- A ramp asks for no more than `resolution_a`, or what its sample carried, in either run, at a
+  setting that's at least as warm and as strong, or one step above what it has carried at this one.
 - Once it has printed its results, `measure` exits with 0 if every current has read zero since the
   last one was set, and otherwise with 1.
 
-**The results**
+**The results,** apart from what a row keeps from an earlier table
 - `measure` prints one row for each sample at each setting that was asked for. If the sample had a
   ramp there, the row has that ramp's bracket and reason, and otherwise it has a reason for the skip.
 - Each end of a bracket, other than a low end of 0, is a current that was read on that side of the
@@ -115,7 +147,19 @@ These hold whatever the instruments answer. Those about results are for runs tha
 - A reason is given only if what it names did happen, so one sample's safety stop is never the
   reason in another's row. `drifted` needs a reading that was out of tolerance, and then a wait that
   failed or that one current's retries to be used up. A skip for `above_max` needs that sample to
-  have carried its maximum at a setting that's at least as warm and as strong.
+  have carried its maximum, in either run, at a setting that's at least as warm and as strong.
+
+**Resuming,** with the earlier table as it was read. Reading it, and handing it to the run, are only tested.
+- Each point gets the table's row for its own sample and setting, and no other.
+- A sample's supply is never set above zero while the chamber's latest setting is one where the
+  earlier table has its safety stop.
+- The rows that are kept are just the finished ones. Each is printed with the status, ends, counts,
+  reason and note that it had, and its point gets no ramp.
+- The chamber is only sent to a setting that has an unfinished point, so a finished map never moves it.
+- Any other row has the new try's reason. Its status, ends and counts are all the earlier row's, if that
+  bracket is narrower than the new one and lies within it, and otherwise all the new try's.
+- A ramp goes a whole `resolution_a` past its point's earlier `high_a` only once it has carried at
+  least that `high_a`.
 
 **The file**
 - Its reader accepts it only if each sample's `noise_uv` is at most half of its `criterion_uv`. That
@@ -131,6 +175,8 @@ they are.
 - The order of the settings and of the rows, the time that a change takes, and which currents a ramp
   tries within the limits above, including that it uses its neighbors' suggestions at all.
 - Reading the file, including that noise within the limit is accepted.
+- Reading an earlier table, and refusing a bad one. Where a resumed ramp starts, that its step stops
+  exactly at the rounded `high_a`, and that a sample that carried its maximum earlier is skipped.
 - The counts of readings, the notes, the summary, the other exit codes, and what `plan` and `trace`
   print.
 - The simulation and its clock, and that the brackets hold the simulated samples' real limits, as
@@ -139,5 +185,6 @@ they are.
 A meter's peak is compared with a reading at every millisecond, and so is a ramp's decision to stop.
 Whole runs are audited, with generated noise and faults and with their tasks in different orders
 (src/audit.tests). The audit works out each bracket and each reason again from the commands and
-readings, and checks the length of each wait. A script checks 12 samples at 10,000 settings, which
-take about a second to measure.
+readings, and checks the length of each wait. It also judges runs that resume another's table, after
+the samples, the grid or the resolution have changed. A script checks 12 samples at 10,000 settings,
+which take about a second to measure, and resumes them.
