@@ -149,7 +149,8 @@ These hold whatever the instruments answer. Those about results are for runs tha
   failed or that one current's retries to be used up. A skip for `above_max` needs that sample to
   have carried its maximum, in either run, at a setting that's at least as warm and as strong.
 
-**Resuming,** with the earlier table as it was read. Reading it, and handing it to the run, are only tested.
+**Resuming,** with the earlier table as it was read. Reading it, and handing it to the run, are only
+tested.
 - Each point gets the table's row for its own sample and setting, and no other.
 - A sample's supply is never set above zero while the chamber's latest setting is one where the
   earlier table has its safety stop.
