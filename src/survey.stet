@@ -256,10 +256,18 @@ pub fn run(wanted: Experiment, earlier: Earlier = Earlier()) -> Survey {
     outcomes: visited.get(setting) else out_of_range(wanted, earlier, setting),
   })
 
+  prove every point in points { point.outcomes.size == count }
+
   Survey { points, changes, elapsed: timeline.now(), live_channels }
 }
 
 fn out_of_range(wanted: Experiment, earlier: Earlier, setting: Setting) -> List<Outcome> {
+  claim result.size == wanted.samples.size and keeps_finished(wanted, earlier, setting, result)
+  claim every channel, outcome in result {
+    outcome is :skipped(:out_of_range)
+      or (outcome is :kept(row) and earlier.row(channel, setting) == row)
+  }
+
   List.filled_by(wanted.samples.size, channel => {
     match earlier.finished_row(channel, wanted.samples[channel], setting) {
       some(row) => Outcome.kept(row)
