@@ -1,12 +1,12 @@
 # Notes
 
 ## Open questions
-1. A step stops at a point's earlier `high_a` "until the sample has carried that current". Where? It's
-   taken to mean in this ramp, which is the safer reading. If carrying it at a warmer or stronger
-   setting were enough, a sample that has improved would save a few steps.
-2. Should a safety stop outlive a row that's left out? As asked, such a row isn't printed. So if I
-   take a sample or a setting out of the experiment, resume, put it back and resume the new table, its
-   safety stops are forgotten.
+1. Should resuming a finished map park the chamber? Parking is asked of every run, but rule 10 says
+   that such a run never moves it. The rule is kept, so the chamber stays at its start, even at a high
+   field, and the run says that it didn't park. To park there too, rule 10 needs an exception.
+2. Should parking wait longer for a current that isn't confirmed to be zero at the end? Rule 1 forbids
+   the change, so the magnet stays where it is, perhaps all night. The run gives up after
+   `zero_timeout_s`, as it did before, says that it didn't park, and exits with 1.
 
 ## Rules that must always hold
 1. The chamber changes only when every sample's current is confirmed to be zero.
@@ -22,6 +22,8 @@
 8. My sample never gets current at a setting where the earlier results show its safety stop.
 9. Both ends of a bracket come from one ramp.
 10. Resuming a finished map changes no row and never moves the chamber.
+11. Parking never changes a row of the results.
+12. The chamber is never sent outside its range.
 
 ## Other rules
 - A safety stop ends a sample's measurement at that setting, with no second try. The sample gets a
@@ -34,7 +36,7 @@
 - The route snakes through the grid. It sweeps the field at each temperature, unless sweeping the
   temperature at each field takes less travel time.
 - The chamber isn't taken to a setting that no sample needs, so `plan` may list more changes than a
-  run makes. It stays at its last setting when the run ends.
+  run makes. Without `park`, it stays at its last setting when the run ends.
 - A ramp starts one step below the most that its sample carried at a warmer or stronger setting, or
   at `resolution_a` if there's none. It climbs until it passes the limit, and then halves the bracket.
 - Currents are multiples of `resolution_a`, apart from `max_current_a` itself.
@@ -65,10 +67,26 @@
 - If several samples have too much noise, the message names the first.
 - Ctrl-C ends a run with no results. The equipment is simulated, so nothing is left on.
 
+## Other rules, with `park`
+- After the last check for zero current, the chamber is sent to `park`, even if points were skipped or
+  stopped. That's one more change, timed from where it was last sent, or else from its start. The run
+  ends when the travel time is up, with no wait for stability.
+- There's no change if the chamber's setting is already `park`, and the summary still says `parked`.
+- Otherwise rules 1 and 10 come first: it isn't sent if that check leaves a current unconfirmed, or if
+  the run resumed a finished map. The summary then doesn't say `parked`, and the next line says where
+  the chamber stays, and why. The exit code is the same as without `park`.
+- A map is finished if every point has an earlier row that's finished, or that says `out_of_range` of
+  a setting that still is. Any other run parks, even one that needs no ramp.
+- `plan` lists `park` last, unless the route ends there, or is empty and starts there, or the map is
+  finished. The route is chosen without regard to `park`.
+- A file is refused if its `park` lacks a value, or is outside the chamber's range, whose edges are
+  inside it. A `park` of `null` is the same as none.
+
 ## Other rules, with `--resume`
 - Rows match by sample name, and by the values of temperature and field. They may come in any order.
   One whose sample or setting isn't in the experiment is left out, and counts for nothing. One at a
   setting that's in the experiment, but out of the chamber's range, counts like any other.
+- A row that's left out is forgotten, even a safety stop, since the new table doesn't have it.
 - An earlier row is finished if its reason is `safety_stop`, if its ends are at most today's
   `resolution_a` apart, or if its reason is `above_max` and an earlier `low_a` of that sample, there
   or at a setting at least as warm and as strong, is at least today's `max_current_a`. It's printed
@@ -79,7 +97,8 @@
 - Any other point gets a new ramp, with nothing bracketed. It starts one step below the most that the
   sample carried in either run, there or at such a setting, even if a later bracket lies below that.
 - A step, even the first, that would pass the point's earlier `high_a`, rounded up to a multiple of
-  `resolution_a`, stops there, until this ramp has carried that current.
+  `resolution_a`, stops there, until this ramp has carried that current. Carrying it at another
+  setting, or in the earlier run, isn't enough.
 - The row has the new try's reason and note. It keeps the earlier status, ends and counts if the
   earlier bracket lies within the new one and differs from it. A missing low end is 0, and a missing
   high end is endless.
