@@ -38,8 +38,16 @@ pub data ChamberSpec {
   settle_timeout_s: Wait = 1800,  // how much longer to wait for that
   zero_timeout_s: Wait = 60,      // how long to wait for the samples' currents to read zero
   max_retries: Retries = 3,       // how often to try one current again, after the chamber drifts
+  park: Park? = none,             // where to leave the chamber when the run ends
   simulated: ChamberModel = ChamberModel {},
-} where min_temperature_k <= max_temperature_k, "min_temperature_k is above max_temperature_k"
+}
+  where min_temperature_k <= max_temperature_k, "min_temperature_k is above max_temperature_k",
+    park is none
+      or (park is some(at)
+        and min_temperature_k <= at.temperature_k <= max_temperature_k
+        and at.field_t <= max_field_t), "park is outside the chamber's range"
+
+pub data Park { temperature_k: Temperature, field_t: Field }
 
 pub data Sample {
   name: Name,

@@ -9,6 +9,7 @@ const full = """
       "max_temperature_k": 300, "max_field_t": 9, "temperature_k_per_min": 0.5,
       "field_t_per_min": 0.25, "tolerance_k": 0.05, "tolerance_t": 0.002, "stable_s": 11,
       "settle_timeout_s": 12, "zero_timeout_s": 13, "max_retries": 14,
+      "park": \{ "temperature_k": 4.201, "field_t": 5e-4 },
       "simulated": \{
         "overshoot_k": 0.4, "recovery_s": 15,
         "disturbances": [\{ "during": \{ "from_s": 16, "until_s": 17 }, "offset_k": -0.3 }]
@@ -50,6 +51,7 @@ test "each name in the file is read exactly" {
     settle_timeout_s: 12,
     zero_timeout_s: 13,
     max_retries: 14,
+    park: Park { temperature_k: 4.201, field_t: 0.0005 },
     simulated: ChamberModel { overshoot_k: 0.4, recovery_s: 15, disturbances: [disturbance] },
   }
 

@@ -525,3 +525,58 @@ test "a header alone gives the same run as no table" with scenarios {
     expect run_command("{command} in --resume old") == CommandResult { ..fresh, stderr }
   })
 }
+
+// The same experiment, with this as its chamber's `park`.
+fn with_park(source: Str, park: Str) -> Text {
+  source.replace(`"tolerance_k"`, "\"park\": {park}, \"tolerance_k\"")
+}
+
+fn parked_at(source: Str, kelvin: Str, tesla: Str) -> Text {
+  with_park(source, "\{\"temperature_k\": {kelvin}, \"field_t\": {tesla}}")
+}
+
+// Its route ends at 10 K and 2 T, and the run that measures it takes 1,145 s.
+fn two_samples(temperatures: Str = "10, 20") -> Text {
+  on_grid(temperatures, "0, 2", [wire(), sample("strand", 150, 18)])
+}
+
+test "a park that's outside the chamber's range is refused by every command" with scenarios {
+  (kelvin, tesla): (Str, Str) = each(("40", "9.0001"), ("1.999", "0"), ("300.001", "0"))
+  command = each("measure", "plan", "trace")
+  with_experiment(parked_at(two_samples(), kelvin, tesla), () => {
+    expect run_command("{command} in") == CommandResult {
+      exit_code: 2,
+      stderr: "icmap: \"chamber\": park is outside the chamber's range\n",
+    }
+  })
+}
+
+test "a park needs both values, written like the grid's" with scenarios {
+  park = each(
+    `{"temperature_k": 40}`,
+    `{"field_t": 0}`,
+    `{"temperature_k": 40, "field_t": -1}`,
+    `{"temperature_k": 40.0001, "field_t": 0}`,
+    `{"temperature_k": 40, "field_t": 0, "stable_s": 1}`,
+    "[40, 0]",
+  )
+
+  with_experiment(with_park(two_samples(), park), () => {
+    outcome = run_command("measure in")
+    expect outcome.exit_code == 2 and outcome.stdout == "" and outcome.stderr.contains("park")
+  })
+}
+
+test "a park at the edge of the range is accepted" with scenarios {
+  with_experiment(parked_at(two_samples(), each("2", "300"), each("0", "9")), () => {
+    expect run_command("measure in").exit_code == 0
+  })
+}
+
+test "a park of null is the same as none" with scenarios {
+  command = each("measure", "plan", "trace")
+  with_experiment(two_samples(), () => {
+    scenarios.write_file("null", with_park(two_samples(), "null"))
+    expect run_command("{command} null") == run_command("{command} in")
+  })
+}
