@@ -142,6 +142,19 @@ pub fn Earlier.finished_row(self, channel: Int, sample: Sample, setting: Setting
   if is_finished { row } else { none }
 }
 
+// Whether the table leaves nothing to do or to add: each point's row is finished, or says that a
+// setting is out of range, and it still is.
+pub fn Earlier.is_finished_map(self, wanted: Experiment) -> Bool {
+  grid = Grid(wanted.temperatures_k, wanted.fields_t)
+  reachable = Set.of(grid.reachable(wanted.chamber).settings())
+  grid.settings().all(setting => {
+    every channel, sample in wanted.samples {
+      @finished_row(channel, sample, setting) is not none
+        or (@row(channel, setting)?.reason == :out_of_range and not reachable.has(setting))
+    }
+  })
+}
+
 // The settings at which, by the earlier rows, no sample needs a ramp.
 pub fn Earlier.needless_settings(self, grid: Grid, samples: [Sample]) -> Set<Setting> {
   Set.of(grid.settings().filter(setting => {

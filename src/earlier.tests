@@ -103,3 +103,25 @@ test "what's carried is the largest low end at any setting that's at least as ha
       or harsher.any(row => row.setting == best.setting and row.current >= best.current)
   }
 }
+
+test "a map is finished only if resuming it has nothing to do or to add" {
+  // The chamber can't reach 1 K. Each case gives the rows of the second sample.
+  small = Experiment { ..wanted(), temperatures_k: [1, 10], fields_t: [0] }
+  first: List<Str> = ["a,1,0,skipped,,,0,0,out_of_range,", "a,10,0,bracketed,50,51,1,0,,"]
+  (second, is_finished): (List<Str>, Bool) = each(
+    (["b,1,0,skipped,,,0,0,out_of_range,", "b,10,0,skipped,,,1,1,safety_stop,"], true),
+    (["b,1,0,bracketed,60,61,1,0,,", "b,10,0,bracketed,50,51,1,0,,"], true),
+    (["b,1,0,bracketed,60,61,1,0,,", "b,10,0,bracketed,50,52,1,0,,"], false),
+    (["b,1,0,bracketed,60,61,1,0,,", "b,10,0,skipped,,,0,0,out_of_range,"], false),
+    (["b,1,0,skipped,,,0,0,blocked,", "b,10,0,bracketed,50,51,1,0,,"], false),
+    (["b,10,0,bracketed,50,51,1,0,,"], false),
+  )
+
+  expect Earlier.matching(small, table_of(first + second)).is_finished_map(small) == is_finished
+}
+
+test "a map with no rows isn't finished, even if it has nothing in range" {
+  cold = Experiment { ..wanted(), temperatures_k: [1] }
+  expect not Earlier().is_finished_map(cold)
+  expect not Earlier.matching(cold, table_of([])).is_finished_map(cold)
+}
