@@ -42,6 +42,13 @@ pub fn change(chamber: ChamberSpec, channel_count: Size, from: Setting, to: Sett
   if settle(chamber, to) { :stable } else { :unstable }
 }
 
+// The last change of a run, once `zero_currents` has confirmed every current. Nothing is measured
+// there, so it doesn't wait for stability.
+pub fn park(chamber: ChamberSpec, from: Setting, to: Setting) {
+  Chamber.move_to(to)
+  timeline.pause(plan.travel_time(chamber, from, to))
+}
+
 // Turns every supply off, and returns the channels that still don't read zero when the time is up.
 pub fn zero_currents(chamber: ChamberSpec, channel_count: Size) -> List<Int> {
   claim before Probes.set_current(_, current) { current == 0 }

@@ -48,6 +48,20 @@ pub spec fn Earlier.is_finished(self, channel: Int, sample: Sample, setting: Set
     })
 }
 
+// A finished map, for claims.
+pub spec fn Earlier.covers(self, wanted: Experiment) -> Bool {
+  every setting: Setting {
+    if wanted.temperatures_k.has(setting.temperature) and wanted.fields_t.has(setting.field) {
+      every channel, sample in wanted.samples {
+        @is_finished(channel, sample, setting)
+          or (not plan.is_reachable(wanted.chamber, setting)
+            and @row(channel, setting) is some(row)
+            and row.reason is some(:out_of_range))
+      }
+    }
+  }
+}
+
 // For a run that resumes nothing.
 pub fn Earlier.new() -> Earlier { Earlier { histories: [], left_out: none } }
 
@@ -145,6 +159,8 @@ pub fn Earlier.finished_row(self, channel: Int, sample: Sample, setting: Setting
 // Whether the table leaves nothing to do or to add: each point's row is finished, or says that a
 // setting is out of range, and it still is.
 pub fn Earlier.is_finished_map(self, wanted: Experiment) -> Bool {
+  claim result == @covers(wanted)
+
   grid = Grid(wanted.temperatures_k, wanted.fields_t)
   reachable = Set.of(grid.reachable(wanted.chamber).settings())
   grid.settings().all(setting => {

@@ -17,8 +17,9 @@ import ./simulation/rack { Rack }
 import ./survey { Survey }
 
 // There's no way around the functions whose claims state the safety rules.
-claim never uses Chamber.move_to except [chamber.change]
+claim never uses Chamber.move_to except [chamber.change, chamber.park]
 claim never uses chamber.change except [survey.run]
+claim never uses chamber.park except [survey.run]
 claim never uses Probes.set_current except [chamber.zero_currents, ramp.measure]
 claim never uses ramp.measure except [survey.run]
 

@@ -29,6 +29,7 @@ pub data Survey {
   changes: Int,
   elapsed: Seconds,
   live_channels: List<Int>,  // those whose currents weren't confirmed to be zero at the end
+  position: Setting,         // where the chamber was last sent, or else its start
 }
 
 // Whatever the outcome says did happen, to this channel at this setting.
@@ -166,14 +167,17 @@ pub fn run(wanted: Experiment, earlier: Earlier = Earlier()) -> Survey {
     keeps_finished(wanted, earlier, point.setting, point.outcomes)
   }
 
-  // The chamber only goes where a sample is unfinished, so a finished map never moves it.
-  claim before Chamber.move_to(setting) {
+  // Other than to park, the chamber only goes where a sample is unfinished.
+  claim before chamber.change(_, _, _, setting) {
     wanted.temperatures_k.has(setting.temperature)
       and wanted.fields_t.has(setting.field)
       and any channel, sample in wanted.samples {
         not earlier.is_finished(channel, sample, setting)
       }
   }
+
+  // A finished map never moves it, even to park.
+  claim before Chamber.move_to(_) { not earlier.covers(wanted) }
 
   // Each setting that was asked for gets one point, with an outcome for each sample.
   claim plan.has_no_repeats(result.points.map(point => point.setting))
@@ -251,6 +255,16 @@ pub fn run(wanted: Experiment, earlier: Earlier = Earlier()) -> Survey {
   }
 
   live_channels = chamber.zero_currents(wanted.chamber, count)
+
+  // Even to park, the chamber doesn't change while a current may be on, or for a finished map.
+  if plan.parking_change(wanted.chamber, position) is some(park)
+      and live_channels.is_empty()
+      and not earlier.is_finished_map(wanted) {
+    chamber.park(wanted.chamber, position, park)
+    position = park
+    changes += 1
+  }
+
   points = grid.settings().map(setting => Point {
     setting,
     outcomes: visited.get(setting) else out_of_range(wanted, earlier, setting),
@@ -258,7 +272,7 @@ pub fn run(wanted: Experiment, earlier: Earlier = Earlier()) -> Survey {
 
   prove every point in points { point.outcomes.size == count }
 
-  Survey { points, changes, elapsed: timeline.now(), live_channels }
+  Survey { points, changes, elapsed: timeline.now(), live_channels, position }
 }
 
 fn out_of_range(wanted: Experiment, earlier: Earlier, setting: Setting) -> List<Outcome> {

@@ -1,5 +1,5 @@
 import json
-import ./experiment { ChamberSpec, Sample }
+import ./experiment { ChamberSpec, Park, Sample }
 import ./fixtures { at, disturbed, small_chamber, table_of, tape, tape_model }
 import ./simulation/cryostat { Cryostat }
 import ./simulation/models { ChamberModel, Period, SampleModel }
@@ -218,4 +218,63 @@ test "the chamber takes the route that's shorter without the finished settings" 
   wanted = Experiment { ..two_fields([tape()], spec), temperatures_k: [10, 12], fields_t: [0, 1] }
   _ = resumed_run(wanted, ["tape,12,1,bracketed,88,89,1,0,,", "tape,10,0,bracketed,99,100,1,0,,"])
   expect Chamber.move_to.calls.map(call => call.args.setting) == [at(10, 1), at(12, 0)]
+}
+
+fn parking_at(park: Setting) -> ChamberSpec {
+  ChamberSpec {
+    ..small_chamber(),
+    park: Park { temperature_k: park.temperature, field_t: park.field },
+  }
+}
+
+fn moves() -> List<Setting> { Chamber.move_to.calls.map(call => call.args.setting) }
+
+test "parking adds one change and its travel time, with no wait for stability" {
+  // The route ends at 50 K and 0 T. The two runs share a clock, which goes on from the first.
+  (park, changes, travel): (Setting, Int, Seconds) =
+    each((at(40, 0), 3, 600), (at(49, 3), 3, 180), (at(50, 3), 3, 180), (at(50, 0), 2, 0))
+  unparked = simulated_run(two_fields([tape(), half]))
+  survey = simulated_run(two_fields([tape(), half], parking_at(park)))
+  expect survey.points == unparked.points and survey.position == park and moves().last() == park
+  expect survey.changes == changes and survey.elapsed == unparked.elapsed * 2 + travel
+}
+
+test "parking is timed from where the chamber was last sent, and not from the route's end" {
+  // The sample carries its maximum at 3 T, so the chamber doesn't go on to 0 T.
+  strong = Sample { ..tape("strong"), max_current_a: 40 }
+  unparked = simulated_run(two_fields([strong]))
+  survey = simulated_run(two_fields([strong], parking_at(at(50, 0))))
+  expect survey.changes == 2 and survey.elapsed == unparked.elapsed * 2 + 180
+}
+
+test "a chamber that was never sent anywhere parks from its start" {
+  (park, expected, travel): (Setting, List<Setting>, Seconds) =
+    each((at(40, 0), [at(40, 0)], 600), (at(50, 0), [], 0))
+  survey = simulated_run(Experiment { ..two_fields([tape()], parking_at(park)), fields_t: [13] })
+  expect moves() == expected and survey.changes == expected.size
+  expect survey.elapsed == travel and survey.position == park
+}
+
+test "a current that isn't confirmed to be zero keeps the chamber from parking" {
+  periods: List<Period> = [Period { from_s: 215, until_s: 9000 }]
+  model = each(
+    SampleModel { ..tape_model, stuck: periods },
+    SampleModel { ..tape_model, silent: periods },
+  )
+  survey = simulated_run(two_fields([half, tape("faulty", model)], parking_at(at(40, 0))))
+  expect moves() == [at(50, 3)] and survey.position == at(50, 3)
+  expect survey.changes == 1 and survey.live_channels == [1]
+}
+
+test "a run that was blocked parks, if its currents are zero by the end" {
+  slow = tape("slow", SampleModel { ..tape_model, discharge_s: 61 })
+  survey = simulated_run(two_fields([slow], parking_at(at(50, 0))))
+  expect survey.lines() == ["blocked([0])", "48"] and moves() == [at(50, 3), at(50, 0)]
+}
+
+test "a finished map doesn't park, but one that gains a row does, even with no ramp" {
+  (fields_t, expected): (experiment.Fields, List<Setting>) = each(([3], []), ([0, 3], [at(40, 0)]))
+  wanted = Experiment { ..two_fields([tape()], parking_at(at(40, 0))), fields_t }
+  _ = resumed_run(wanted, ["tape,50,3,lower_bound,200,,1,0,above_max,"])
+  expect moves() == expected
 }
