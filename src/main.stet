@@ -87,7 +87,11 @@ fn print_trace(wanted: Experiment, earlier: Earlier) -> u8 {
 
 // Sums the run up on standard error, and returns the exit code.
 fn conclude(wanted: Experiment, earlier: Earlier, results: Survey) -> u8 {
-  io.print_error("icmap: {report.summary(results, earlier)}")
+  io.print_error("icmap: {report.summary(results, earlier, plan.parking_setting(wanted.chamber))}")
+  if plan.parking_change(wanted.chamber, results.position) is not none {
+    io.print_error("icmap: {report.not_parked(results)}")
+  }
+
   if results.live_channels.is_empty() { return 0 }
   warning = report.unconfirmed(wanted.samples, results.live_channels)
   io.report(1, "icmap: at the end, {system.unquoted_line(warning)}")

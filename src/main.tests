@@ -568,8 +568,11 @@ test "a park needs both values, written like the grid's" with scenarios {
 }
 
 test "a park at the edge of the range is accepted" with scenarios {
-  with_experiment(parked_at(two_samples(), each("2", "300"), each("0", "9")), () => {
-    expect run_command("measure in").exit_code == 0
+  (kelvin, tesla): (Str, Str) = (each("2", "300"), each("0", "9"))
+  with_experiment(parked_at(two_samples(), kelvin, tesla), () => {
+    outcome = run_command("measure in")
+    expect outcome.exit_code == 0
+      and outcome.stderr.ends_with("; parked at {kelvin} K and {tesla} T\n")
   })
 }
 
@@ -579,4 +582,123 @@ test "a park of null is the same as none" with scenarios {
     scenarios.write_file("null", with_park(two_samples(), "null"))
     expect run_command("{command} null") == run_command("{command} in")
   })
+}
+
+// What `two_samples` measures, whether or not it parks.
+const two_samples_rows: List<Str> = [
+  "wire,10,0,bracketed,90,95,7,0,,",
+  "wire,10,2,bracketed,70,75,6,0,,",
+  "wire,20,0,bracketed,75,80,7,0,,",
+  "wire,20,2,bracketed,55,60,12,0,,",
+  "strand,10,0,bracketed,100,105,22,0,,",
+  "strand,10,2,bracketed,75,80,16,0,,",
+  "strand,20,0,bracketed,0,5,1,0,safety_stop,a voltage was above the safety limit",
+  "strand,20,2,bracketed,0,5,1,0,safety_stop,a voltage was above the safety limit",
+]
+
+test "a run with skipped points and safety stops parks" with scenarios {
+  var lines = copy two_samples_rows
+  lines.insert(
+    4,
+    "strand,1,2,skipped,,,0,0,out_of_range,the setting is outside the chamber's range",
+  )
+  lines.insert(
+    4,
+    "strand,1,0,skipped,,,0,0,out_of_range,the setting is outside the chamber's range",
+  )
+  lines.insert(0, "wire,1,2,skipped,,,0,0,out_of_range,the setting is outside the chamber's range")
+  lines.insert(0, "wire,1,0,skipped,,,0,0,out_of_range,the setting is outside the chamber's range")
+  with_experiment(parked_at(two_samples("1, 10, 20"), "40", "0"), () => {
+    expect run_command("measure in") == CommandResult {
+      stdout: table_text(lines),
+      stderr: "icmap: 8 bracketed, 0 lower_bound, 4 skipped; 5 chamber changes in 2945 s of simulated time; parked at 40 K and 0 T\n",
+    }
+  })
+}
+
+test "a run that ends at its park says so, with no further change" with scenarios {
+  with_experiment(parked_at(two_samples(), "10", "2"), () => {
+    expect run_command("measure in") == CommandResult {
+      stdout: table_text(two_samples_rows),
+      stderr: "icmap: 8 bracketed, 0 lower_bound, 0 skipped; 4 chamber changes in 1145 s of simulated time; parked at 10 K and 2 T\n",
+    }
+  })
+}
+
+test "trace ends with the move to park" with scenarios {
+  source = parked_at(on_grid("20", "2", [sample("wire", 100, 40, max_a: 10)]), "22", "0")
+  with_experiment(source, () => {
+    outcome = run_command("trace in")
+    expect outcome.stdout.lines()[1..] == [
+      "0,set_current,wire,0,,,,,,",
+      "0,read_current,wire,0,,,,,,",
+      "0,move,,,,20,20,2,2,",
+      "150,set_current,wire,5,,,,,,",
+      "151,read_voltage,wire,5,0.001,20,20,2,2,0.001",
+      "151,set_current,wire,10,,,,,,",
+      "152,read_voltage,wire,10,0.001,20,20,2,2,0.001",
+      "152,set_current,wire,0,,,,,,",
+      "152,set_current,wire,0,,,,,,",
+      "152,read_current,wire,10,,,,,,",
+      "153,read_current,wire,5,,,,,,",
+      "154,read_current,wire,0,,,,,,",
+      "154,move,,,,22,22,0,0,",
+    ]
+    expect outcome.exit_code == 0
+    expect outcome.stderr.ends_with(
+      "; 2 chamber changes in 274 s of simulated time; parked at 22 K and 0 T\n"
+    )
+  })
+}
+
+test "a resumed run parks, and says so last" with scenarios {
+  var before = copy two_samples_rows, after = copy two_samples_rows
+  before[0] = "wire,10,0,skipped,,,0,0,blocked,zero current wasn't confirmed for wire"
+  before[2] = "wire,20,0,lower_bound,60,,3,0,no_reading,its meters didn't answer"
+  before[4] = "strand,10,0,skipped,,,0,0,blocked,zero current wasn't confirmed for wire"
+  after[4] = "strand,10,0,bracketed,100,105,10,0,,"
+  expect_resumed(
+    parked_at(two_samples(), "4.2", "0.5"),
+    table_text(before),
+    after,
+    "; 3 chamber changes in 1029 s of simulated time; 5 kept, 0 left out; parked at 4.2 K and 0.5 T\n",
+  )
+}
+
+test "with a current left on, the chamber stays where it is, and the run says where"
+    with scenarios {
+  source = on_grid("20", "2", [wire("wire", `, "stuck": [{"from_s": 155, "until_s": 9999}]`)])
+  (tesla, ending): (Str, Str) = each(
+    (
+      "0",
+      "time\nicmap: didn't park, since a current may be on; the chamber stays at 20 K and 2 T\n",
+    ),
+    ("2", "time; parked at 20 K and 2 T\n"),
+  )
+
+  command = each("measure", "trace")
+  with_experiment(source, () => {
+    scenarios.write_file("parking", parked_at(source, "20", tesla))
+    unparked = run_command("{command} in")
+    stderr = unparked.stderr.replace("time\n", ending)
+    expect unparked.exit_code == 1
+    expect run_command("{command} parking") == CommandResult { ..unparked, stderr }
+  })
+}
+
+test "a finished map leaves the chamber at its start, and the run says so" with scenarios {
+  (kelvin, ending): (Str, Str) = each(
+    (
+      "40",
+      "\nicmap: didn't park, since the map was already finished; the chamber stays at 20 K and 0 T\n",
+    ),
+    ("20", "; parked at 20 K and 0 T\n"),
+  )
+
+  expect_resumed(
+    parked_at(two_samples(), kelvin, "0"),
+    table_text(two_samples_rows),
+    two_samples_rows,
+    "; 0 chamber changes in 0 s of simulated time; 8 kept, 0 left out{ending}",
+  )
 }

@@ -175,10 +175,8 @@ fn skip_words(samples: [Sample], skip: Skip) -> (Text, Text) {
     :out_of_range => ("out_of_range", "the setting is outside the chamber's range")
     :unstable => ("unstable", "the chamber didn't settle in time")
     :blocked(channels) => ("blocked", unconfirmed(samples, channels))
-    :above_max(setting) => (
-      "above_max",
-      "it carried its maximum current even at {plain(setting.temperature)} K and {plain(setting.field)} T",
-    )
+    :above_max(setting) =>
+      ("above_max", "it carried its maximum current even at {setting_words(setting)}")
   }
 }
 
@@ -187,7 +185,7 @@ pub fn unconfirmed(samples: [Sample], channels: [Int]) -> Text {
   "zero current wasn't confirmed for {names}"
 }
 
-pub fn summary(results: Survey, earlier: Earlier = Earlier()) -> Text {
+pub fn summary(results: Survey, earlier: Earlier = Earlier(), park: Setting? = none) -> Text {
   statuses = results.points.flat_map(point => {
     List.filled_by(point.outcomes.size, channel => {
       rows.status(finding(earlier, channel, point).bracket)
@@ -196,10 +194,29 @@ pub fn summary(results: Survey, earlier: Earlier = Earlier()) -> Text {
 
   counts = Status.all.map(wanted => "{statuses.count(status => status == wanted)} {wanted.name}")
   changes = results.changes.with_noun("chamber change", "chamber changes")
-  totals = "{counts.join(", ")}; {changes} in {plain(results.elapsed)} s of simulated time"
-  left_out = earlier.left_out else return totals
-  kept = results.points.sum(point => point.outcomes.count(outcome => outcome is :kept(_)))
-  "{totals}; {kept} kept, {left_out} left out"
+  var text = "{counts.join(", ")}; {changes} in {plain(results.elapsed)} s of simulated time"
+  if earlier.left_out is some(left_out) {
+    kept = results.points.sum(point => point.outcomes.count(outcome => outcome is :kept(_)))
+    text.add("; {kept} kept, {left_out} left out")
+  }
+
+  if park == results.position { text.add("; parked at {setting_words(results.position)}") }
+  text
+}
+
+// For a run that didn't end at its `park`.
+pub fn not_parked(results: Survey) -> Text {
+  cause = if results.live_channels.is_empty() {
+    "the map was already finished"
+  } else {
+    "a current may be on"
+  }
+
+  "didn't park, since {cause}; the chamber stays at {setting_words(results.position)}"
+}
+
+fn setting_words(setting: Setting) -> Text {
+  "{plain(setting.temperature)} K and {plain(setting.field)} T"
 }
 
 pub fn journal_table(samples: [Sample], entries: [Entry]) -> Text {
