@@ -100,8 +100,14 @@ fn conclude(wanted: Experiment, earlier: Earlier, results: Survey) -> u8 {
 fn print_plan(wanted: Experiment, earlier: Earlier) -> u8 {
   grid = Grid(wanted.temperatures_k, wanted.fields_t).reachable(wanted.chamber)
   needless = earlier.needless_settings(grid, wanted.samples)
-  route = grid.route(wanted.chamber, needless)
-  print(report.route_table(wanted.chamber, plan.stops(route, needless)))
+  var stops = plan.stops(grid.route(wanted.chamber, needless), needless)
+  last = stops.last() else plan.starting_setting(wanted.chamber)
+  if plan.parking_change(wanted.chamber, last) is some(park)
+      and not earlier.is_finished_map(wanted) {
+    stops.push(park)
+  }
+
+  print(report.route_table(wanted.chamber, stops))
   0
 }
 

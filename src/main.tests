@@ -702,3 +702,29 @@ test "a finished map leaves the chamber at its start, and the run says so" with 
     "; 0 chamber changes in 0 s of simulated time; 8 kept, 0 left out{ending}",
   )
 }
+
+test "plan lists the park last, unless the route ends there" with scenarios {
+  route = "20,2,120\n20,0,120\n10,0,600\n10,2,120\n"
+  (temperatures, kelvin, tesla, lines): (Str, Str, Str, Text) = each(
+    ("1, 10, 20", "40", "0", "{route}40,0,1800\n"),
+    ("10, 20", "10", "2", route),
+    ("10, 20", "300", "9", "{route}300,9,17400\n"),
+    ("10, 20", "20", "0", "{route}20,0,600\n"),
+    ("1", "40", "0", "40,0,1200\n"),
+    ("1", "20", "0", ""),
+  )
+
+  with_experiment(parked_at(two_samples(temperatures), kelvin, tesla), () => {
+    expect run_command("plan in")
+      == CommandResult { stdout: "temperature_k,field_t,travel_s\n{lines}" }
+  })
+}
+
+test "plan parks from the last setting that's unfinished, and not for a finished map"
+    with scenarios {
+  (first_row, lines): (Int, Str) = each((0, ""), (1, "10,0,600\n10,2,120\n"))
+  with_table(parked_at(two_samples(), "10", "2"), table_text(two_samples_rows[first_row..]), () => {
+    expect run_command("plan in --resume old")
+      == CommandResult { stdout: "temperature_k,field_t,travel_s\n{lines}" }
+  })
+}

@@ -70,3 +70,13 @@ test "a route visits each setting once, a step at a time, after a harsher neighb
     expect cells[..index].has((row + 1, column)) or cells[..index].has((row, column + 1))
   }
 }
+
+test "the route is chosen without regard to parking" {
+  // Only the other route, which takes as long, would end here.
+  chamber = ChamberSpec {
+    ..small_chamber(),
+    park: experiment.Park { temperature_k: 11, field_t: 0 },
+  }
+
+  expect Grid([10, 11], [0, 1]).route(chamber) == [at(11, 1), at(11, 0), at(10, 0), at(10, 1)]
+}
