@@ -13,7 +13,7 @@ import ./simulation/cryostat { Cryostat }
 import ./simulation/physics
 import ./simulation/rack { Rack }
 import ./survey { Outcome, Point, Survey }
-import ./timeline
+import ./timeline { Schedule, Timeline }
 import ./units { Current, Microvolts, Seconds, Setting }
 
 // The journal leaves out the looks at the chamber's conditions, so they're kept beside it, by the
@@ -42,7 +42,12 @@ Witness is Chamber {
   forward move_to, conditions_between
 }
 
+// Each run has its own clock, so that it meets its faults however many runs came before it.
 pub fn Run.new(wanted: Experiment, before: Table = Table()) -> Run {
+  with Timeline = Schedule() { record(wanted, before) }
+}
+
+fn record(wanted: Experiment, before: Table) -> Run {
   earlier = Earlier.matching(wanted, before)
   with Chamber = Cryostat(wanted.chamber) {
     with Probes = Rack(wanted.samples) {

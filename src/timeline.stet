@@ -4,17 +4,20 @@
 import tasks
 import ./units { Seconds }
 
-shared port Timeline = Schedule { now, set_alarm, split, finish_task }
+pub shared port Timeline = Schedule { now, set_alarm, split, finish_task }
 
-default Timeline = Schedule {}
+default Timeline = Schedule()
 
 const time_moved = tasks.Notify.new()
 
-type Schedule {
+pub type Schedule {
   time: Seconds = 0,
   task_count: Size = 1,
   alarms: Heap<Seconds> = Heap(),  // one for each task that's waiting
 }
+
+// A clock at 0.
+pub fn Schedule.new() -> Schedule { Schedule {} }
 
 fn Schedule.now(self) -> Seconds { @time }
 
