@@ -18,13 +18,15 @@ import ./units { Current, Microvolts, Seconds, Setting }
 
 // The journal leaves out the looks at the chamber's conditions, so they're kept beside it, by the
 // start and the end of the time that each covers. `before` is the table that was resumed, and
-// `after` is the one that was printed.
+// `after` is the one that was printed. A move that ends the journal is in `parking`, and not in
+// `entries`.
 pub data Run {
   wanted: Experiment,
   before: Table,
   results: Survey,
   after: Table,
   entries: List<Entry>,
+  parking: List<Entry>,
   looks: Looks,
 }
 
@@ -52,19 +54,24 @@ fn record(wanted: Experiment, before: Table) -> Run {
   with Chamber = Cryostat(wanted.chamber) {
     with Probes = Rack(wanted.samples) {
       with Chamber = Witness {} {
-        (results, entries) = journal.record_run(wanted, earlier)
+        (results, recorded) = journal.record_run(wanted, earlier)
+        var entries = recorded
+        parking = entries.split_off(
+          entries.size - if entries.last()?.event is some(:move(_)) { 1 } else { 0 }
+        )
         after = rows.parse(report.results_table(wanted.samples, results, earlier)) catch bad {
           panic("its own table was refused: {bad.problem}")
         }
 
-        Run { wanted, before, results, after, entries, looks: Chamber.looks }
+        Run { wanted, before, results, after, entries, parking, looks: Chamber.looks }
       }
     }
   }
 }
 
 pub fn Run.audit(self) {
-  expect_safe_commands(@wanted, @entries)
+  expect_safe_commands(@wanted, @entries + @parking)
+  @expect_parking()
   @expect_blocks_had_cause()
   expect Set.of(@results.points.map(point => point.setting)).size
     == @wanted.temperatures_k.size * @wanted.fields_t.size
@@ -159,8 +166,36 @@ fn Run.expect_blocks_had_cause(self) {
     .split_where(entry => entry.event is not :read_current(_, _))
     .filter(check => not check.is_empty())
   expect checks.map(check => @left_unconfirmed(check)) == blamed + [@results.live_channels]
-  expect @entries.count(entry => entry.event is :move(_)) == @results.changes
-  expect @results.changes == blamed.count(live => live.is_empty())
+  expect @entries.count(entry => entry.event is :move(_)) + @parking.size == @results.changes
+  expect @results.changes == blamed.count(live => live.is_empty()) + @parking.size
+}
+
+// The chamber is sent to park as the last check for zero current ends, unless it's there already, a
+// current may be on or the map was finished. The run ends as it arrives.
+fn Run.expect_parking(self) {
+  chamber = @wanted.chamber
+  var from = plan.starting_setting(chamber)
+  for entry in @entries {
+    if entry.event is :move(to) { from = to }
+  }
+
+  time = @entries[@entries.size - 1].time
+  to = chamber.park.map(park => Setting { temperature: park.temperature_k, field: park.field_t })
+    else from
+  if to == from or not @results.live_channels.is_empty() or @was_finished_map() {
+    expect @parking.is_empty() and @results.position == from and @results.elapsed == time
+  } else {
+    expect @parking == [Entry { time, event: :move(to) }] and @results.position == to
+    expect @results.elapsed == time + plan.travel_time(chamber, from, to)
+  }
+}
+
+// No row has changed, and none could have.
+fn Run.was_finished_map(self) -> Bool {
+  @after.all((point, row) => @before.get(point) == row)
+    and @results.points.all(
+      point => point.outcomes.all(outcome => outcome is :kept(_) | :skipped(:out_of_range))
+    )
 }
 
 // A check reads every channel until they all read zero, or its time is up.
@@ -183,8 +218,12 @@ fn expect_safe_commands(wanted: Experiment, entries: [Entry]) {
   var is_confirmed_off = wanted.samples.map(_ => false), is_stopped = wanted.samples.map(_ => false)
   for entry in entries {
     match entry.event {
-      :move(_) => {
+      :move(to) => {
         expect is_confirmed_off.all(is_off => is_off)
+        expect wanted.chamber.min_temperature_k
+          <= to.temperature
+          <= wanted.chamber.max_temperature_k
+        expect to.field <= wanted.chamber.max_field_t
         is_stopped = wanted.samples.map(_ => false)
       }
       :set_current(channel, current) => {

@@ -1,9 +1,10 @@
 // Audits whole runs, with generated samples and faults.
 import ./audit { Run }
-import ./experiment { ChamberSpec, Sample }
+import ./experiment { ChamberSpec, Park, Sample }
 import ./fixtures { small_chamber, tape, tape_model }
+import ./rows
 import ./simulation/models { ChamberModel, Disturbance, Period, SampleModel }
-import ./units { Kelvin, Microvolts, PositiveCurrent, Temperature }
+import ./units { Field, Kelvin, Microvolts, PositiveCurrent, Temperature }
 
 // The chamber is quick and the times are small, so that faults often land in the middle of a ramp.
 data Spell { start: u8, length: u8 }
@@ -29,12 +30,21 @@ data Specimen {
 
 type FewRetries = Int where 0 <= it <= 3
 
+// Where a trial parks. A route through the wide grid ends at 10 K and 0 T.
+table Spot    | temperature_k: Temperature | field_t: Field {
+  start       | 50                         | 0
+  route_start | 30                         | 5
+  route_end   | 10                         | 0
+  edge        | 2                          | 12
+}
+
 data Trial {
   first: Specimen,
   others: [Specimen?; 2],
   bumps: [(Spell, i8)?; 4],
   is_wide: Bool,
   max_retries: FewRetries = 3,
+  park: Spot? = none,
 }
 
 fn Spell.period(self) -> Period {
@@ -83,6 +93,7 @@ fn Trial.experiment(self) -> Experiment {
       settle_timeout_s: 20,
       zero_timeout_s: 10,
       max_retries: @max_retries,
+      park: @park.map(spot => Park { temperature_k: spot.temperature_k, field_t: spot.field_t }),
       simulated: ChamberModel { overshoot_k: 0.5, recovery_s: 5, disturbances },
     },
     samples: List.filled_by(specimens.size, channel => specimens[channel].sample(channel)),
@@ -113,6 +124,7 @@ test "the rules hold in whatever order troubled tasks run" {
     ],
     bumps: [(Spell { start: 12, length: 5 }, 40), none, none, none],
     is_wide: true,
+    park: each(none, some(Spot.edge)),
   }
 
   simulate(only: [], () => Run(trial.experiment())).audit()
@@ -210,12 +222,13 @@ test "once a map is finished, resuming it changes nothing" (trial: Trial, revisi
     others: [Specimen { ..sound, max_amps: 70 }, none],
     bumps: [none; 4],
     is_wide: true,
+    park: trial.park,
   }
 
   wanted = revision.applied(calm.experiment())
   finished = Run(wanted, Run(trial.experiment()).after).after
   again = Run(wanted, finished)
-  expect again.after == finished
+  expect again.after == finished and again.parking.is_empty()
   expect again.entries.all(entry => entry.event is :set_current(_, 0) | :read_current(_, _))
 }
 
@@ -229,4 +242,15 @@ test "a resumed run keeps the rules in whatever order its tasks run" {
 
   wanted = Revision.finer.applied(trial.experiment())
   simulate(only: [], () => Run(wanted, before)).audit()
+}
+
+test "parking changes no row, and nothing that comes before it" (
+  first: Trial?,
+  trial: Trial,
+  spot: Spot,
+) {
+  before = first.map(earlier => Run(earlier.experiment()).after) else rows.Table()
+  unparked = Run(Trial { ..trial, park: none }.experiment(), before)
+  parked = Run(Trial { ..trial, park: spot }.experiment(), before)
+  expect parked.after == unparked.after and parked.entries == unparked.entries
 }
