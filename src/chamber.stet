@@ -45,6 +45,9 @@ pub fn change(chamber: ChamberSpec, channel_count: Size, from: Setting, to: Sett
 // The last change of a run, once `zero_currents` has confirmed every current. Nothing is measured
 // there, so it doesn't wait for stability.
 pub fn park(chamber: ChamberSpec, from: Setting, to: Setting) {
+  claim Chamber.move_to.calls.size == 1
+  claim last Chamber.move_to(sent) returned _ and sent == to
+
   Chamber.move_to(to)
   timeline.pause(plan.travel_time(chamber, from, to))
 }

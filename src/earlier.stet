@@ -52,13 +52,17 @@ pub spec fn Earlier.is_finished(self, channel: Int, sample: Sample, setting: Set
 pub spec fn Earlier.covers(self, wanted: Experiment) -> Bool {
   every setting: Setting {
     if wanted.temperatures_k.has(setting.temperature) and wanted.fields_t.has(setting.field) {
-      every channel, sample in wanted.samples {
-        @is_finished(channel, sample, setting)
-          or (not plan.is_reachable(wanted.chamber, setting)
-            and @row(channel, setting) is some(row)
-            and row.reason is some(:out_of_range))
-      }
+      @covers_setting(wanted, setting)
     }
+  }
+}
+
+spec fn Earlier.covers_setting(self, wanted: Experiment, setting: Setting) -> Bool {
+  every channel, sample in wanted.samples {
+    @is_finished(channel, sample, setting)
+      or (not plan.is_reachable(wanted.chamber, setting)
+        and @row(channel, setting) is some(row)
+        and row.reason is some(:out_of_range))
   }
 }
 
@@ -163,12 +167,23 @@ pub fn Earlier.is_finished_map(self, wanted: Experiment) -> Bool {
 
   grid = Grid(wanted.temperatures_k, wanted.fields_t)
   reachable = Set.of(grid.reachable(wanted.chamber).settings())
-  grid.settings().all(setting => {
-    every channel, sample in wanted.samples {
-      @finished_row(channel, sample, setting) is not none
-        or (@row(channel, setting)?.reason == :out_of_range and not reachable.has(setting))
-    }
-  })
+  settings = grid.settings()
+  for at, setting in settings {
+    invariant every done in settings[..at] { @covers_setting(wanted, done) }
+
+    if not @has_final_rows(wanted.samples, setting, reachable.has(setting)) { return false }
+  }
+
+  true
+}
+
+fn Earlier.has_final_rows(self, samples: [Sample], setting: Setting, is_reachable: Bool) -> Bool {
+  for channel, sample in samples {
+    is_still_out = not is_reachable and @row(channel, setting)?.reason == :out_of_range
+    if @finished_row(channel, sample, setting) is none and not is_still_out { return false }
+  }
+
+  true
 }
 
 // The settings at which, by the earlier rows, no sample needs a ramp.

@@ -20,6 +20,12 @@ pub spec fn is_reachable(chamber: ChamberSpec, setting: Setting) -> Bool {
     and setting.field <= chamber.max_field_t
 }
 
+pub spec fn is_park(chamber: ChamberSpec, setting: Setting) -> Bool {
+  chamber.park is some(park)
+    and setting.temperature == park.temperature_k
+    and setting.field == park.field_t
+}
+
 pub spec fn is_as_harsh(setting: Setting, other: Setting) -> Bool {
   setting.temperature >= other.temperature and setting.field >= other.field
 }

@@ -67,6 +67,15 @@ spec fn keeps_finished(
   }
 }
 
+// This is where the chamber was last sent, or else its start.
+spec fn was_left_at(wanted: Experiment, setting: Setting) -> Bool {
+  if Chamber.move_to called {
+    last Chamber.move_to(position) returned _ and setting == position
+  } else {
+    setting == plan.starting_setting(wanted.chamber)
+  }
+}
+
 spec fn was_made(channel: Int, setting: Setting, found: Ramp) -> Bool {
   any ramp.measure(_, job) returned made {
     job.setting == setting and job.channel == channel and made == found
@@ -120,13 +129,24 @@ pub fn run(wanted: Experiment, earlier: Earlier = Earlier()) -> Survey {
   claim before Chamber.move_to(setting) { plan.is_reachable(wanted.chamber, setting) }
 
   // Each change is timed from where the chamber was last sent.
-  claim before chamber.change(_, _, from, _) {
-    if Chamber.move_to called {
-      last Chamber.move_to(position) returned _ and from == position
-    } else {
-      from == plan.starting_setting(wanted.chamber)
-    }
+  claim before chamber.change(_, _, from, _) { was_left_at(wanted, from) }
+  claim was_left_at(wanted, result.position)
+
+  // It ends at its park, unless a current may be on or the map was finished.
+  claim wanted.chamber.park is none
+    or plan.is_park(wanted.chamber, result.position)
+    or not result.live_channels.is_empty()
+    or earlier.covers(wanted)
+
+  // That takes one change at most, and none if it's there already.
+  claim chamber.park.calls.size <= 1
+  claim before chamber.park(spec, from, to) {
+    spec == wanted.chamber and was_left_at(wanted, from) and plan.is_park(spec, to) and to != from
   }
+
+  // Nothing is measured once it has left to park, and it's sent nowhere else.
+  claim before Probes.set_current(_, _) { chamber.park never called }
+  claim before chamber.change(_, _, _, _) { chamber.park never called }
 
   // A sample gets at most one ramp at a setting, so a safety stop is final there. A setting gets
   // one `measure_all`, which gives a channel one `measure_sample`, which makes one ramp at most.

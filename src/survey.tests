@@ -240,7 +240,7 @@ test "parking adds one change and its travel time, with no wait for stability" {
 }
 
 test "parking is timed from where the chamber was last sent, and not from the route's end" {
-  // The sample carries its maximum at 3 T, so the chamber doesn't go on to 0 T.
+  // The sample carries its maximum at 3 T, so neither run measures at 0 T. They share a clock.
   strong = Sample { ..tape("strong"), max_current_a: 40 }
   unparked = simulated_run(two_fields([strong]))
   survey = simulated_run(two_fields([strong], parking_at(at(50, 0))))
