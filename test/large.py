@@ -1,7 +1,7 @@
 #!/usr/bin/env python3
 # Measures 12 samples at 10,000 settings with the built program, and checks every row against
-# limits that are worked out here, exactly. Then it resumes that table, as it is and with
-# narrower brackets.
+# limits that are worked out here, exactly. Then it measures them again with a `park`, and resumes
+# the table, as it is and with narrower brackets.
 import csv
 import json
 import os
@@ -69,6 +69,12 @@ def checked_rows(output, resolution):
 
 first = measure().stdout
 rows = checked_rows(first, 0.25)
+
+experiment["chamber"]["park"] = {"temperature_k": 40, "field_t": 0}
+parked = measure()
+del experiment["chamber"]["park"]
+assert parked.stdout == first
+assert "; 10,001 chamber changes" in parked.stderr and parked.stderr.endswith("; parked at 40 K and 0 T\n")
 
 header, *lines = first.splitlines()
 with open("old.csv", "w", newline="\r\n") as file:
