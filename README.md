@@ -48,6 +48,25 @@ The exit code is 0 even if points were skipped. It's 1 if a current wasn't confi
 the end, 2 for a mistake in the command or a file, and 3 if output was lost. A pipe that closes
 early, as with `| head`, ends it quietly with 141.
 
+## Parking the chamber
+A run leaves the chamber at its last setting, unless `chamber` says where to park it:
+
+    "park": {"temperature_k": 40, "field_t": 0}
+
+The chamber is sent there after the last check for zero current, even if points were skipped or
+stopped, and the run ends when the travel time is up. That's one more change in the summary, which
+ends like `; parked at 40 K and 0 T`. It's also the last row of `plan` and of `trace`. There's no
+change if the chamber's setting is already that one. Parking changes neither the results nor the order
+of the other settings. A file whose `park` is outside the chamber's range is refused.
+
+**In two cases the chamber isn't sent to park,** and stays where it is:
+- A current isn't confirmed to be zero at the end. The exit code is 1, as it is without `park`.
+- The run resumed a finished map, which never moves the chamber. That's a table in which every
+  point's row is finished, or says `out_of_range` of a setting that still is. `plan` lists no change.
+
+The summary then doesn't say `parked`, and the next line is like
+`icmap: didn't park, since a current may be on; the chamber stays at 4.2 K and 12 T`.
+
 ## Resuming a map
 To recover lost points, add settings or narrow the brackets, give the earlier results to a new run:
 
@@ -75,7 +94,7 @@ has the new try's reason and note. It keeps the earlier status, ends and counts 
 is narrower than the new one and lies within it, so the ends of two ramps are never mixed.
 
 The route leaves out the settings at which no sample needs a ramp. The summary counts every row, and
-ends like `; 5 kept, 0 left out`, for the finished rows and those that matched nothing. A bad table
+adds, say, `; 5 kept, 0 left out`, for the finished rows and those that matched nothing. A bad table
 is refused with exit code 2, as in `icmap: the earlier table, line 3: a row needs 10 cells, and not 9`.
 A header alone is accepted.
 
@@ -92,6 +111,7 @@ name ends in its unit, and is required unless a default is shown here.
 | `stable_s` = 30, `settle_timeout_s` = 1800 | How long it has to stay in tolerance, and how much longer to wait for that |
 | `zero_timeout_s` = 60 | How long to wait for the currents to read zero |
 | `max_retries` = 3 | How often to try one current again after a drift |
+| `park` = none | Where to leave it when the run ends. It needs both `temperature_k` and `field_t` |
 | `simulated`: `overshoot_k` = 0, `recovery_s` = 60 | How far the cooler overshoots, and how long it takes to come back |
 | `simulated`: `disturbances` = [] | Each has a period, `during`, in which the temperature is off by `offset_k` |
 
@@ -118,7 +138,11 @@ These hold whatever the instruments answer. Those about results are for runs tha
 
 **The chamber**
 - It changes only when every sample's latest reading of its current is zero, and no supply has been
-  set since. It's never sent outside its range, and the route has each reachable setting once.
+  set since. It's never sent outside its range. Both hold for parking too. The route has each
+  reachable setting once.
+- If there's a `park`, that's the chamber's setting when the run ends, unless a current wasn't
+  confirmed to be zero or the map was finished. It takes one more change at most, and none if the
+  chamber's setting was already that one. After that change, no supply is set and there's no other.
 - A ramp starts only after the chamber was sent to its setting, and was then reported to have been
   in tolerance for the past `stable_s`. After a drift, its supply is set to zero, and its next
   current waits for the same.
@@ -156,7 +180,8 @@ tested.
   earlier table has its safety stop.
 - The rows that are kept are just the finished ones. Each is printed with the status, ends, counts,
   reason and note that it had, and its point gets no ramp.
-- The chamber is only sent to a setting that has an unfinished point, so a finished map never moves it.
+- Other than to park, the chamber is only sent to a setting that has an unfinished point. A finished
+  map never moves it, even to park.
 - Any other row has the new try's reason. Its status, ends and counts are all the earlier row's, if that
   bracket is narrower than the new one and lies within it, and otherwise all the new try's.
 - A ramp goes a whole `resolution_a` past its point's earlier `high_a` only once it has carried at
@@ -175,7 +200,8 @@ they are.
 - That `unstable`, `blocked` and `drifted` come only after the whole wait that the file allows.
 - The order of the settings and of the rows, the time that a change takes, and which currents a ramp
   tries within the limits above, including that it uses its neighbors' suggestions at all.
-- Reading the file, including that noise within the limit is accepted.
+- Reading the file, including that noise within the limit is accepted, and which `park` is refused.
+- That the rows are the same with and without `park`.
 - Reading an earlier table, and refusing a bad one. Where a resumed ramp starts, that its step stops
   exactly at the rounded `high_a`, and that a sample that carried its maximum earlier is skipped.
 - The counts of readings, the notes, the summary, the other exit codes, and what `plan` and `trace`
@@ -187,5 +213,5 @@ A meter's peak is compared with a reading at every millisecond, and so is a ramp
 Whole runs are audited, with generated noise and faults and with their tasks in different orders
 (src/audit.tests). The audit works out each bracket and each reason again from the commands and
 readings, and checks the length of each wait. It also judges runs that resume another's table, after
-the samples, the grid or the resolution have changed. A script checks 12 samples at 10,000 settings,
-which take about a second to measure, and resumes them.
+the samples, the grid or the resolution have changed, and whether and when a run parks. A script checks
+12 samples at 10,000 settings, which take about a second to measure, and parks and resumes them.
