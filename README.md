@@ -134,29 +134,34 @@ about 1.6% below `low_a`, or 2.8% above `high_a`. A smaller `n_value` widens tha
 drift that stays within tolerance.
 
 ## What's proved
-These hold whatever the instruments answer. Those about results are for runs that finish.
+These rules are about what the program tells the equipment to do, and what it makes of the answers.
+They hold whatever those answers are, but **they don't say that the equipment obeys.** A supply that's
+set to zero takes time to fall, or may be stuck, and a chamber that's sent to park isn't checked to
+have arrived. The rules about results are for runs that finish.
 
 **The chamber**
 - It changes only when every sample's latest reading of its current is zero, and no supply has been
-  set since. It's never sent outside its range. Both hold for parking too. The route has each
-  reachable setting once.
+  set since. It's never sent outside its range. Both hold for parking too.
+- The route has each reachable setting once, before those that no sample needs are left out. That a
+  run makes no needless change is only tested.
 - If there's a `park`, that's the chamber's setting when the run ends, unless a current wasn't
-  confirmed to be zero or the map was finished. It takes one more change at most, and none if the
-  chamber's setting was already that one. After that change, no supply is set and there's no other.
+  confirmed to be zero or the run resumed a finished map. Parking takes one change at most, and none
+  if that was the setting already. After that change, no supply is set and the chamber isn't sent on.
 - A ramp starts only after the chamber was sent to its setting, and was then reported to have been
-  in tolerance for the past `stable_s`. After a drift, its supply is set to zero, and its next
-  current waits for the same.
+  in tolerance for the past `stable_s`. After a drift, the sample's supply is set to zero, and stays so
+  until the chamber is reported to be that stable again.
 
 **The samples**
-- Every step of a ramp is read before the next, and after any wait, the ramp looks at the peak before
-  it sets its supply. After a reading or a peak that's above the safety limit or missing, the ramp
-  sets zero with no wait, and no other current. A sample gets at most one ramp at a setting, and
-  nothing but a ramp turns a supply on, so it gets no more current there. That a meter's peak really
-  is the largest voltage is only tested.
+- Every step of a ramp is read before the next. After any wait, the ramp looks at the peak before it
+  sets its supply. That a meter's peak really is the largest voltage is only tested.
+- If a reading or a peak is above the safety limit, or is missing, the ramp sets zero at once and ends.
+  That supply isn't turned on again at that setting in that run, since only a ramp turns one on, and a
+  sample gets at most one ramp at a setting.
 - A ramp sets and reads only its own sample, never asks for more than that sample's maximum, and
   ends by setting zero.
-- A ramp asks for no more than `resolution_a`, or what its sample carried, in either run, at a
-  setting that's at least as warm and as strong, or one step above what it has carried at this one.
+- A ramp never asks for more than the largest of these: `resolution_a`; one step above what it has
+  carried so far; and what its sample carried at a setting that's at least as warm and as strong, in
+  this run or in the earlier table.
 - Once it has printed its results, `measure` exits with 0 if every current has read zero since the
   last one was set, and otherwise with 1.
 
@@ -167,34 +172,31 @@ These hold whatever the instruments answer. Those about results are for runs tha
   criterion, with the temperature and the field reported to be in tolerance. The voltage that was
   read decides the side, and never the peak.
 - A row with no reason is as narrow as was asked for. A ramp that saw an unsafe voltage or peak says
-  `safety_stop`, and one whose meters didn't answer after a wait says `no_reading`.
+  `safety_stop`. One whose meters didn't answer at the end of a wait after a drift says `no_reading`.
 - A reason is given only if what it names did happen, so one sample's safety stop is never the
-  reason in another's row. `drifted` needs a reading that was out of tolerance, and then a wait that
-  failed or that one current's retries to be used up. A skip for `above_max` needs that sample to
-  have carried its maximum, in either run, at a setting that's at least as warm and as strong.
+  reason in another's row. `drifted` means that a reading was out of tolerance, and that the chamber
+  then didn't settle, or that current had no retries left. A skip for `above_max` means that the sample
+  carried its maximum, in either run, at a setting that's at least as warm and as strong.
 
 **Resuming,** with the earlier table as it was read. Reading it, and handing it to the run, are only
 tested.
 - Each point gets the table's row for its own sample and setting, and no other.
-- A sample's supply is never set above zero while the chamber's latest setting is one where the
-  earlier table has its safety stop.
-- The rows that are kept are just the finished ones. Each is printed with the status, ends, counts,
-  reason and note that it had, and its point gets no ramp.
-- Other than to park, the chamber is only sent to a setting that has an unfinished point. A finished
-  map never moves it, even to park.
+- A sample's supply is never turned on at a setting where the earlier table has its safety stop.
+- A point keeps its earlier row if that's finished, and only then. The row is printed with the status,
+  ends, counts, reason and note that it had, and the point gets no ramp.
 - Any other row has the new try's reason. Its status, ends and counts are all the earlier row's, if that
   bracket is narrower than the new one and lies within it, and otherwise all the new try's.
-- A ramp goes a whole `resolution_a` past its point's earlier `high_a` only once it has carried at
-  least that `high_a`.
+- Other than to park, the chamber is only sent to a setting that has an unfinished point. A finished
+  map never moves it, even to park.
+- Until a ramp has carried its point's earlier `high_a`, it stays below that plus `resolution_a`.
 
 **The file**
 - Its reader accepts it only if each sample's `noise_uv` is at most half of its `criterion_uv`. That
   all three commands then stop, with the right message, is only tested.
 
-The proofs stop at the instruments and the clock, whose answers they take as given. They don't say
-that a wait lasts its full time before it fails, or that a run finishes. They begin with the
-experiment as it was decoded, and they take the writing of a number as text, and Stet's CSV writer, as
-they are.
+The proofs don't say that a wait lasts its full time, or that a run finishes. They begin with the
+experiment as it was read, and they trust the clock, the writing of a number as text, and Stet's CSV
+writer.
 
 ## What's only tested
 - That `unstable`, `blocked` and `drifted` come only after the whole wait that the file allows.
@@ -207,7 +209,8 @@ they are.
 - The counts of readings, the notes, the summary, the other exit codes, and what `plan` and `trace`
   print.
 - The simulation and its clock, and that the brackets hold the simulated samples' real limits, as
-  nearly as their noise and the chamber's tolerance allow.
+  nearly as their noise and the chamber's tolerance allow. They don't if `normal_ohms` is so low that a
+  sample past its limit still reads within `criterion_uv`.
 
 A meter's peak is compared with a reading at every millisecond, and so is a ramp's decision to stop.
 Whole runs are audited, with generated noise and faults and with their tasks in different orders
