@@ -59,3 +59,61 @@ at 65 s.
 
 I also changed `criterion_uv` between runs, which README.md warns of. The old row is kept with no
 warning, but it's still right, since a simulated sample's limit doesn't depend on its criterion.
+
+## 2027-01-09, a second look (63fca26)
+**I found one bug, which is of speed.** I saw no wrong answer, lost data or panic.
+
+### The bug: a map takes 8 minutes if its disturbances replay a temperature log
+This gives the example 72 settings, which is the size of your own map, and a cooler that wanders by
+about 25 mK. Its log has one value a second for ten hours, and the file is 2.4 MB.
+
+    import json, random
+    e = json.load(open("examples/three-samples.json"))
+    e["temperatures_k"], e["fields_t"] = [4.2, 6, 8, 10, 12, 15, 20, 30], list(range(9))
+    e["chamber"]["stable_s"] = 60
+    random.seed(1)
+    e["chamber"]["simulated"]["disturbances"] = [
+        {"during": {"from_s": s, "until_s": s + 1}, "offset_k": round(random.gauss(0, 0.025), 3)}
+        for s in range(36000)]
+    print(json.dumps(e))
+
+**The right answer** is the table within seconds. README.md says that "hours of cooling take no time",
+and sets no limit on disturbances, which are the only way to describe a cooler that wanders. The
+whole run is 42,323 simulated seconds, and has 216 rows.
+
+**The program** works for 8 min 20 s and prints nothing meanwhile, and Ctrl-C leaves no results. It
+then exits with 0, and no point is `unstable` or `drifted`.
+
+| The same file, with | `measure` takes |
+|-|-|
+| no disturbances | 0.005 s |
+| just the first 9,000 | 24 s |
+| the default `stable_s` of 30 | 1 min 29 s |
+| that default, and `tolerance_k` 0.04 in place of 0.05 | 6 min 20 s |
+
+It needs neither a large grid nor random values. The example as it is, but for 18,000 disturbances of
+0.06 K, one in every other second, takes 70 s to call its 12 reachable settings `unstable`. With 0.04 K,
+which is within tolerance, it takes 2 s. The last review's 10,000 disturbances didn't show this.
+
+### What else I tried
+- The simulator itself, against a separate model that follows a trace's commands at every
+  millisecond. In about 1,500 generated runs with overshoots, overlapping disturbances, stuck supplies
+  and silent meters, every current, voltage, temperature and peak agreed. By that model, the chamber
+  never moved under current, and no ramp stepped on after an unsafe voltage.
+- Repeating `measure` and `trace`, with up to 200 samples at once. The output was the same each time.
+- On 500 maps with noise: shuffling and repeating the grid's values, shuffling the samples, measuring
+  one alone, and resuming a shuffled table with CRLF endings. No row changed.
+- The line that a bad table's message gives, after blank lines, CRLF and cells of several lines. Tables
+  in other encodings, a name of 3 MB, and numbers as a script writes them.
+- Each form of the arguments, pipes that stall for a minute, closed outputs, SIGTERM and SIGHUP.
+- Timeouts of a day, very slow discharges, and 200 samples with different `reading_s`. Each took under a second.
+
+### For the owner to decide
+This goes with the seven cases above, which are still open.
+
+8. **A coarse first pass can spoil points for good.** A step is never smaller than `resolution_a`, so a
+   coarse one overrides `step_percent`. Give one.json `critical_current_a` 55 and `resolution_a` 10. It
+   steps from 30 to 40 A, and the row is 30 to 40 A with `safety_stop`. Resuming with `resolution_a` 1
+   keeps that row, though a fresh run safely finds 31 to 32 A. The example at 20 A loses two points so.
+   Mapping coarsely and then narrowing is a natural use of `--resume`, and README.md's advice for safety
+   stops, to lower `step_percent`, doesn't help here. Should it warn of this, or should steps be finer?
