@@ -1,12 +1,7 @@
 # Notes
 
 ## Open questions
-1. Should resuming a finished map park the chamber? Parking is asked of every run, but rule 10 says
-   that such a run never moves it. The rule is kept, so the chamber stays at its start, even at a high
-   field, and the run says that it didn't park. To park there too, rule 10 needs an exception.
-2. Should parking wait longer for a current that isn't confirmed to be zero at the end? Rule 1 forbids
-   the change, so the magnet stays where it is, perhaps all night. The run gives up after
-   `zero_timeout_s`, as it did before, says that it didn't park, and exits with 1.
+None.
 
 ## Rules that must always hold
 1. The chamber changes only when every sample's current is confirmed to be zero.
@@ -72,9 +67,11 @@
   stopped. That's one more change, timed from where it was last sent, or else from its start. The run
   ends when the travel time is up, with no wait for stability.
 - There's no change if the chamber's setting is already `park`, and the summary still says `parked`.
-- Otherwise rules 1 and 10 come first: it isn't sent if that check leaves a current unconfirmed, or if
-  the run resumed a finished map. The summary then doesn't say `parked`, and the next line says where
-  the chamber stays, and why. The exit code is the same as without `park`.
+- A finished map isn't parked, by rule 10. The chamber stays at its start, even at a high field.
+- Parking waits no longer than `zero_timeout_s`. If that check leaves a current unconfirmed, the chamber
+  isn't sent, by rule 1.
+- In those two cases the summary doesn't say `parked`, and the next line says where the chamber stays,
+  and why. The exit code is the same as without `park`.
 - A map is finished if every point has an earlier row that's finished, or that says `out_of_range` of
   a setting that still is. Any other run parks, even one that needs no ramp.
 - `plan` lists `park` last, unless the route ends there, or is empty and starts there, or the map is

@@ -60,7 +60,8 @@ change if the chamber's setting is already that one. Parking changes neither the
 of the other settings. A file whose `park` is outside the chamber's range is refused.
 
 **In two cases the chamber isn't sent to park,** and stays where it is:
-- A current isn't confirmed to be zero at the end. The exit code is 1, as it is without `park`.
+- A current isn't confirmed to be zero at the end, within `zero_timeout_s`. The exit code is 1, as it
+  is without `park`.
 - The run resumed a finished map, which never moves the chamber. That's a table in which every
   point's row is finished, or says `out_of_range` of a setting that still is. `plan` lists no change.
 
