@@ -728,3 +728,67 @@ test "plan parks from the last setting that's unfinished, and not for a finished
       == CommandResult { stdout: "temperature_k,field_t,travel_s\n{lines}" }
   })
 }
+
+// An experiment in no field, whose cooler is quick and starts at `start_k`.
+fn quickly_cooled(start_k: Int, temperatures: Str, samples: [Text]) -> Text {
+  on_grid(temperatures, "0", samples)
+    .replace(`"start_temperature_k": 20`, "\"start_temperature_k\": {start_k}")
+    .replace(`"temperature_k_per_min": 1`, `"temperature_k_per_min": 10`)
+}
+
+test "a sample that has weakened gets only the safety stop that couldn't be foreseen"
+    with scenarios {
+  before = table_text([
+    "tape,10,0,bracketed,99,100,6,0,,",
+    "tape,20,0,bracketed,96,97,7,0,,",
+    "tape,30,0,bracketed,89,90,41,0,,",
+    "wire,10,0,bracketed,77,78,8,0,,",
+    "wire,20,0,bracketed,62,63,12,0,,",
+    "wire,30,0,bracketed,36,37,29,0,,",
+  ])
+  source = quickly_cooled(30, "10, 20, 30", [sample("tape", 71, 90), sample("wire", 83, 40)])
+    .replace(`"resolution_a": 5`, `"resolution_a": 0.5`)
+  expect_resumed(
+    source,
+    before,
+    [
+      "tape,10,0,bracketed,70,70.5,7,0,,",
+      "tape,20,0,bracketed,67,67.5,46,0,,",
+      "tape,30,0,bracketed,0,80.5,1,0,{stopped}",
+      "wire,10,0,bracketed,77.5,78,4,0,,",
+      "wire,20,0,bracketed,62,62.5,5,0,,",
+      "wire,30,0,bracketed,36,36.5,5,0,,",
+    ],
+    "in 274 s of simulated time; 0 kept, 0 left out\n",
+  )
+}
+
+test "a new safety stop changes only where its sample's ramps start, and a kept one doesn't"
+    with scenarios {
+  before = table_text([
+    "wire,10,0,lower_bound,90,,6,0,above_max,it carried its maximum current",
+    "wire,20,0,bracketed,75,80,16,0,,",
+    "strand,10,0,bracketed,75,80,7,0,,",
+    "strand,20,0,bracketed,60,65,13,0,,",
+    "strand,50,0,bracketed,0,5,1,0,{stopped}",
+  ])
+  samples = [
+    sample("wire", 103, 40, max_a: 90, resolution_a: 1),
+    sample("strand", 83, 40, resolution_a: 1),
+  ]
+  expect_resumed(
+    quickly_cooled(50, "4.2, 10, 20, 50", samples),
+    before,
+    [
+      "wire,4.2,0,skipped,,,0,0,above_max,it carried its maximum current even at 10 K and 0 T",
+      "wire,10,0,lower_bound,90,,6,0,above_max,it carried its maximum current",
+      "wire,20,0,bracketed,77,78,39,0,,",
+      "wire,50,0,bracketed,0,1,1,0,{stopped}",
+      "strand,4.2,0,bracketed,82,83,6,0,,",
+      "strand,10,0,bracketed,77,78,5,0,,",
+      "strand,20,0,bracketed,62,63,6,0,,",
+      "strand,50,0,bracketed,0,5,1,0,{stopped}",
+    ],
+    "in 453.8 s of simulated time; 2 kept, 0 left out\n",
+  )
+}
