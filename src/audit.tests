@@ -440,12 +440,20 @@ fn Run.expect_row(self, sample: Sample, setting: Setting, outcome: Outcome) {
   }
 }
 
-// A resumed ramp starts a step below the most that was carried in either run, and tries the earlier
-// high end, rounded up, before any current above that.
+// A resumed ramp starts a step below the most that was carried in either run, or in this one if its
+// sample has had a safety stop. It tries the earlier high end, rounded up, before any current
+// above.
 fn Run.expect_resumed_steps(self, channel: Int, setting: Setting, steps: [Step]) {
   if not @after.any((point, _) => @before.has(point)) { return }
   sample = @wanted.samples[channel]
-  var most = @carried_before(sample, setting)
+  expect @carried_before(sample, setting) < sample.max_current_a
+  was_stopped = @results.points.any(point => {
+    point.outcomes[channel] is :measured(ramp)
+      and ramp.ending is :safety_stop
+      and @has_come_first(point.setting, setting)
+  })
+
+  var most: Current = if was_stopped { 0 } else { @carried_before(sample, setting) }
   for other in @as_harsh_as(setting) {
     if other != setting
         and @has_come_first(other, setting)

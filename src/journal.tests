@@ -215,6 +215,21 @@ test "a resumed run keeps the rules, whatever has changed or goes wrong" (
   Run(revision.applied((second else first).experiment()), before).audit()
 }
 
+// Even at the harshest setting, such a sample carries enough that a step past its limit is safe.
+type SturdyAmps = u8 where it >= 20
+
+test "however a sample has weakened, resuming gives it one safety stop at most" (
+  earlier_amps: SturdyAmps,
+  amps: SturdyAmps,
+) {
+  first = Specimen { ..sound, amps: earlier_amps, max_amps: 255 }
+  trial = Trial { first, others: [sound, none], bumps: [none; 4], is_wide: true }
+  today = Revision.finer.applied(Trial { ..trial, first: Specimen { ..first, amps } }.experiment())
+  run = Run(today, Run(trial.experiment()).after)
+  expect run.after.count((_, row) => row.reason == :safety_stop) <= 1
+  run.audit()
+}
+
 test "once a map is finished, resuming it changes nothing" (trial: Trial, revision: Revision) {
   // With no faults, one run finishes whatever the troubled one left.
   calm = Trial {

@@ -88,6 +88,10 @@ spec fn was_carried(channel: Int, current: Current, setting: Setting) -> Bool {
   }
 }
 
+spec fn was_stopped(channel: Int) -> Bool {
+  any ramp.measure(_, job) returned made { job.channel == channel and made.ending is :safety_stop }
+}
+
 pub fn run(wanted: Experiment, earlier: Earlier = Earlier()) -> Survey {
   // The chamber changes only when every sample's latest reading of its current is zero.
   claim before Chamber.move_to(_) {
@@ -163,6 +167,17 @@ pub fn run(wanted: Experiment, earlier: Earlier = Earlier()) -> Survey {
       plan.is_as_harsh(harsher, job.setting)
         and (was_carried(job.channel, job.suggested, harsher)
           or earlier.shows_carried(job.channel, job.suggested, harsher))
+    }
+  }
+
+  // After its sample's safety stop, that has to be something that it carried in this run.
+  claim before measure_all(_, setting, intents, _) {
+    every channel, each in intents {
+      if each is :ramp_from(suggested, _) and suggested > 0 and was_stopped(channel) {
+        any harsher: Setting {
+          plan.is_as_harsh(harsher, setting) and was_carried(channel, suggested, harsher)
+        }
+      }
     }
   }
 
@@ -355,6 +370,10 @@ fn measure_all(
 ) -> List<Outcome> {
   claim every channel: Int { measure_sample(channel: channel).calls.size <= 1 }
   claim before measure_sample(_, at, _, _, _) { at == setting }
+  claim before ramp.measure(_, job) {
+    intents.get(job.channel) is some(:ramp_from(suggested, _)) and job.suggested == suggested
+  }
+
   claim result.size == intents.size
   claim every channel, outcome in result {
     match (intents[channel], arrival) {
