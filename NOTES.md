@@ -1,7 +1,9 @@
 # Notes
 
 ## Open questions
-None.
+1. Should a run that resumes nothing also start from the most that was carried, after a safety stop?
+   It starts lower if a bracket on the way lay below that current. The rule for stops was given for
+   resuming, and the lower start is gentler, so such a run is left as it was.
 
 ## Rules that must always hold
 1. The chamber changes only when every sample's current is confirmed to be zero.
@@ -19,6 +21,7 @@ None.
 10. Resuming a finished map changes no row and never moves the chamber.
 11. Parking never changes a row of the results.
 12. The chamber is never sent outside its range.
+13. After my sample's safety stop, its ramps in that run start only from what it has carried in that run.
 
 ## Other rules
 - A safety stop ends a sample's measurement at that setting, with no second try. The sample gets a
@@ -93,6 +96,9 @@ None.
   As without `--resume`, `out_of_range` comes ahead of that.
 - Any other point gets a new ramp, with nothing bracketed. It starts one step below the most that the
   sample carried in either run, there or at such a setting, even if a later bracket lies below that.
+- After a sample's safety stop in this run, at any setting, only what it carried in this run says where
+  its ramps start. A kept `safety_stop` row doesn't count as one. The earlier rows still decide what's
+  kept, what's skipped with `above_max`, where a step stops, and the route.
 - A step, even the first, that would pass the point's earlier `high_a`, rounded up to a multiple of
   `resolution_a`, stops there, until this ramp has carried that current. Carrying it at another
   setting, or in the earlier run, isn't enough.

@@ -94,6 +94,12 @@ in either run, and tries the point's earlier `high_a`, rounded up, before any la
 has the new try's reason and note. It keeps the earlier status, ends and counts only if that bracket
 is narrower than the new one and lies within it, so the ends of two ramps are never mixed.
 
+After any safety stop of a sample in this run, its ramps start one step below the most that it has
+carried in this run, at a setting at least as warm and as strong, or else at `resolution_a`. Its
+finished rows are still kept, and its skips for `above_max` still made. **The first stop can still
+happen:** if a sample has weakened since the earlier run, nothing shows that until a ramp starts too
+high, and no later resume measures that point. If you suspect damage, run without `--resume`.
+
 The route leaves out the settings at which no sample needs a ramp. The summary counts every row, and
 adds, say, `; 5 kept, 0 left out`, for the finished rows and those that matched nothing. A bad table
 is refused with exit code 2, as in `icmap: the earlier table, line 3: a row needs 10 cells, and not 9`.
@@ -162,7 +168,7 @@ have arrived. The rules about results are for runs that finish.
   ends by setting zero.
 - A ramp never asks for more than the largest of these: `resolution_a`; one step above what it has
   carried so far; and what its sample carried at a setting that's at least as warm and as strong, in
-  this run or in the earlier table.
+  this run or in the earlier table. After that sample's safety stop, only this run counts.
 - Once it has printed its results, `measure` exits with 0 if every current has read zero since the
   last one was set, and otherwise with 1.
 

@@ -242,6 +242,7 @@ pub fn run(wanted: Experiment, earlier: Earlier = Earlier()) -> Survey {
   grid = Grid(wanted.temperatures_k, wanted.fields_t)
   count = wanted.samples.size
   var visited = Map<Setting, List<Outcome>>(), neighbors = List.filled(count, Neighbors())
+  var is_stopped = List.filled(count, false)  // whether each sample has had a safety stop
   var position = plan.starting_setting(wanted.chamber), changes = 0
   needless = earlier.needless_settings(grid, wanted.samples)
   route = grid.reachable(wanted.chamber).route(wanted.chamber, needless)
@@ -259,13 +260,15 @@ pub fn run(wanted: Experiment, earlier: Earlier = Earlier()) -> Survey {
     }
 
     invariant are_founded(neighbors)
+    invariant is_stopped.size == count
+    invariant every channel in 0..count { is_stopped[channel] or not was_stopped(channel) }
     invariant every measure_all(_, at, _, _) returned _ { visited.has(at) }
 
     prove not visited.has(setting)
 
     intents = List.filled_by(count, channel => {
       suggestion = neighbors[channel].suggestion(grid, setting)
-      intent(earlier, channel, wanted.samples[channel], setting, suggestion)
+      intent(earlier, channel, wanted.samples[channel], setting, suggestion, is_stopped[channel])
     })
 
     // The chamber isn't taken to a setting that no sample needs.
@@ -284,6 +287,7 @@ pub fn run(wanted: Experiment, earlier: Earlier = Earlier()) -> Survey {
       found = outcome.bracket()
       lesson = if earlier.is_empty() { found } else { Bracket.at_least(found.low) }
       neighbors[channel].record(grid, setting, lesson)
+      if outcome.is_safety_stop() { is_stopped[channel] = true }
     }
 
     visited[setting] = outcomes
@@ -345,13 +349,16 @@ fn intent(
   sample: Sample,
   setting: Setting,
   suggestion: Evidence?,
+  is_stopped: Bool,
 ) -> Intent {
   if earlier.finished_row(channel, sample, setting) is some(row) { return :keep(row) }
   earlier_high = earlier.row(channel, setting)?.finding.bracket.high
   evidence = larger(earlier.carried(channel, sample, setting), suggestion)
     else return :ramp_from(0, earlier_high)
   if evidence.current == sample.max_current_a { return :skip(:above_max(evidence.setting)) }
-  :ramp_from(evidence.current, earlier_high)
+
+  // A sample that has had a safety stop may be weaker than the earlier rows say.
+  :ramp_from(if is_stopped { suggestion?.current else 0 } else { evidence.current }, earlier_high)
 }
 
 fn larger(first: Evidence?, second: Evidence?) -> Evidence? {
@@ -420,3 +427,5 @@ fn measure_sample(
 fn Outcome.bracket(self) -> Bracket {
   if self is :measured(ramp) { ramp.bracket } else { Bracket() }
 }
+
+fn Outcome.is_safety_stop(self) -> Bool { self is :measured(ramp) and ramp.ending is :safety_stop }
