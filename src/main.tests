@@ -792,3 +792,14 @@ test "a new safety stop changes only where its sample's ramps start, and a kept 
     "in 453.8 s of simulated time; 2 kept, 0 left out\n",
   )
 }
+
+test "a second --resume is refused by every command, even of the same table" with scenarios {
+  command = each("measure", "plan", "trace")
+  options = each("--resume old --resume other", "--resume=old --resume old")
+  source = on_grid("20", "0", [sample("wire", 103, 40, resolution_a: 1)])
+  with_table(source, table_text(["wire,20,0,bracketed,0,1,1,0,{stopped}"]), () => {
+    scenarios.write_file("other", table_text([]))
+    outcome = run_command("{command} in {options}")
+    expect outcome.exit_code == 2 and outcome.stdout == "" and outcome.stderr.contains("--resume")
+  })
+}
