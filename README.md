@@ -103,7 +103,7 @@ high, and no later resume measures that point. If you suspect damage, run withou
 The route leaves out the settings at which no sample needs a ramp. The summary counts every row, and
 adds, say, `; 5 kept, 0 left out`, for the finished rows and those that matched nothing. A bad table
 is refused with exit code 2, as in `icmap: the earlier table, line 3: a row needs 10 cells, and not 9`.
-A header alone is accepted.
+A header alone is accepted. A second `--resume` is refused with exit code 2, even of the same table.
 
 ## The experiment's file
 It's JSON, with `temperatures_k`, `fields_t`, `chamber` and `samples`. Start from the example. A

@@ -118,7 +118,7 @@ fn print(output: Str) {
 }
 
 fn main() -> u8 {
-  command = cli.read<Command>("icmap") catch e { return cli.report(e) }
+  command = cli.read<Command>("icmap", reject_repeats: true) catch e { return cli.report(e) }
   run(command) catch e {
     match e {
       LostOutput(lost) => io.report(3, "icmap: output was lost: {lost.cause}")
