@@ -14,12 +14,13 @@ import ./simulation/physics
 import ./simulation/rack { Rack }
 import ./survey { Outcome, Point, Survey }
 import ./timeline { Schedule, Timeline }
-import ./units { Current, Microvolts, Seconds, Setting }
+import ./units { Amps, Current, Microvolts, Seconds, Setting }
 
 // The journal leaves out the looks at the chamber's conditions, so they're kept beside it, by the
 // start and the end of the time that each covers. `before` is the table that was resumed, and
 // `after` is the one that was printed. A move that ends the journal is in `parking`, and not in
-// `entries`.
+// `entries`. `peaks` has the largest that each meter held at each setting where it had current,
+// whether or not the run looked.
 pub data Run {
   wanted: Experiment,
   before: Table,
@@ -28,11 +29,26 @@ pub data Run {
   entries: List<Entry>,
   parking: List<Entry>,
   looks: Looks,
+  peaks: Peaks,
 }
 
 pub type Looks = Map<(Seconds, Seconds), Conditions>
+pub type Peaks = Map<(Int, Setting), Microvolts>
 
-shared type Witness { looks: Looks = Map() }
+// `used` has the channels that have been given current at this setting.
+shared type Witness {
+  setting: Setting,
+  used: Set<Int> = Set(),
+  looks: Looks = Map(),
+  peaks: Peaks = Map(),
+}
+
+fn Witness.note_peak(edit self, channel: Int) {
+  if @used.has(channel) and Probes.read_peak(channel) is some(peak) {
+    edit largest = @peaks.get_or_insert((channel, @setting), 0)
+    largest = max(largest, peak)
+  }
+}
 
 Witness is Chamber {
   fn conditions_since(edit self, time: Seconds) -> Conditions {
@@ -41,7 +57,28 @@ Witness is Chamber {
     seen
   }
 
-  forward move_to, conditions_between
+  fn move_to(edit self, setting: Setting) {
+    @setting = setting
+    @used = Set()
+    Chamber.move_to(setting)
+  }
+
+  forward conditions_between
+}
+
+Witness is Probes {
+  fn set_current(edit self, channel: Int, current: Current) {
+    @note_peak(channel)
+    if current > 0 { @used.add(channel) }
+    Probes.set_current(channel, current)
+  }
+
+  fn read_current(edit self, channel: Int) -> Amps? {
+    @note_peak(channel)
+    Probes.read_current(channel)
+  }
+
+  forward read, read_peak
 }
 
 // Each run has its own clock, so that it meets its faults however many runs came before it.
@@ -53,7 +90,7 @@ fn record(wanted: Experiment, before: Table) -> Run {
   earlier = Earlier.matching(wanted, before)
   with Chamber = Cryostat(wanted.chamber) {
     with Probes = Rack(wanted.samples) {
-      with Chamber = Witness {} {
+      with Chamber, Probes = Witness { setting: plan.starting_setting(wanted.chamber) } {
         (results, recorded) = journal.record_run(wanted, earlier)
         var entries = recorded
         parking = entries.split_off(
@@ -63,7 +100,16 @@ fn record(wanted: Experiment, before: Table) -> Run {
           panic("its own table was refused: {bad.problem}")
         }
 
-        Run { wanted, before, results, after, entries, parking, looks: Chamber.looks }
+        Run {
+          wanted,
+          before,
+          results,
+          after,
+          entries,
+          parking,
+          looks: Chamber.looks,
+          peaks: Chamber.peaks,
+        }
       }
     }
   }
@@ -71,8 +117,13 @@ fn record(wanted: Experiment, before: Table) -> Run {
 
 pub fn Run.audit(self) {
   expect_safe_commands(@wanted, @entries + @parking)
+  @expect_unsafe_peaks_told()
   @expect_parking()
   @expect_blocks_had_cause()
+  Run { ..self, entries: @without_watching() }.audit_points()
+}
+
+fn Run.audit_points(self) {
   expect Set.of(@results.points.map(point => point.setting)).size
     == @wanted.temperatures_k.size * @wanted.fields_t.size
   for point in @results.points {
@@ -168,6 +219,63 @@ fn Run.expect_blocks_had_cause(self) {
   expect checks.map(check => @left_unconfirmed(check)) == blamed + [@results.live_channels]
   expect @entries.count(entry => entry.event is :move(_)) + @parking.size == @results.changes
   expect @results.changes == blamed.count(live => live.is_empty()) + @parking.size
+}
+
+// An unsafe peak that a meter held is in the table as a safety stop, or else has a warning. There's
+// no other warning.
+fn Run.expect_unsafe_peaks_told(self) {
+  untold = @peaks.keys().filter(((channel, setting)) => {
+    sample = @wanted.samples[channel]
+    @peaks[(channel, setting)] > sample.safety_limit_uv
+      and @after[(sample.name, setting)].reason != :safety_stop
+  })
+
+  expect @results.warnings == Set.of(untold)
+}
+
+// The entries, less the looks that watch a sample after its ramp. Those have to come just before
+// each check for zero and just after it, from the end of a ramp that wasn't stopped until a check
+// confirms that sample's current.
+pub fn Run.without_watching(self) -> List<Entry> {
+  channels = List.filled_by(@wanted.samples.size, channel => channel)
+  var watched = List<Int>(), watching = Set<Int>()
+  for at, entry in @entries {
+    if entry.event is :move(to) {
+      watched = channels.filter(channel => {
+        @point_at(to).outcomes[channel] is :measured(ramp) and ramp.ending is not :safety_stop
+      })
+    }
+
+    // A check sets each supply to zero, and then does nothing but read their currents.
+    if entry.event is not :read_current(_, _) or @entries[at - 1].event is :read_current(_, _) {
+      continue
+    }
+
+    check = @entries[at..].split_where(later => later.event is not :read_current(_, _))[0]
+    for (first, time) in [
+      (at - channels.size - watched.size, entry.time),
+      (at + check.size, check[check.size - 1].time),
+    ] {
+      for place, channel in watched {
+        expect @entries.get(first + place) is some(look)
+          and look.time == time
+          and look.event is :read_peak(whose, _)
+          and whose == channel
+          and not watching.has(first + place)
+        watching.add(first + place)
+      }
+    }
+
+    live = @left_unconfirmed(check)
+    watched.retain(channel => live.has(channel))
+  }
+
+  var others = List<Entry>()
+  for at, entry in @entries {
+    if not watching.has(at) { others.push(entry) }
+  }
+
+  others
 }
 
 // The chamber is sent to park as the last check for zero current ends, unless it's there already, a

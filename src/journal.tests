@@ -171,8 +171,39 @@ test "each way that a peak can end a ramp passes the audit" {
   expect run.results.points.last()?.outcomes[0] is some(:measured(ramp))
     and ramp.ending.name == ending
     and ramp.bracket.high is none
-  expect run.entries.any(entry => entry.event is :read_peak(0, _)) == (bump is not none)
+  expect run.without_watching().any(entry => entry.event is :read_peak(0, _)) == (bump is not none)
   run.audit()
+}
+
+// Spells that start during a short first ramp, or in the 45 s after it.
+type DuringRamp = u8 where 6 <= it <= 9
+type NearRamp = u8 where 6 <= it <= 35
+
+test "an unsafe peak is told of, however long after its ramp it comes" (
+  stuck: (DuringRamp, u8),
+  silent: (NearRamp, u8)?,
+  spikes: (NearRamp, NearRamp),
+  is_other_slow: Bool,
+  park: Spot?,
+) {
+  // A spike makes this sample a resistor. The other's ramp may keep the check for zero waiting.
+  first = Specimen {
+    ..sound,
+    amps: 255,
+    critical_kelvin: 20,
+    max_amps: 5,
+    stuck: Spell { start: stuck.0, length: stuck.1 },
+    silent: silent.map(((start, length)) => Spell { start, length }),
+  }
+
+  other = if is_other_slow { sound } else { Specimen { ..first, stuck: none, silent: none } }
+  bumps: [(Spell, i8)?; 4] = [
+    (Spell { start: spikes.0, length: 0 }, 127),
+    (Spell { start: spikes.1, length: 2 }, 127),
+    none,
+    none,
+  ]
+  Run(Trial { first, others: [other, none], bumps, is_wide: true, park }.experiment()).audit()
 }
 
 test "the rules hold when a negative voltage stops a ramp" {

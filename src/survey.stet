@@ -29,7 +29,8 @@ pub data Survey {
   changes: Int,
   elapsed: Seconds,
   live_channels: List<Int>,  // those whose currents weren't confirmed to be zero at the end
-  position: Setting,         // where the chamber was last sent, or else its start
+  position: Setting,  // where the chamber was last sent, or else its start
+  warnings: Set<(Int, Setting)> = Set(),  // each ramp that was followed by an unsafe voltage
 }
 
 // Whatever the outcome says did happen, to this channel at this setting.
@@ -229,6 +230,15 @@ pub fn run(wanted: Experiment, earlier: Earlier = Earlier()) -> Survey {
       had_cause(wanted, earlier, point.setting, channel, outcome)
         and (plan.is_reachable(wanted.chamber, point.setting)
           or outcome is :skipped(:out_of_range) | :kept(_))
+    }
+  }
+
+  // A ramp that wasn't stopped is always followed by a look at its sample's peak.
+  claim after measure_all(_, _, _, _) returned outcomes {
+    every channel, outcome in outcomes {
+      outcome is not :measured(made)
+        or made.ending is :safety_stop
+        or Probes.read_peak(channel) called
     }
   }
 
