@@ -22,6 +22,7 @@
 11. Parking never changes a row of the results.
 12. The chamber is never sent outside its range.
 13. After my sample's safety stop, its ramps in that run start only from what it has carried in that run.
+14. If a meter shows an unsafe peak, a row or a warning tells me.
 
 ## Other rules
 - A safety stop ends a sample's measurement at that setting, with no second try. The sample gets a
@@ -57,6 +58,12 @@
 - If the meters don't answer when a wait after a drift ends, the ramp ends with `no_reading`. That
   look isn't counted in `readings` or `discarded`, and draws no noise.
 - A drift with no retries left ends the ramp at once, with no wait and so no look after one.
+- After a ramp that doesn't end with `safety_stop`, its sample is watched until a check for zero ends
+  with its own current confirmed, whatever the other samples' are. A warning doesn't end that.
+- A watched sample's peak is looked at just before a check's first command, and again when the check
+  ends. The looks go in the samples' order, take no time and draw no noise. A silent meter gives no
+  warning, and the check's command clears its peak all the same.
+- A warning isn't in the table, so resuming neither repeats it nor treats it as a safety stop.
 - The simulation's moments are whole milliseconds.
 - Rows come by sample, then by rising temperature, then by rising field. A value that the grid
   repeats is measured once.

@@ -40,9 +40,22 @@ The voltage was within the sample's criterion at `low_a`, unless that's 0, and a
 Each sample's meter holds its peak: the largest voltage, without noise, at any moment since its
 supply was last set. The peak is looked at with every reading, and when a wait after a drift ends,
 whether or not the chamber came back. One that's above the safety limit stops the ramp, and none
-narrows a bracket. **Nothing is looked at once a ramp has ended,** so an unsafe voltage goes
-unreported if it comes while the current is falling after that, or while a stuck supply keeps it on.
-In `trace`, the peak is in `peak_uv`, and the look after a wait is a `read_peak` row.
+narrows a bracket.
+
+After a ramp, the current takes a while to fall, and a stuck supply keeps it on. So unless the ramp
+ended with `safety_stop`, its sample is watched until a check for zero confirms its current. Its peak
+is looked at just before each check, and again when the check ends. If it's above the safety limit,
+`measure` and `trace` warn, once for that ramp:
+
+    icmap: wire had an unsafe voltage after its ramp at 20 K and 0 T
+
+These lines come last on standard error, in the order of the rows. A warning changes no row, time,
+later ramp, parking or exit code, so keep standard error as well as the table. In `trace`, the peak
+is in `peak_uv`, and each look that isn't part of a reading is a `read_peak` row.
+
+**A silent meter can hide an unsafe voltage,** during a ramp or after one, and then there's no safety
+stop and no warning. A `no_reading` point is measured again on resuming, though its sample may have
+had an unsafe voltage there.
 
 The exit code is 0 even if points were skipped. It's 1 if a current wasn't confirmed to be zero at
 the end, 2 for a mistake in the command or a file, and 3 if output was lost. A pipe that closes
@@ -164,6 +177,10 @@ have arrived. The rules about results are for runs that finish.
 - If a reading or a peak is above the safety limit, or is missing, the ramp sets zero at once and ends.
   That supply isn't turned on again at that setting in that run, since only a ramp turns one on, and a
   sample gets at most one ramp at a setting.
+- A ramp that didn't end with a safety stop is followed by a look at its sample's peak. A check for
+  zero looks at each watched sample's peak before its first command and after its last reading, and
+  keeps just those watched whose currents it didn't confirm. The run notes a warning just when such a
+  look shows a peak above that sample's own safety limit. Printing the warnings is only tested.
 - A ramp sets and reads only its own sample, never asks for more than that sample's maximum, and
   ends by setting zero.
 - A ramp never asks for more than the largest of these: `resolution_a`; one step above what it has
@@ -213,6 +230,7 @@ writer.
 - That the rows are the same with and without `park`.
 - Reading an earlier table, and refusing a bad one. Where a resumed ramp starts, that its step stops
   exactly at the rounded `high_a`, and that a sample that carried its maximum earlier is skipped.
+- The order of the looks after a ramp, and that a warning changes nothing else.
 - The counts of readings, the notes, the summary, the other exit codes, and what `plan` and `trace`
   print.
 - The simulation and its clock, and that the brackets hold the simulated samples' real limits, as
@@ -222,6 +240,7 @@ writer.
 A meter's peak is compared with a reading at every millisecond, and so is a ramp's decision to stop.
 Whole runs are audited, with generated noise and faults and with their tasks in different orders
 (src/audit.tests). The audit works out each bracket and each reason again from the commands and
-readings, and checks the length of each wait. It also judges runs that resume another's table, after
+readings, and checks the length of each wait. It reads the meters' peaks for itself, and wants a safety
+stop or a warning for each unsafe one. It also judges runs that resume another's table, after
 the samples, the grid or the resolution have changed, and whether and when a run parks. A script checks
 12 samples at 10,000 settings, which take about a second to measure, and parks and resumes them.

@@ -4,6 +4,7 @@ import ./instruments { Chamber, Probes, is_held }
 import ./plan
 import ./timeline
 import ./units { Seconds, Setting }
+import ./watch { Watch, was_seen_unsafe }
 
 const poll_interval: Seconds = 1
 
@@ -12,7 +13,13 @@ const poll_interval: Seconds = 1
 pub type Arrival = stable | unstable | blocked(List<Int>)
 
 // Nothing else may be using the supplies while this runs.
-pub fn change(chamber: ChamberSpec, channel_count: Size, from: Setting, to: Setting) -> Arrival {
+pub fn change(
+  chamber: ChamberSpec,
+  channel_count: Size,
+  from: Setting,
+  to: Setting,
+  edit watch: Watch,
+) -> Arrival {
   // The chamber changes only when every supply has been set to zero, and has then read zero.
   claim before Chamber.move_to(_) {
     every channel in 0..channel_count {
@@ -24,6 +31,7 @@ pub fn change(chamber: ChamberSpec, channel_count: Size, from: Setting, to: Sett
 
   // It's stable or unstable only if it was sent to this setting, and was then seen to be so.
   claim before Chamber.move_to(setting) { setting == to }
+  claim result is :blocked(_) or (last Chamber.move_to(sent) returned _ and sent == to)
   claim before settle(_, _) { Chamber.move_to called }
   claim (result is :stable) == (settle(chamber, to) returned true)
   claim (result is :unstable) == (settle(chamber, to) returned false)
@@ -35,7 +43,13 @@ pub fn change(chamber: ChamberSpec, channel_count: Size, from: Setting, to: Sett
       and every channel in live { not last Probes.read_current(channel) returned some(0) }
   }
 
-  live = zero_currents(chamber, channel_count)
+  claim every ramp in watch.ramps { (old watch).ramps.has(ramp) }
+  claim every ramp in (old watch).ramps { Probes.read_peak(ramp.channel) called }
+  claim every place: (Int, Setting) {
+    watch.warnings.has(place) == ((old watch).warnings.has(place) or was_seen_unsafe(place))
+  }
+
+  live = zero_currents(chamber, channel_count, edit watch)
   if not live.is_empty() { return :blocked(live) }
   Chamber.move_to(to)
   timeline.pause(plan.travel_time(chamber, from, to))
@@ -53,9 +67,26 @@ pub fn park(chamber: ChamberSpec, from: Setting, to: Setting) {
 }
 
 // Turns every supply off, and returns the channels that still don't read zero when the time is up.
-pub fn zero_currents(chamber: ChamberSpec, channel_count: Size) -> List<Int> {
+pub fn zero_currents(chamber: ChamberSpec, channel_count: Size, edit watch: Watch) -> List<Int> {
   claim before Probes.set_current(_, current) { current == 0 }
 
+  // Each watched sample's peak is looked at before any command clears it, and again at the end.
+  claim before Probes.set_current(_, _) {
+    every ramp in (old watch).ramps { Probes.read_peak(ramp.channel) called }
+  }
+
+  claim after Probes.read_current(_) returned _ {
+    every ramp in (old watch).ramps { Probes.read_peak(ramp.channel) called }
+  }
+
+  // It's still watched if its current wasn't confirmed, and only then.
+  claim watch.ramps == (old watch).ramps.filter(ramp => result.has(ramp.channel))
+  claim every ramp in (old watch).ramps { Probes.read_peak(ramp.channel) called }
+  claim every place: (Int, Setting) {
+    watch.warnings.has(place) == ((old watch).warnings.has(place) or was_seen_unsafe(place))
+  }
+
+  watch.look()
   for channel in 0..channel_count {
     invariant every done in 0..channel { Probes.set_current(done, 0) called }
 
@@ -65,7 +96,11 @@ pub fn zero_currents(chamber: ChamberSpec, channel_count: Size) -> List<Int> {
   deadline = timeline.now() + chamber.zero_timeout_s
   loop {
     live = live_channels(channel_count)
-    if live.is_empty() or not wait_to_poll(deadline) { return live }
+    if live.is_empty() or not wait_to_poll(deadline) {
+      watch.look()
+      watch.keep_only(live)
+      return live
+    }
   }
 }
 

@@ -45,7 +45,8 @@ fn change_after_current(model: SampleModel) -> Arrival {
   with Probes = Rack([tape("a"), tape("b", model), tape("c")]) {
     Probes.set_current(1, 10)
     timeline.pause(1)
-    change(small_chamber(), 3, at(50, 0), at(49, 0))
+    var watch = Watch()
+    change(small_chamber(), 3, at(50, 0), at(49, 0), edit watch)
   }
 }
 

@@ -15,6 +15,7 @@ import ./rows
 import ./simulation/cryostat { Cryostat }
 import ./simulation/rack { Rack }
 import ./survey { Survey }
+import ./watch
 
 // There's no way around the functions whose claims state the safety rules.
 claim never uses Chamber.move_to except [chamber.change, chamber.park]
@@ -22,6 +23,7 @@ claim never uses chamber.change except [survey.run]
 claim never uses chamber.park except [survey.run]
 claim never uses Probes.set_current except [chamber.zero_currents, ramp.measure]
 claim never uses ramp.measure except [survey.run]
+claim never uses Probes.read_peak except [ramp.measure, watch.shows_unsafe_peak]
 
 // Maps the critical current of simulated superconducting samples over temperature and field.
 type Command =
@@ -92,10 +94,17 @@ fn conclude(wanted: Experiment, earlier: Earlier, results: Survey) -> u8 {
     io.print_error("icmap: {report.not_parked(results)}")
   }
 
-  if results.live_channels.is_empty() { return 0 }
-  warning = report.unconfirmed(wanted.samples, results.live_channels)
-  io.report(1, "icmap: at the end, {system.unquoted_line(warning)}")
+  if not results.live_channels.is_empty() {
+    warn("at the end, {report.unconfirmed(wanted.samples, results.live_channels)}")
+  }
+
+  for warning in report.warnings(wanted.samples, results) { warn(warning) }
+
+  if results.live_channels.is_empty() { 0 } else { 1 }
 }
+
+// It stays on one line, whatever is in a sample's name.
+fn warn(message: Str) { Log.line("icmap: {system.unquoted_line(message)}") }
 
 fn print_plan(wanted: Experiment, earlier: Earlier) -> u8 {
   grid = Grid(wanted.temperatures_k, wanted.fields_t).reachable(wanted.chamber)

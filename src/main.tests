@@ -911,3 +911,45 @@ test "a meter that was silent gives its warning once it answers" with scenarios 
     "34,read_peak,wire,,,,,,,634.656",
   ])
 }
+
+test "warnings come last, a line each, in the order of the rows" with scenarios {
+  // The ramps end at 104 s at 1 T, and at 202 s at 0 T.
+  samples = [
+    sample(`z\nz`, 103, 40, more: `, "stuck": [{"from_s": 202, "until_s": 999}]`),
+    sample("a", 103, 40),
+  ]
+  source = at_20_k([("104.5", "104.6", "25"), ("202.5", "202.6", "25")], samples)
+    .replace(`"fields_t": [0]`, `"fields_t": [0, 1]`)
+  command = each("measure", "trace")
+  with_experiment(parked_at(source, "40", "0"), () => {
+    outcome = run_command("{command} in")
+    expect outcome.exit_code == 1
+    expect outcome.stderr.lines()[1..] == [
+      "icmap: didn't park, since a current may be on; the chamber stays at 20 K and 0 T",
+      `icmap: at the end, zero current wasn't confirmed for z\x0az`,
+      `icmap: z\x0az had an unsafe voltage after its ramp at 20 K and 0 T`,
+      `icmap: z\x0az had an unsafe voltage after its ramp at 20 K and 1 T`,
+      "icmap: a had an unsafe voltage after its ramp at 20 K and 0 T",
+      "icmap: a had an unsafe voltage after its ramp at 20 K and 1 T",
+    ]
+  })
+}
+
+test "there's no warning for a peak at the safety limit, or from a silent meter" with scenarios {
+  // Each carries 80 A as a resistor, which gives 80 µV.
+  faulty = `, "normal_ohms": 1e-06, "stuck": [{"from_s": 45.5, "until_s": 96}]`
+  silent = `, "silent": [{"from_s": 46.5, "until_s": 999}]`
+  samples = [("at", "80", ""), ("over", "79.999", ""), ("mute", "79.999", silent)].map(
+    ((name, limit, more)) => {
+      sample(name, 103, 40, more: "{faulty}{more}")
+        .replace(`"safety_limit_uv": 100`, "\"safety_limit_uv\": {limit}")
+    }
+  )
+
+  with_experiment(at_20_k([("47", "87", "25")], samples), () => {
+    expect run_command("measure in").stderr.lines()[1..] == [
+      "icmap: at the end, zero current wasn't confirmed for mute",
+      "icmap: over had an unsafe voltage after its ramp at 20 K and 0 T",
+    ]
+  })
+}

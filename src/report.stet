@@ -215,6 +215,15 @@ pub fn not_parked(results: Survey) -> Text {
   "didn't park, since {cause}; the chamber stays at {setting_words(results.position)}"
 }
 
+// One for each ramp that was followed by an unsafe voltage, in the order of the rows.
+pub fn warnings(samples: [Sample], results: Survey) -> List<Text> {
+  results.warnings.keys()
+    .sorted_by(((channel, setting)) => (channel, setting.temperature, setting.field))
+    .map(((channel, setting)) => {
+      "{samples[channel].name} had an unsafe voltage after its ramp at {setting_words(setting)}"
+    })
+}
+
 fn setting_words(setting: Setting) -> Text {
   "{plain(setting.temperature)} K and {plain(setting.field)} T"
 }

@@ -5,7 +5,14 @@ import ./units { Amps, Current, PositiveCurrent }
 
 fn survey_of(outcomes: [Outcome]) -> Survey {
   point = Point { setting: at(4.2, 0.0001), outcomes: copy outcomes }
-  Survey { points: [point], changes: 1, elapsed: 30, live_channels: [], position: point.setting }
+  Survey {
+    points: [point],
+    changes: 1,
+    elapsed: 30,
+    live_channels: [],
+    position: point.setting,
+    warnings: Set(),
+  }
 }
 
 test "a point that the chamber spoiled says how" {

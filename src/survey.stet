@@ -10,6 +10,7 @@ import ./ramp { Job, Ramp }
 import ./rows { Row }
 import ./timeline
 import ./units { Current, PositiveCurrent, Seconds, Setting }
+import ./watch { Watch, Watched, was_seen_unsafe }
 
 // `kept` holds an earlier row that was finished.
 pub type Outcome = measured(Ramp) | skipped(Skip) | kept(Row)
@@ -28,9 +29,9 @@ pub data Survey {
   points: List<Point>,  // by rising temperature, and then by rising field
   changes: Int,
   elapsed: Seconds,
-  live_channels: List<Int>,  // those whose currents weren't confirmed to be zero at the end
-  position: Setting,  // where the chamber was last sent, or else its start
-  warnings: Set<(Int, Setting)> = Set(),  // each ramp that was followed by an unsafe voltage
+  live_channels: List<Int>,       // those whose currents weren't confirmed to be zero at the end
+  position: Setting,              // where the chamber was last sent, or else its start
+  warnings: Set<(Int, Setting)>,  // each ramp that was followed by an unsafe voltage
 }
 
 // Whatever the outcome says did happen, to this channel at this setting.
@@ -91,6 +92,10 @@ spec fn was_carried(channel: Int, current: Current, setting: Setting) -> Bool {
 
 spec fn was_stopped(channel: Int) -> Bool {
   any ramp.measure(_, job) returned made { job.channel == channel and made.ending is :safety_stop }
+}
+
+spec fn needs_watching(outcome: Outcome) -> Bool {
+  outcome is :measured(made) and made.ending is not :safety_stop
 }
 
 pub fn run(wanted: Experiment, earlier: Earlier = Earlier()) -> Survey {
@@ -236,11 +241,16 @@ pub fn run(wanted: Experiment, earlier: Earlier = Earlier()) -> Survey {
   // A ramp that wasn't stopped is always followed by a look at its sample's peak.
   claim after measure_all(_, _, _, _) returned outcomes {
     every channel, outcome in outcomes {
-      outcome is not :measured(made)
-        or made.ending is :safety_stop
-        or Probes.read_peak(channel) called
+      not needs_watching(outcome) or Probes.read_peak(channel) called
     }
   }
+
+  // Such a look is judged by that sample's own limit, and an unsafe one gives its ramp a warning.
+  claim before watch.shows_unsafe_peak(ramp) {
+    wanted.samples.get(ramp.channel)?.safety_limit_uv == ramp.safety_limit_uv
+  }
+
+  claim every place: (Int, Setting) { result.warnings.has(place) == was_seen_unsafe(place) }
 
   // No ramp's result is lost.
   claim every ramp.measure(_, job) returned made {
@@ -253,7 +263,7 @@ pub fn run(wanted: Experiment, earlier: Earlier = Earlier()) -> Survey {
   count = wanted.samples.size
   var visited = Map<Setting, List<Outcome>>(), neighbors = List.filled(count, Neighbors())
   var is_stopped = List.filled(count, false)  // whether each sample has had a safety stop
-  var position = plan.starting_setting(wanted.chamber), changes = 0
+  var position = plan.starting_setting(wanted.chamber), changes = 0, watch = Watch()
   needless = earlier.needless_settings(grid, wanted.samples)
   route = grid.reachable(wanted.chamber).route(wanted.chamber, needless)
   for done, setting in route {
@@ -273,6 +283,19 @@ pub fn run(wanted: Experiment, earlier: Earlier = Earlier()) -> Survey {
     invariant is_stopped.size == count
     invariant every channel in 0..count { is_stopped[channel] or not was_stopped(channel) }
     invariant every measure_all(_, at, _, _) returned _ { visited.has(at) }
+    invariant was_left_at(wanted, position)
+    invariant every ramp in watch.ramps {
+      wanted.samples.get(ramp.channel)?.safety_limit_uv == ramp.safety_limit_uv
+    }
+
+    invariant every place: (Int, Setting) { watch.warnings.has(place) == was_seen_unsafe(place) }
+    invariant after measure_all(_, _, _, _) returned found {
+      every channel, outcome in found {
+        not needs_watching(outcome)
+          or Probes.read_peak(channel) called
+          or any ramp in watch.ramps { ramp.channel == channel }
+      }
+    }
 
     prove not visited.has(setting)
 
@@ -284,7 +307,7 @@ pub fn run(wanted: Experiment, earlier: Earlier = Earlier()) -> Survey {
     // The chamber isn't taken to a setting that no sample needs.
     var arrival = Arrival.stable
     if intents.any(each => each is :ramp_from(_, _)) {
-      arrival = chamber.change(wanted.chamber, count, position, setting)
+      arrival = chamber.change(wanted.chamber, count, position, setting, edit watch)
       if arrival is not :blocked(_) {
         position = setting
         changes += 1
@@ -292,6 +315,7 @@ pub fn run(wanted: Experiment, earlier: Earlier = Earlier()) -> Survey {
     }
 
     outcomes = measure_all(wanted, setting, intents, arrival)
+    watch_ramps(edit watch, wanted.samples, setting, outcomes)
     for channel, outcome in outcomes {
       // In a resumed run, all that a sample carried goes on counting, whatever high ends it meets.
       found = outcome.bracket()
@@ -303,7 +327,7 @@ pub fn run(wanted: Experiment, earlier: Earlier = Earlier()) -> Survey {
     visited[setting] = outcomes
   }
 
-  live_channels = chamber.zero_currents(wanted.chamber, count)
+  live_channels = chamber.zero_currents(wanted.chamber, count, edit watch)
 
   // Even to park, the chamber doesn't change while a current may be on, or for a finished map.
   if plan.parking_change(wanted.chamber, position) is some(park)
@@ -321,7 +345,52 @@ pub fn run(wanted: Experiment, earlier: Earlier = Earlier()) -> Survey {
 
   prove every point in points { point.outcomes.size == count }
 
-  Survey { points, changes, elapsed: timeline.now(), live_channels, position }
+  Survey {
+    points,
+    changes,
+    elapsed: timeline.now(),
+    live_channels,
+    position,
+    warnings: watch.warnings,
+  }
+}
+
+// A ramp that ended with a safety stop isn't watched, since its row already tells of it.
+fn watch_ramps(edit watch: Watch, samples: [Sample], setting: Setting, outcomes: [Outcome]) {
+  claim identical(watch.warnings, (old watch).warnings)
+  claim every ramp in (old watch).ramps { watch.ramps.has(ramp) }
+  claim every channel, outcome in outcomes {
+    not needs_watching(outcome)
+      or any ramp in watch.ramps { ramp.channel == channel and ramp.setting == setting }
+  }
+
+  claim every ramp in watch.ramps {
+    (old watch).ramps.has(ramp)
+      or (ramp.setting == setting
+        and samples.get(ramp.channel)?.safety_limit_uv == ramp.safety_limit_uv
+        and outcomes.get(ramp.channel) is some(outcome)
+        and needs_watching(outcome))
+  }
+
+  for channel, outcome in outcomes {
+    invariant every ramp in (old watch).ramps { watch.ramps.has(ramp) }
+    invariant every done in 0..channel {
+      not needs_watching(outcomes[done])
+        or any ramp in watch.ramps { ramp.channel == done and ramp.setting == setting }
+    }
+
+    invariant every ramp in watch.ramps {
+      (old watch).ramps.has(ramp)
+        or (ramp.setting == setting
+          and samples.get(ramp.channel)?.safety_limit_uv == ramp.safety_limit_uv
+          and outcomes.get(ramp.channel) is some(its)
+          and needs_watching(its))
+    }
+
+    if outcome is :measured(_) and not outcome.is_safety_stop() {
+      watch.add(Watched { channel, setting, safety_limit_uv: samples[channel].safety_limit_uv })
+    }
+  }
 }
 
 fn out_of_range(wanted: Experiment, earlier: Earlier, setting: Setting) -> List<Outcome> {

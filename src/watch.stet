@@ -1,0 +1,47 @@
+// Watches the samples whose ramps have ended. A current that's still falling, or that's stuck on,
+// can give an unsafe voltage too.
+import ./instruments { Probes }
+import ./units { Setting, Voltage }
+
+// A ramp that has ended, and whose current hasn't yet been confirmed to be zero.
+pub data Watched { channel: Int, setting: Setting, safety_limit_uv: Voltage }
+
+// `warnings` has the channel and the setting of each ramp that was followed by an unsafe voltage.
+pub type Watch { pub readonly ramps: List<Watched>, pub readonly warnings: Set<(Int, Setting)> }
+
+pub spec fn was_seen_unsafe(place: (Int, Setting)) -> Bool {
+  any shows_unsafe_peak(ramp) returned true { place == (ramp.channel, ramp.setting) }
+}
+
+pub fn Watch.new() -> Watch { Watch { ramps: [], warnings: Set() } }
+
+// The ramps are looked at in the order that they're added.
+pub fn Watch.add(edit self, ramp: Watched) { @ramps.push(ramp) }
+
+pub fn Watch.look(edit self) {
+  claim @ramps == old @ramps
+  claim every ramp in @ramps { Probes.read_peak(ramp.channel) called }
+  claim before shows_unsafe_peak(ramp) { (old @ramps).has(ramp) }
+  claim every place: (Int, Setting) {
+    @warnings.has(place) == ((old @warnings).has(place) or was_seen_unsafe(place))
+  }
+
+  for ramp in @ramps {
+    if shows_unsafe_peak(ramp) { @warnings.add((ramp.channel, ramp.setting)) }
+  }
+}
+
+// Only the channels whose currents may still be on need any more looks.
+pub fn Watch.keep_only(edit self, live_channels: [Int]) {
+  @ramps.retain(ramp => live_channels.has(ramp.channel))
+}
+
+fn shows_unsafe_peak(ramp: Watched) -> Bool {
+  claim Probes.read_peak.calls.size == 1
+  claim last Probes.read_peak(channel) returned answer
+    and channel == ramp.channel
+    and result
+      == (answer is some(peak) and not (-ramp.safety_limit_uv <= peak <= ramp.safety_limit_uv))
+
+  Probes.read_peak(ramp.channel) is some(peak) and peak.abs() > ramp.safety_limit_uv
+}
