@@ -56,19 +56,22 @@ test "each control's course depends only on the changes to its own setting" (mov
   expect both.map(seen => seen.strongest) == magnet.map(seen => seen.strongest)
 }
 
-test "the extremes are those of a thermometer that's read at every tick" (
-  bumps: List<(u8, u8, i8)>,
-  recovery: u8,
-  is_warming: Bool,
-) {
-  disturbances = bumps.map(((start, length, offset)) => Disturbance {
+fn disturbances_of(bumps: [(u8, u8, i8)]) -> List<Disturbance> {
+  bumps.map(((start, length, offset)) => Disturbance {
     during: Period {
       from_s: Seconds.units(start),
       until_s: Seconds.units(Int(start) + length + 1),
     },
     offset_k: Kelvin.units(offset),
   })
+}
 
+test "the extremes are those of a thermometer that's read at every tick" (
+  bumps: List<(u8, u8, i8)>,
+  recovery: u8,
+  is_warming: Bool,
+) {
+  disturbances = disturbances_of(bumps)
   model = ChamberModel { overshoot_k: 0.05, recovery_s: Seconds.units(recovery), disturbances }
   with Chamber =
       Cryostat(ChamberSpec { ..small_chamber(), temperature_k_per_min: 60, simulated: model }) {
@@ -80,6 +83,49 @@ test "the extremes are those of a thermometer that's read at every tick" (
       coldest = min(coldest, temperature)
       warmest = max(warmest, temperature)
       expect temperatures_since(0) == (coldest, warmest)
+    }
+  }
+}
+
+// The cooler goes from 0.2 K, so a disturbance can take it to absolute zero.
+fn cooler_near_zero(model: ChamberModel) -> Cryostat {
+  Cryostat(ChamberSpec {
+    ..small_chamber(),
+    start_temperature_k: 0.2,
+    temperature_k_per_min: 60,
+    simulated: model,
+  })
+}
+
+test "over any stretch, the disturbances that cover each tick are added to the cooler's course" (
+  bumps: List<(u8, u8, i8)>,
+  recovery: u8,
+  is_warming: Bool,
+  stretches: [(u8, u8); 4],
+) {
+  calm = ChamberModel { overshoot_k: 0.05, recovery_s: Seconds.units(recovery) }
+  target = at(if is_warming { 0.3 } else { 0.1 }, 0)
+  course = with Chamber = cooler_near_zero(calm) {
+    Chamber.move_to(target)
+    List.filled_by(
+      512,
+      tick => Chamber.conditions_between(Seconds.units(tick), Seconds.units(tick)).warmest,
+    )
+  }
+
+  disturbances = disturbances_of(bumps)
+  expected = List.filled_by(course.size, tick => {
+    covering = disturbances.filter(each => each.during.covers(Seconds.units(tick)))
+    max(course[tick] + covering.sum(each => Kelvin(each.offset_k)), 0)
+  })
+
+  with Chamber = cooler_near_zero(ChamberModel { ..calm, disturbances }) {
+    Chamber.move_to(target)
+    for (start, length) in stretches {
+      (from, until) = (Int(start), Int(start) + length)
+      seen = Chamber.conditions_between(Seconds.units(from), Seconds.units(until))
+      expect seen.coldest == expected[from..=until].min()
+        and seen.warmest == expected[from..=until].max()
     }
   }
 }
