@@ -4,6 +4,7 @@ import /src/instruments { Chamber, Conditions }
 import /src/plan
 import /src/timeline
 import /src/units { Kelvin, Seconds, Setting, Tesla }
+import ./offsets { Offsets, Span }
 
 // A quantity that runs straight from each corner to the next, and stays at the last one's value.
 type Curve { corners: List<Corner> }
@@ -26,6 +27,18 @@ fn Curve.at(self, time: Seconds) -> Int {
   from.value + (change else panic("a part of a change is smaller than the whole"))
 }
 
+// An extreme is at an end of the stretch, or on one side of a corner.
+fn Curve.between(self, from: Seconds, until: Seconds) -> Span {
+  var span = Span.at(@at(from)).joined(Span.at(@at(until)))
+  for corner in @corners {
+    if from < corner.time <= until {
+      span = span.joined(Span.at(@at(corner.time - 0.001))).joined(Span.at(@at(corner.time)))
+    }
+  }
+
+  span
+}
+
 // Starts now from wherever this curve is, and goes to `value` at a steady rate.
 fn Curve.ramp_to(self, value: Int, per_minute: Int) -> Curve {
   start = Corner { time: timeline.now(), value: @at(timeline.now()) }
@@ -33,13 +46,14 @@ fn Curve.ramp_to(self, value: Int, per_minute: Int) -> Curve {
   Curve { corners: [start, Corner { time: arrival, value }] }
 }
 
-pub shared type Cryostat { spec: ChamberSpec, temperature: Curve, field: Curve }
+pub shared type Cryostat { spec: ChamberSpec, temperature: Curve, field: Curve, offsets: Offsets }
 
 pub fn Cryostat.new(spec: ChamberSpec) -> Cryostat {
   Cryostat {
     spec,
     temperature: Curve.flat(spec.start_temperature_k.units),
     field: Curve.flat(spec.start_field_t.units),
+    offsets: Offsets(spec.simulated.disturbances),
   }
 }
 
@@ -65,41 +79,37 @@ pub Cryostat is Chamber {
   }
 
   fn conditions_between(self, from: Seconds, until: Seconds) -> Conditions {
-    var conditions = @conditions_at(until)
-    if from == until { return conditions }
-    for moment in @turning_points() + [from] {
-      if not (from <= moment < until) { continue }
-      then = @conditions_at(moment)
-      conditions = Conditions {
-        coldest: min(conditions.coldest, then.coldest),
-        warmest: max(conditions.warmest, then.warmest),
-        weakest: min(conditions.weakest, then.weakest),
-        strongest: max(conditions.strongest, then.strongest),
-      }
+    var temperature = Span.at(@temperature_at(from)).joined(Span.at(@temperature_at(until)))
+    @widen(edit temperature, from, until)
+    field = @field.between(from, until)
+
+    // Neither an overshoot nor a disturbance can go below absolute zero.
+    Conditions {
+      coldest: Kelvin.units(max(temperature.low, 0)),
+      warmest: Kelvin.units(max(temperature.high, 0)),
+      weakest: Tesla.units(field.low),
+      strongest: Tesla.units(field.high),
     }
-
-    conditions
   }
 }
 
-fn Cryostat.conditions_at(self, time: Seconds) -> Conditions {
-  offset = @spec.simulated.disturbances.sum(disturbance => {
-    if disturbance.during.covers(time) { Kelvin(disturbance.offset_k) } else { 0 }
-  })
-
-  // Neither an overshoot nor a disturbance can go below absolute zero.
-  temperature = max(Kelvin.units(@temperature.at(time)) + offset, 0)
-  field = Tesla.units(@field.at(time))
-  Conditions { coldest: temperature, warmest: temperature, weakest: field, strongest: field }
+fn Cryostat.temperature_at(self, time: Seconds) -> Int {
+  @temperature.at(time) + @offsets.between(time, time).low
 }
 
-// An extreme of the temperature is at a corner, or on one side of a jump. The field never turns.
-fn Cryostat.turning_points(self) -> List<Seconds> {
-  var times = @temperature.corners.map(corner => corner.time)
-  for disturbance in @spec.simulated.disturbances {
-    times.push(disturbance.during.from_s)
-    times.push(disturbance.during.until_s)
-  }
+// Makes `seen` take in every temperature of the stretch. The cooler's extremes and the
+// disturbances' may come at different moments, so unless one is level, their sums are only bounds.
+// The stretch is then halved, if it could hold anything new.
+fn Cryostat.widen(self, edit seen: Span, from: Seconds, until: Seconds) {
+  (course, offset) = (@temperature.between(from, until), @offsets.between(from, until))
+  widest = seen.joined(Span { low: course.low + offset.low, high: course.high + offset.high })
+  if course.is_level() or offset.is_level() {
+    seen = widest
+  } else if widest != seen {
+    middle = from + (until - from).div(2, :down)
 
-  times.flat_map(time => [time - 0.001, time])
+    // allow(deep-input): a number of milliseconds can only be halved 63 times
+    @widen(edit seen, from, middle)
+    @widen(edit seen, middle + 0.001, until)
+  }
 }
