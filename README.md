@@ -146,7 +146,9 @@ name ends in its unit, and is required unless a default is shown here.
 | `simulated`: `discharge_s` = 2 | How long its current takes to fall to zero |
 | `simulated`: `stuck` = [], `silent` = [] | Periods in which its supply puts off its commands, or its meters don't answer |
 
-A period is written `{"from_s": 100, "until_s": 160}`, in seconds since the run began.
+A period is written `{"from_s": 100, "until_s": 160}`, in seconds since the run began. A list's periods
+may overlap and come in any order, and disturbances that overlap add up. A list can replay a log: ten
+hours of it, at one value a second, take less than a second to run.
 
 A file is refused if any sample's `noise_uv` is more than half of its `criterion_uv`, so 0.5 against 1
 runs and 0.501 doesn't. With that much noise and the default `n_value`, the real limit can still be

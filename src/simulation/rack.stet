@@ -5,6 +5,7 @@ import /src/instruments { Chamber, Conditions, Probes, Reading }
 import /src/timeline
 import /src/units { Amps, Current, Microvolts, Seconds }
 import ./physics
+import ./spells { Spells }
 
 // At this time, a supply starts from one current toward another.
 data Change { time: Seconds = 0, from: Amps = 0, to: Amps = 0 }
@@ -12,6 +13,8 @@ data Change { time: Seconds = 0, from: Amps = 0, to: Amps = 0 }
 type Channel {
   sample: Sample,
   noise: random.Rng,
+  stuck: Spells,
+  silent: Spells,
   asked_at: Seconds = 0,
   latest: Change = Change {},   // it's still to come if the supply is stuck
   earlier: Change = Change {},  // what the supply follows until then
@@ -32,14 +35,7 @@ fn Channel.change_at(self, now: Seconds) -> Change {
 }
 
 // The first time from now on at which the supply isn't stuck.
-fn Channel.free_at(self, now: Seconds) -> Seconds {
-  var time = now
-  while @sample.simulated.stuck.first_where(period => period.covers(time)) is some(period) {
-    time = period.until_s
-  }
-
-  time
-}
+fn Channel.free_at(self, now: Seconds) -> Seconds { @stuck.end(now) else now }
 
 // A supply reaches a new current at once, but takes a while to fall to zero.
 fn Channel.current(self, now: Seconds) -> Amps {
@@ -96,9 +92,7 @@ fn Channel.peak(self, now: Seconds, conditions: Conditions) -> Microvolts {
   highest.ceiling
 }
 
-fn Channel.is_silent(self, now: Seconds) -> Bool {
-  @sample.simulated.silent.any(period => period.covers(now))
-}
+fn Channel.is_silent(self, now: Seconds) -> Bool { @silent.end(now) is not none }
 
 fn Channel.read(edit self, now: Seconds) -> Reading? {
   if @is_silent(now) { return none }
@@ -119,7 +113,12 @@ pub shared type Rack { channels: List<Channel> }
 
 pub fn Rack.new(samples: [Sample]) -> Rack {
   Rack {
-    channels: samples.map(sample => Channel { sample, noise: random.new(sample.simulated.seed) }),
+    channels: samples.map(sample => Channel {
+      sample,
+      noise: random.new(sample.simulated.seed),
+      stuck: Spells(sample.simulated.stuck),
+      silent: Spells(sample.simulated.silent),
+    }),
   }
 }
 
