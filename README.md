@@ -139,7 +139,7 @@ name ends in its unit, and is required unless a default is shown here.
 |-|-|
 | `name`, `max_current_a`, `resolution_a` | Its own name, the most that it may carry, and how narrow a bracket has to get |
 | `criterion_uv`, `safety_limit_uv` | The voltage that marks the limit, and the one that stops a ramp |
-| `step_percent` = 10, `reading_s` = 1 | The largest rise in a ramp, unless `resolution_a` is larger, and how long a reading takes. Lower the first if a steep sample has safety stops |
+| `step_percent` = 10, `reading_s` = 1 | The largest rise in a ramp, unless `resolution_a` is larger, and how long a reading takes. If a steep sample has safety stops, lower the first, and `resolution_a` with it |
 | `simulated`: `critical_current_a`, `critical_temperature_k`, `upper_field_t` | Ic0, Tc and B0, where the limit is Ic0 · s · (1 − B / (B0 · s))², and s = 1 − (T / Tc)² |
 | `simulated`: `n_value` = 25, `normal_ohms` = 0.1 | The voltage is the criterion times (I / Ic)^n, up to that of this resistance |
 | `simulated`: `noise_uv` = 0, `seed` = 0 | The most that a voltage is off by, which can be up to half of `criterion_uv`, and the seed of that noise |
@@ -149,6 +149,12 @@ name ends in its unit, and is required unless a default is shown here.
 A period is written `{"from_s": 100, "until_s": 160}`, in seconds since the run began. A list's periods
 may overlap and come in any order, and disturbances that overlap add up. A list can replay a log: ten
 hours of it, at one value a second, take less than a second to run.
+
+**A coarse `resolution_a` can spoil points for good.** No step is smaller than it, whatever
+`step_percent` says. At 10 A, a sample whose limit is 31 A steps from 30 to 40 A, which is a safety stop,
+and no resume measures that point again. `step_percent` holds only where `resolution_a` is at most that
+percentage of the current. So even for a first pass, keep `resolution_a` at or below that percentage of
+the lowest limit that you expect: 3.1 A for a limit of 31 A, at the default of 10.
 
 A file is refused if any sample's `noise_uv` is more than half of its `criterion_uv`, so 0.5 against 1
 runs and 0.501 doesn't. With that much noise and the default `n_value`, the real limit can still be

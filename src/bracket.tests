@@ -26,6 +26,12 @@ test "with no suggestion, it starts at one step of the resolution" {
   expect search(tape(), 0, 0) == (Bracket { low: 0, high: 1 }, [1])
 }
 
+// This is README.md's example.
+test "a step keeps to its percent only if the resolution is no more than that" {
+  expect search(Sample { ..tape(), resolution_a: 10 }, 31, 0).1 == [10, 20, 30, 40]
+  expect search(Sample { ..tape(), resolution_a: 3.1 }, 31, 0).1.max() == 34.1
+}
+
 test "a suggestion that's too high is searched below" {
   expect search(tape(), 30, 110).0 == Bracket { low: 30, high: 31 }
 }
