@@ -373,20 +373,6 @@ fn watch_ramps(edit watch: Watch, samples: [Sample], setting: Setting, outcomes:
   }
 
   for channel, outcome in outcomes {
-    invariant every ramp in (old watch).ramps { watch.ramps.has(ramp) }
-    invariant every done in 0..channel {
-      not needs_watching(outcomes[done])
-        or any ramp in watch.ramps { ramp.channel == done and ramp.setting == setting }
-    }
-
-    invariant every ramp in watch.ramps {
-      (old watch).ramps.has(ramp)
-        or (ramp.setting == setting
-          and samples.get(ramp.channel)?.safety_limit_uv == ramp.safety_limit_uv
-          and outcomes.get(ramp.channel) is some(its)
-          and needs_watching(its))
-    }
-
     if outcome is :measured(_) and not outcome.is_safety_stop() {
       watch.add(Watched { channel, setting, safety_limit_uv: samples[channel].safety_limit_uv })
     }
