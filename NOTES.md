@@ -64,6 +64,7 @@
   ends. The looks go in the samples' order, take no time and draw no noise. A silent meter gives no
   warning, and the check's command clears its peak all the same.
 - A warning isn't in the table, so resuming neither repeats it nor treats it as a safety stop.
+- If standard output is lost or closed early, the run prints neither its summary nor its warnings.
 - The simulation's moments are whole milliseconds.
 - Rows come by sample, then by rising temperature, then by rising field. A value that the grid
   repeats is measured once.

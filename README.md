@@ -150,11 +150,11 @@ A period is written `{"from_s": 100, "until_s": 160}`, in seconds since the run 
 may overlap and come in any order, and disturbances that overlap add up. A list can replay a log: ten
 hours of it, at one value a second, take less than a second to run.
 
-**A coarse `resolution_a` can spoil points for good.** No step is smaller than it, whatever
-`step_percent` says. At 10 A, a sample whose limit is 31 A steps from 30 to 40 A, which is a safety stop,
-and no resume measures that point again. `step_percent` holds only where `resolution_a` is at most that
-percentage of the current. So even for a first pass, keep `resolution_a` at or below that percentage of
-the lowest limit that you expect: 3.1 A for a limit of 31 A, at the default of 10.
+**A coarse `resolution_a` can spoil points for good.** A ramp climbs in whole multiples of it, whatever
+`step_percent` says. At 10 A, a sample whose limit is 31 A steps from 30 to 40 A, into a safety stop
+that no resume measures again. `step_percent` holds only where `resolution_a` is at most that
+percentage of the current. So even for a first pass, keep `resolution_a` at or below that percentage
+of the lowest limit that you expect. At the default 10%, that's 3.1 A for a limit of 31 A.
 
 A file is refused if any sample's `noise_uv` is more than half of its `criterion_uv`, so 0.5 against 1
 runs and 0.501 doesn't. With that much noise and the default `n_value`, the real limit can still be
@@ -238,7 +238,8 @@ writer.
 - That the rows are the same with and without `park`.
 - Reading an earlier table, and refusing a bad one. Where a resumed ramp starts, that its step stops
   exactly at the rounded `high_a`, and that a sample that carried its maximum earlier is skipped.
-- The order of the looks after a ramp, and that a warning changes nothing else.
+- The order of the looks after a ramp, that the run carries the watch from one check to the next, and
+  that a warning changes nothing else.
 - The counts of readings, the notes, the summary, the other exit codes, and what `plan` and `trace`
   print.
 - The simulation and its clock, and that the brackets hold the simulated samples' real limits, as
@@ -248,7 +249,8 @@ writer.
 A meter's peak is compared with a reading at every millisecond, and so is a ramp's decision to stop.
 Whole runs are audited, with generated noise and faults and with their tasks in different orders
 (src/audit.tests). The audit works out each bracket and each reason again from the commands and
-readings, and checks the length of each wait. It reads the meters' peaks for itself, and wants a safety
-stop or a warning for each unsafe one. It also judges runs that resume another's table, after
+readings, and checks the length of each wait. It reads the meters' peaks for itself, and wants a
+safety stop or a warning for each unsafe one. It also judges runs that resume another's table, after
 the samples, the grid or the resolution have changed, and whether and when a run parks. A script checks
 12 samples at 10,000 settings, which take about a second to measure, and parks and resumes them.
+Another replays ten-hour logs, shuffled and overlapping, against a time limit.

@@ -43,6 +43,7 @@ pub fn change(
       and every channel in live { not last Probes.read_current(channel) returned some(0) }
   }
 
+  // It looks at each watched sample, and notes just the unsafe peaks.
   claim every ramp in watch.ramps { (old watch).ramps.has(ramp) }
   claim every ramp in (old watch).ramps { Probes.read_peak(ramp.channel) called }
   claim every place: (Int, Setting) {
@@ -81,6 +82,8 @@ pub fn zero_currents(chamber: ChamberSpec, channel_count: Size, edit watch: Watc
 
   // It's still watched if its current wasn't confirmed, and only then.
   claim watch.ramps == (old watch).ramps.filter(ramp => result.has(ramp.channel))
+
+  // It looks at each watched sample, and notes just the unsafe peaks.
   claim every ramp in (old watch).ramps { Probes.read_peak(ramp.channel) called }
   claim every place: (Int, Setting) {
     watch.warnings.has(place) == ((old watch).warnings.has(place) or was_seen_unsafe(place))
