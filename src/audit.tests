@@ -19,8 +19,8 @@ import ./units { Amps, Current, Microvolts, Seconds, Setting }
 // The journal leaves out the looks at the chamber's conditions, so they're kept beside it, by the
 // start and the end of the time that each covers. `before` is the table that was resumed, and
 // `after` is the one that was printed. A move that ends the journal is in `parking`, and not in
-// `entries`. `peaks` has the largest that each meter held at each setting where it had current,
-// whether or not the run looked.
+// `entries`. `peaks` has what each meter showed as its peak was cleared, or as a check for zero
+// ended, whether or not the run looked.
 pub data Run {
   wanted: Experiment,
   before: Table,
@@ -33,21 +33,21 @@ pub data Run {
 }
 
 pub type Looks = Map<(Seconds, Seconds), Conditions>
-pub type Peaks = Map<(Int, Setting), Microvolts>
 
-// `used` has the channels that have been given current at this setting.
+// By the channel, the setting, and how many commands it had had there.
+pub type Peaks = Map<(Int, Setting, Int), Microvolts?>
+
+// `commands` counts each channel's since it was first given current at this setting.
 shared type Witness {
   setting: Setting,
-  used: Set<Int> = Set(),
+  commands: Map<Int, Int> = Map(),
   looks: Looks = Map(),
   peaks: Peaks = Map(),
 }
 
 fn Witness.note_peak(edit self, channel: Int) {
-  if @used.has(channel) and Probes.read_peak(channel) is some(peak) {
-    edit largest = @peaks.get_or_insert((channel, @setting), 0)
-    largest = max(largest, peak)
-  }
+  count = @commands.get(channel) else return
+  @peaks[(channel, @setting, count)] = Probes.read_peak(channel)
 }
 
 Witness is Chamber {
@@ -59,7 +59,7 @@ Witness is Chamber {
 
   fn move_to(edit self, setting: Setting) {
     @setting = setting
-    @used = Set()
+    @commands = Map()
     Chamber.move_to(setting)
   }
 
@@ -69,7 +69,7 @@ Witness is Chamber {
 Witness is Probes {
   fn set_current(edit self, channel: Int, current: Current) {
     @note_peak(channel)
-    if current > 0 { @used.add(channel) }
+    if current > 0 or @commands.has(channel) { @commands.increment(channel) }
     Probes.set_current(channel, current)
   }
 
@@ -221,16 +221,20 @@ fn Run.expect_blocks_had_cause(self) {
   expect @results.changes == blamed.count(live => live.is_empty()) + @parking.size
 }
 
-// An unsafe peak that a meter held is in the table as a safety stop, or else has a warning. There's
-// no other warning.
+// An unsafe peak that a meter showed is in the table as a safety stop, or else has a warning.
+// There's no other warning.
 fn Run.expect_unsafe_peaks_told(self) {
-  untold = @peaks.keys().filter(((channel, setting)) => {
+  var untold = Set<(Int, Setting)>()
+  for (channel, setting, _), answer in @peaks {
     sample = @wanted.samples[channel]
-    @peaks[(channel, setting)] > sample.safety_limit_uv
-      and @after[(sample.name, setting)].reason != :safety_stop
-  })
+    if answer is some(peak)
+        and peak > sample.safety_limit_uv
+        and @after[(sample.name, setting)].reason != :safety_stop {
+      untold.add((channel, setting))
+    }
+  }
 
-  expect @results.warnings == Set.of(untold)
+  expect @results.warnings == untold
 }
 
 // The entries, less the looks that watch a sample after its ramp. Those have to come just before

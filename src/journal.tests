@@ -1,7 +1,7 @@
 // Audits whole runs, with generated samples and faults.
 import ./audit { Run }
 import ./experiment { ChamberSpec, Park, Sample }
-import ./fixtures { small_chamber, tape, tape_model }
+import ./fixtures { at, small_chamber, tape, tape_model }
 import ./rows
 import ./simulation/models { ChamberModel, Disturbance, Period, SampleModel }
 import ./units { Field, Kelvin, Microvolts, PositiveCurrent, Temperature }
@@ -204,6 +204,26 @@ test "an unsafe peak is told of, however long after its ramp it comes" (
     none,
   ]
   Run(Trial { first, others: [other, none], bumps, is_wide: true, park }.experiment()).audit()
+}
+
+test "a meter that falls silent before a check ends hides its peak" {
+  // A check runs from 16 to 26 s. Both currents are falling at the spike, which comes at 17 s.
+  fragile = Specimen { ..sound, amps: 255, critical_kelvin: 20, max_amps: 5 }
+  first = Specimen {
+    ..fragile,
+    stuck: Spell { start: 6, length: 20 },
+    silent: Spell { start: 11, length: 25 },
+  }
+
+  bumps: [(Spell, i8)?; 4] = [
+    (Spell { start: 10, length: 0 }, 127),
+    (Spell { start: 10, length: 2 }, 127),
+    none,
+    none,
+  ]
+  run = Run(Trial { first, others: [fragile, none], bumps, is_wide: true }.experiment())
+  expect run.results.warnings.keys() == [(1, at(30, 5))]
+  run.audit()
 }
 
 test "the rules hold when a negative voltage stops a ramp" {
