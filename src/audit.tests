@@ -1,6 +1,6 @@
 // Judges a whole run against the rules in NOTES.md, from its journal. It shares no code with the
 // ramp, the survey or src/earlier.stet, so that a slip in those can't hide itself.
-import ./bracket { Bracket }
+import ./bracket { Bracket, Finding }
 import ./earlier { Earlier }
 import ./experiment { ChamberSpec, Experiment, Sample }
 import ./instruments { Chamber, Conditions, Probes, Reading }
@@ -8,7 +8,7 @@ import ./journal { Entry }
 import ./plan { Grid }
 import ./ramp { Ending, Ramp }
 import ./report
-import ./rows { Finding, Row, Table }
+import ./rows { Row, Table }
 import ./simulation/cryostat { Cryostat }
 import ./simulation/physics
 import ./simulation/rack { Rack }
@@ -156,7 +156,7 @@ fn Run.audit_outcome(self, channel: Int, setting: Setting, outcome: Outcome) {
       expect harsher.temperature >= setting.temperature and harsher.field >= setting.field
       if @low_before(sample, harsher) >= sample.max_current_a { return }
       expect @point_at(harsher).outcomes[channel] is :measured(ramp)
-        and ramp.bracket.low == sample.max_current_a
+        and ramp.finding.bracket.low == sample.max_current_a
       expect can_carry(sample, setting, sample.max_current_a)
     }
   }
@@ -424,8 +424,9 @@ fn expect_bracket_was_read(
     }
   }
 
-  expect ramp.bracket.low == (carried.max() else 0) and ramp.bracket.high == not_carried.min()
-  expect ramp.readings == readings and ramp.discarded == discarded
+  expect ramp.finding.bracket.low == (carried.max() else 0)
+    and ramp.finding.bracket.high == not_carried.min()
+  expect ramp.finding.readings == readings and ramp.finding.discarded == discarded
 }
 
 // The worst that's wrong with a step, as the ending that it would give.
@@ -462,18 +463,18 @@ fn Run.expect_ending_had_cause(self, sample: Sample, setting: Setting, steps: [S
       expect trouble is none or (next.current == step.current and next.set_at == retry_at)
     } else if trouble is some(ending) {
       expect ramp.ending == ending and retry_at is none
-    } else if ramp.bracket.high is some(high) {
-      expect ramp.ending == :resolved and high - ramp.bracket.low <= sample.resolution_a
+    } else if ramp.finding.bracket.high is some(high) {
+      expect ramp.ending == :resolved and high - ramp.finding.bracket.low <= sample.resolution_a
     } else {
-      expect ramp.ending == :above_max and ramp.bracket.low == sample.max_current_a
+      expect ramp.ending == :above_max and ramp.finding.bracket.low == sample.max_current_a
     }
   }
 }
 
 // The bracket holds the simulated sample's real limit, at some temperature within the tolerance.
 fn expect_true_bracket(sample: Sample, setting: Setting, ramp: Ramp) {
-  expect can_carry(sample, setting, ramp.bracket.low)
-  if ramp.bracket.high is some(high) {
+  expect can_carry(sample, setting, ramp.finding.bracket.low)
+  if ramp.finding.bracket.high is some(high) {
     lowest = physics.critical_current(sample.simulated, setting.temperature + 0.1, setting.field)
     expect F64(high) > lowest * apparent_limit(sample, -F64(sample.simulated.noise_uv))
   }
@@ -530,11 +531,7 @@ fn Run.expect_row(self, sample: Sample, setting: Setting, outcome: Outcome) {
     :skipped(skip) => expect "{skip}".starts_with(reason)
     :measured(ramp) => {
       expect reason == ramp.ending.name
-      expected = Finding {
-        bracket: ramp.bracket,
-        readings: ramp.readings,
-        discarded: ramp.discarded,
-      }
+      expected = ramp.finding
     }
   }
 
@@ -570,7 +567,7 @@ fn Run.expect_resumed_steps(self, channel: Int, setting: Setting, steps: [Step])
     if other != setting
         and @has_come_first(other, setting)
         and @point_at(other).outcomes[channel] is :measured(ramp) {
-      most = max(most, ramp.bracket.low)
+      most = max(most, ramp.finding.bracket.low)
     }
   }
 

@@ -6,6 +6,12 @@ import ./units { Amps, Current }
 pub type Bracket { pub readonly low: Current, pub readonly high: Current? }
   claim if @high is some(high) { @low < high }
 
+// What one ramp found. `discarded` counts the readings that were out of tolerance.
+pub data Finding { bracket: Bracket, readings: Int, discarded: Int }
+
+// Nothing has been read yet.
+pub fn Finding.new() -> Finding { Finding { bracket: Bracket(), readings: 0, discarded: 0 } }
+
 // Nothing is known yet.
 pub fn Bracket.new() -> Bracket { Bracket { low: 0, high: none } }
 

@@ -1,5 +1,5 @@
+import ./bracket { Finding }
 import ./fixtures { at, small_chamber, table_of, tape }
-import ./rows { Finding }
 import ./units { Amps, Kelvin, Tesla }
 
 // Each tape's maximum is 200 A, and its resolution is 1 A.

@@ -170,7 +170,7 @@ test "each way that a peak can end a ramp passes the audit" {
   run = Run(Trial { first, others: [sound, none], bumps, is_wide: true }.experiment())
   expect run.results.points.last()?.outcomes[0] is some(:measured(ramp))
     and ramp.ending.name == ending
-    and ramp.bracket.high is none
+    and ramp.finding.bracket.high is none
   expect run.without_watching().any(entry => entry.event is :read_peak(0, _)) == (bump is not none)
   run.audit()
 }

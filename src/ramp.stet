@@ -1,5 +1,5 @@
 // Measures one sample at one setting. The samples' ramps run at the same time, each on its own.
-import ./bracket { Bracket }
+import ./bracket { Finding }
 import ./chamber { settle }
 import ./experiment { ChamberSpec, Sample }
 import ./instruments { Probes, Reading, is_held }
@@ -15,8 +15,7 @@ pub type Ending =
   | no_reading    // the meters didn't answer, so the voltage may have been unsafe
   | supply_fault  // the current wasn't the one that was asked for
 
-// `discarded` counts the readings that were out of tolerance.
-pub data Ramp { bracket: Bracket, ending: Ending, readings: Int, discarded: Int }
+pub data Ramp { finding: Finding, ending: Ending }
 
 pub data Job {
   channel: Int,
@@ -108,8 +107,8 @@ pub fn measure(chamber: ChamberSpec, job: Job) -> Ramp {
   }
 
   // Each end of the bracket comes from a reading that was in tolerance.
-  claim result.bracket.low == 0 or was_read(chamber, job, result.bracket.low, false)
-  claim if result.bracket.high is some(high) { was_read(chamber, job, high, true) }
+  claim result.finding.bracket.low == 0 or was_read(chamber, job, result.finding.bracket.low, false)
+  claim if result.finding.bracket.high is some(high) { was_read(chamber, job, high, true) }
 
   // Its ending is the one that `climb` gave, and no other sample's reading can have caused it.
   claim last climb(chamber, job) returned ramp and result == ramp
@@ -149,9 +148,10 @@ pub fn measure(chamber: ChamberSpec, job: Job) -> Ramp {
 fn climb(chamber: ChamberSpec, job: Job) -> Ramp {
   // It ends only for the cause that it names.
   claim match result.ending {
-    :resolved =>
-      result.bracket.high is some(high) and high - result.bracket.low <= job.sample.resolution_a
-    :above_max => result.bracket.high is none and result.bracket.low == job.sample.max_current_a
+    :resolved => result.finding.bracket.high is some(high)
+      and high - result.finding.bracket.low <= job.sample.resolution_a
+    :above_max =>
+      result.finding.bracket.high is none and result.finding.bracket.low == job.sample.max_current_a
     :safety_stop => (last Probes.read(_) returned some(reading)
         and not is_safe(reading, job.sample))
       or (last Probes.read_peak(_) returned some(peak) and not is_safe_voltage(peak, job.sample))
@@ -165,74 +165,60 @@ fn climb(chamber: ChamberSpec, job: Job) -> Ramp {
   }
 
   sample = job.sample
-  var bracket = Bracket(), readings = 0, discarded = 0, retries = 0
-  while bracket.next_current(sample, job.suggested, job.earlier_high) is some(current) {
-    invariant if bracket.next_current(sample, job.suggested, job.earlier_high) is some(next) {
+  var finding = Finding(), retries = 0
+  while finding.bracket.next_current(sample, job.suggested, job.earlier_high) is some(current) {
+    invariant if finding.bracket.next_current(sample, job.suggested, job.earlier_high)
+        is some(next) {
       times_read(next) >= retries
     }
 
-    invariant if bracket.high is some(high) { high <= sample.max_current_a }
-    invariant bracket.low <= sample.max_current_a
-    invariant bracket.low == 0 or was_read(chamber, job, bracket.low, false)
-    invariant if bracket.high is some(high) {
-      high <= job.suggested or is_within_a_step(sample, bracket.low, high)
+    invariant if finding.bracket.high is some(high) { high <= sample.max_current_a }
+    invariant finding.bracket.low <= sample.max_current_a
+    invariant finding.bracket.low == 0 or was_read(chamber, job, finding.bracket.low, false)
+    invariant if finding.bracket.high is some(high) {
+      high <= job.suggested or is_within_a_step(sample, finding.bracket.low, high)
     }
 
-    invariant if bracket.high is some(high) and job.earlier_high is some(stop) {
-      high < stop + sample.resolution_a or bracket.low >= stop
+    invariant if finding.bracket.high is some(high) and job.earlier_high is some(stop) {
+      high < stop + sample.resolution_a or finding.bracket.low >= stop
     }
 
     Probes.set_current(job.channel, current)
     timeline.pause(sample.reading_s)
-    reading = Probes.read(job.channel)
-      else return Ramp { bracket, ending: :no_reading, readings, discarded }
-    readings += 1
+    reading = Probes.read(job.channel) else return Ramp { finding, ending: :no_reading }
+    finding.readings += 1
 
     voltage = reading.voltage.abs()
     is_in_tolerance = reading.conditions.are_in_tolerance(chamber, job.setting)
     if not is_in_tolerance {
-      discarded += 1
+      finding.discarded += 1
     } else if reading.current == current {
-      bracket.narrow(current, voltage > sample.criterion_uv)
+      finding.bracket.narrow(current, voltage > sample.criterion_uv)
       retries = 0
     }
 
     // An unsafe voltage counts whether or not the reading was good enough to narrow the bracket.
     if max(voltage, reading.peak.abs()) > sample.safety_limit_uv {
-      return Ramp { bracket, ending: :safety_stop, readings, discarded }
+      return Ramp { finding, ending: :safety_stop }
     }
 
-    if reading.current != current {
-      return Ramp { bracket, ending: :supply_fault, readings, discarded }
-    }
+    if reading.current != current { return Ramp { finding, ending: :supply_fault } }
 
     if not is_in_tolerance {
       // Warming lowers the limit, so the sample waits with no current.
       Probes.set_current(job.channel, 0)
-      if retries == chamber.max_retries {
-        return Ramp { bracket, ending: :drifted, readings, discarded }
-      }
+      if retries == chamber.max_retries { return Ramp { finding, ending: :drifted } }
 
       // The current takes a while to fall, and setting another would clear the peak.
       is_stable = settle(chamber, job.setting)
-      peak = Probes.read_peak(job.channel)
-        else return Ramp { bracket, ending: :no_reading, readings, discarded }
-      if peak.abs() > sample.safety_limit_uv {
-        return Ramp { bracket, ending: :safety_stop, readings, discarded }
-      }
+      peak = Probes.read_peak(job.channel) else return Ramp { finding, ending: :no_reading }
+      if peak.abs() > sample.safety_limit_uv { return Ramp { finding, ending: :safety_stop } }
 
-      if not is_stable {
-        return Ramp { bracket, ending: :drifted, readings, discarded }
-      }
+      if not is_stable { return Ramp { finding, ending: :drifted } }
 
       retries += 1
     }
   }
 
-  Ramp {
-    bracket,
-    ending: if bracket.high is none { :above_max } else { :resolved },
-    readings,
-    discarded,
-  }
+  Ramp { finding, ending: if finding.bracket.high is none { :above_max } else { :resolved } }
 }

@@ -13,7 +13,8 @@ fn ramp_from_60(sample: Sample, chamber: ChamberSpec = small_chamber()) -> Seen 
     with Probes = Rack([sample]) {
       ramp = measure(chamber, Job { channel: 0, sample, setting: at(50, 0), suggested: 66 })
       currents = Probes.set_current.calls.map(call => call.args.current)
-      Seen { low: ramp.bracket.low, high: ramp.bracket.high, ending: ramp.ending, currents }
+      bracket = ramp.finding.bracket
+      Seen { low: bracket.low, high: bracket.high, ending: ramp.ending, currents }
     }
   }
 }

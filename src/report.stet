@@ -1,12 +1,12 @@
 // Writes what the commands print, as CSV.
 import csv
-import ./bracket { Bracket }
+import ./bracket { Bracket, Finding }
 import ./earlier { Earlier }
 import ./experiment { ChamberSpec, Sample }
 import ./journal { Entry, Event }
 import ./plan
 import ./ramp { Ending, Ramp }
-import ./rows { Finding, Status, results_header }
+import ./rows { Status, results_header }
 import ./survey { Outcome, Point, Skip, Survey }
 import ./units { Setting, plain }
 
@@ -104,7 +104,7 @@ fn result_row(samples: [Sample], earlier: Earlier, channel: Int, point: Point) -
 
 spec fn tried(outcome: Outcome) -> Finding {
   :measured(ramp) = outcome else return Finding { bracket: Bracket(), readings: 0, discarded: 0 }
-  Finding { bracket: ramp.bracket, readings: ramp.readings, discarded: ramp.discarded }
+  ramp.finding
 }
 
 spec fn is_narrower(inner: Bracket, outer: Bracket) -> Bool {
@@ -137,12 +137,8 @@ spec fn shows_bracket(bracket: Bracket, status: Str, low: Str, high: Str) -> Boo
 // sample may have changed in between.
 fn finding(earlier: Earlier, channel: Int, point: Point) -> Finding {
   new = match point.outcomes[channel] {
-    :measured(ramp) => Finding {
-      bracket: ramp.bracket,
-      readings: ramp.readings,
-      discarded: ramp.discarded,
-    }
-    :skipped(_) => Finding { bracket: Bracket(), readings: 0, discarded: 0 }
+    :measured(ramp) => ramp.finding
+    :skipped(_) => Finding()
     :kept(row) => return row.finding
   }
 

@@ -16,7 +16,11 @@ fn survey_of(outcomes: [Outcome]) -> Survey {
 }
 
 test "a point that the chamber spoiled says how" {
-  drifted = Ramp { bracket: Bracket(), ending: :drifted, readings: 4, discarded: 4 }
+  drifted = Ramp {
+    finding: Finding { bracket: Bracket(), readings: 4, discarded: 4 },
+    ending: :drifted,
+  }
+
   results = survey_of([:measured(drifted), :skipped(:unstable)])
   expect results_table([tape("a"), tape("b")], results).lines()[1..] == [
     "a,4.2,0.0001,skipped,,,4,4,drifted,the chamber didn't stay in tolerance",
@@ -32,7 +36,8 @@ test "any name and any current read back from their own cells" (
   name = "{start}{each("a", ",", "\"", "\n")}"
   var bracket = Bracket()
   bracket.narrow(high, true)
-  results = survey_of([:measured(Ramp { bracket, ending: :resolved, readings: 1, discarded: 0 })])
+  finding = Finding { bracket, readings: 1, discarded: 0 }
+  results = survey_of([:measured(Ramp { finding, ending: :resolved })])
   [header, row] = csv.rows(results_table([tape(name)], results), ',') else panic("it has one row")
   expect row.size == header.size and row[0] == name
   expect header[5] == "high_a" and json.decode<Amps>(row[5]) == high
@@ -90,7 +95,8 @@ test "a row has the new reason, and one ramp's ends and counts" {
   retry = each(Retry.all)
   earlier = earlier_with([tape()], ["tape,4.2,0.0001,{retry.before},9,1,drifted,an old note"])
   bracket = Bracket.between(retry.low, retry.high) else panic("its ends are in order")
-  results = survey_of([:measured(Ramp { bracket, ending: :no_reading, readings: 4, discarded: 0 })])
+  finding = Finding { bracket, readings: 4, discarded: 0 }
+  results = survey_of([:measured(Ramp { finding, ending: :no_reading })])
   expect results_table([tape()], results, earlier).lines()[1]
     == "tape,4.2,0.0001,{retry.after},no_reading,its meters didn't answer"
 }

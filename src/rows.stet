@@ -1,6 +1,6 @@
 // The rows of the table that `measure` prints, and how to read such a table back.
 import csv
-import ./bracket { Bracket }
+import ./bracket { Bracket, Finding }
 import ./units { Amps, Current, Field, Kelvin, Setting, Temperature, Tesla }
 
 pub const results_header: List<Text> = [
@@ -8,11 +8,8 @@ pub const results_header: List<Text> = [
   "reason", "note",
 ]
 
-// What a table says of one sample at one setting.
+// What a table says of one sample at one setting. Its finding is all from one ramp.
 pub data Row { finding: Finding, reason: Reason?, note: Text }
-
-// What one ramp found. A row gets all of this from the same ramp.
-pub data Finding { bracket: Bracket, readings: Int, discarded: Int }
 
 pub type Reason =
   | above_max

@@ -86,7 +86,7 @@ spec fn was_made(channel: Int, setting: Setting, found: Ramp) -> Bool {
 
 spec fn was_carried(channel: Int, current: Current, setting: Setting) -> Bool {
   any ramp.measure(_, job) returned made {
-    job.setting == setting and job.channel == channel and made.bracket.low == current
+    job.setting == setting and job.channel == channel and made.finding.bracket.low == current
   }
 }
 
@@ -490,7 +490,7 @@ fn measure_sample(
 }
 
 fn Outcome.bracket(self) -> Bracket {
-  if self is :measured(ramp) { ramp.bracket } else { Bracket() }
+  if self is :measured(ramp) { ramp.finding.bracket } else { Bracket() }
 }
 
 fn Outcome.is_safety_stop(self) -> Bool { self is :measured(ramp) and ramp.ending is :safety_stop }

@@ -22,7 +22,7 @@ fn Survey.lines(self) -> List<Text> {
   @points.map(
     point => point.outcomes
       .map(outcome => match outcome {
-        :measured(ramp) if ramp.ending is :resolved => "{ramp.bracket.low.to_int(:down)}"
+        :measured(ramp) if ramp.ending is :resolved => "{ramp.finding.bracket.low.to_int(:down)}"
         :measured(ramp) => "{ramp.ending}"
         :kept(_) => "kept"
         :skipped(reason) => "{reason}"
@@ -61,8 +61,8 @@ test "any file that's accepted has its real limits in its brackets, or nearly" (
   for at, point in simulated_run(wanted).points {
     real = [75.0, 48.0][at]
     expect point.outcomes[1] is :measured(ramp)
-      and ramp.bracket.high is some(high)
-      and F64(ramp.bracket.low) * (1.0 - 0.0161) <= real <= F64(high) * (1.0 + 0.0282)
+      and ramp.finding.bracket.high is some(high)
+      and F64(ramp.finding.bracket.low) * (1.0 - 0.0161) <= real <= F64(high) * (1.0 + 0.0282)
   }
 }
 
