@@ -5,6 +5,7 @@ import ./earlier { Earlier }
 import ./experiment { ChamberSpec, Experiment, Sample }
 import ./instruments { Chamber, Conditions, Probes, Reading }
 import ./journal { Entry }
+import ./outcomes { Outcome, Point }
 import ./plan { Grid }
 import ./ramp { Ending, Ramp }
 import ./report
@@ -12,7 +13,7 @@ import ./rows { Row, Table }
 import ./simulation/cryostat { Cryostat }
 import ./simulation/physics
 import ./simulation/rack { Rack }
-import ./survey { Outcome, Point, Survey }
+import ./survey { Survey }
 import ./timeline { Schedule, Timeline }
 import ./units { Amps, Current, Microvolts, Seconds, Setting }
 

@@ -4,10 +4,11 @@ import ./bracket { Bracket, Finding }
 import ./earlier { Earlier }
 import ./experiment { ChamberSpec, Sample }
 import ./journal { Entry, Event }
+import ./outcomes { Outcome, Point }
 import ./plan
-import ./ramp { Ending, Ramp }
+import ./ramp { Ending }
 import ./rows { Status, results_header }
-import ./survey { Outcome, Point, Skip, Survey }
+import ./survey { Survey }
 import ./units { Setting, plain }
 
 fn table_with(header: [Text]) -> csv.Writer {
@@ -86,8 +87,8 @@ fn result_row(samples: [Sample], earlier: Earlier, channel: Int, point: Point) -
     }
   }
 
-  found = finding(earlier, channel, point)
-  (reason, note) = explanation(samples, point.outcomes[channel])
+  found = point.row_finding(channel, earlier)
+  outcome = point.outcomes[channel]
   [
     samples[channel].name,
     plain(point.setting.temperature),
@@ -97,8 +98,8 @@ fn result_row(samples: [Sample], earlier: Earlier, channel: Int, point: Point) -
     found.bracket.high.map(current => plain(current)) else "",
     "{found.readings}",
     "{found.discarded}",
-    reason,
-    note,
+    outcome.reason()?.name else "",
+    note(samples, outcome),
   ]
 }
 
@@ -133,27 +134,15 @@ spec fn shows_bracket(bracket: Bracket, status: Str, low: Str, high: Str) -> Boo
   }
 }
 
-// The new try's finding, unless the earlier one is narrower. They're never combined, since the
-// sample may have changed in between.
-fn finding(earlier: Earlier, channel: Int, point: Point) -> Finding {
-  new = match point.outcomes[channel] {
-    :measured(ramp) => ramp.finding
-    :skipped(_) => Finding()
-    :kept(row) => return row.finding
-  }
-
-  previous = earlier.row(channel, point.setting)?.finding else return new
-  is_narrower = previous.bracket.lies_within(new.bracket) and previous.bracket != new.bracket
-  if is_narrower { previous } else { new }
-}
-
-// A row's reason and its note.
-fn explanation(samples: [Sample], outcome: Outcome) -> (Text, Text) {
+fn note(samples: [Sample], outcome: Outcome) -> Text {
   match outcome {
-    :measured(ramp) =>
-      (if ramp.ending is :resolved { "" } else { ramp.ending.name }, ending_note(ramp.ending))
-    :skipped(skip) => skip_words(samples, skip)
-    :kept(row) => (if row.reason is some(reason) { reason.name } else { "" }, row.note)
+    :measured(ramp) => ending_note(ramp.ending)
+    :skipped(:out_of_range) => "the setting is outside the chamber's range"
+    :skipped(:unstable) => "the chamber didn't settle in time"
+    :skipped(:blocked(channels)) => unconfirmed(samples, channels)
+    :skipped(:above_max(setting)) =>
+      "it carried its maximum current even at {setting_words(setting)}"
+    :kept(row) => row.note
   }
 }
 
@@ -166,16 +155,6 @@ table ending_note(ending: Ending) -> Str {
   :supply_fault => "its supply didn't give the current that was set"
 }
 
-fn skip_words(samples: [Sample], skip: Skip) -> (Text, Text) {
-  match skip {
-    :out_of_range => ("out_of_range", "the setting is outside the chamber's range")
-    :unstable => ("unstable", "the chamber didn't settle in time")
-    :blocked(channels) => ("blocked", unconfirmed(samples, channels))
-    :above_max(setting) =>
-      ("above_max", "it carried its maximum current even at {setting_words(setting)}")
-  }
-}
-
 pub fn unconfirmed(samples: [Sample], channels: [Int]) -> Text {
   names = channels.map(channel => samples[channel].name).join(" and ")
   "zero current wasn't confirmed for {names}"
@@ -184,7 +163,7 @@ pub fn unconfirmed(samples: [Sample], channels: [Int]) -> Text {
 pub fn summary(results: Survey, earlier: Earlier = Earlier(), park: Setting? = none) -> Text {
   statuses = results.points.flat_map(point => {
     List.filled_by(point.outcomes.size, channel => {
-      rows.status(finding(earlier, channel, point).bracket)
+      rows.status(point.row_finding(channel, earlier).bracket)
     })
   })
 

@@ -1,6 +1,7 @@
 import json
 import ./experiment { Experiment }
 import ./fixtures { at, small_chamber, table_of, tape }
+import ./ramp { Ramp }
 import ./units { Amps, Current, PositiveCurrent }
 
 fn survey_of(outcomes: [Outcome]) -> Survey {

@@ -5,25 +5,13 @@ import ./earlier { Earlier }
 import ./experiment { Experiment, Sample }
 import ./instruments { Chamber, Probes }
 import ./neighbors { Evidence, Neighbors }
+import ./outcomes { Outcome, Point, Skip }
 import ./plan { Grid }
 import ./ramp { Job, Ramp }
 import ./rows { Row }
 import ./timeline
 import ./units { Current, PositiveCurrent, Seconds, Setting }
 import ./watch { Watch, Watched, was_seen_unsafe }
-
-// `kept` holds an earlier row that was finished.
-pub type Outcome = measured(Ramp) | skipped(Skip) | kept(Row)
-
-// Why a sample got no ramp at a setting.
-pub type Skip =
-  | out_of_range        // the chamber can't reach the setting
-  | unstable            // the chamber didn't settle there in time
-  | blocked(List<Int>)  // these channels' currents weren't confirmed to be zero
-  | above_max(Setting)  // the sample carried its maximum current at this setting, which is as harsh
-
-// `outcomes` has one for each sample, in the experiment's order.
-pub data Point { setting: Setting, outcomes: List<Outcome> }
 
 pub data Survey {
   points: List<Point>,  // by rising temperature, and then by rising field
@@ -318,7 +306,7 @@ pub fn run(wanted: Experiment, earlier: Earlier = Earlier()) -> Survey {
     watch_ramps(edit watch, wanted.samples, setting, outcomes)
     for channel, outcome in outcomes {
       // In a resumed run, all that a sample carried goes on counting, whatever high ends it meets.
-      found = outcome.bracket()
+      found = if outcome is :measured(ramp) { ramp.finding.bracket } else { Bracket() }
       lesson = if earlier.is_empty() { found } else { Bracket.at_least(found.low) }
       neighbors[channel].record(grid, setting, lesson)
       if outcome.is_safety_stop() { is_stopped[channel] = true }
@@ -488,9 +476,3 @@ fn measure_sample(
     }
   }
 }
-
-fn Outcome.bracket(self) -> Bracket {
-  if self is :measured(ramp) { ramp.finding.bracket } else { Bracket() }
-}
-
-fn Outcome.is_safety_stop(self) -> Bool { self is :measured(ramp) and ramp.ending is :safety_stop }
