@@ -61,7 +61,7 @@ Tap is Probes {
 }
 
 // Runs the experiment, and returns what it asked of the instruments too, in order.
-pub fn record_run(wanted: Experiment, earlier: Earlier = Earlier()) -> (Survey, List<Entry>) {
+pub fn record_run(wanted: Experiment, earlier: Earlier) -> (Survey, List<Entry>) {
   with Journal = Entries {} {
     results = with Chamber, Probes = Tap {} { survey.run(wanted, earlier) }
     (results, Journal.all())

@@ -29,7 +29,7 @@ pub fn route_table(chamber: ChamberSpec, route: [Setting]) -> Text {
 spec fn line(cells: [Text]) -> [u8] { csv.format_row(cells, cells.size, ',') + "\n".bytes }
 
 // One row for each sample at each setting. A sample's rows are together.
-pub fn results_table(samples: [Sample], results: Survey, earlier: Earlier = Earlier()) -> Text {
+pub fn results_table(samples: [Sample], results: Survey, earlier: Earlier) -> Text {
   claim result.bytes
     == line(results_header) + range_list(0, samples.size).flat_map(
       channel => results.points.flat_map(
@@ -160,7 +160,7 @@ pub fn unconfirmed(samples: [Sample], channels: [Int]) -> Text {
   "zero current wasn't confirmed for {names}"
 }
 
-pub fn summary(results: Survey, earlier: Earlier = Earlier(), park: Setting? = none) -> Text {
+pub fn summary(results: Survey, earlier: Earlier, park: Setting?) -> Text {
   statuses = results.points.flat_map(point => {
     List.filled_by(point.outcomes.size, channel => {
       rows.status(point.row_finding(channel, earlier).bracket)

@@ -23,7 +23,7 @@ test "a point that the chamber spoiled says how" {
   }
 
   results = survey_of([:measured(drifted), :skipped(:unstable)])
-  expect results_table([tape("a"), tape("b")], results).lines()[1..] == [
+  expect results_table([tape("a"), tape("b")], results, Earlier()).lines()[1..] == [
     "a,4.2,0.0001,skipped,,,4,4,drifted,the chamber didn't stay in tolerance",
     "b,4.2,0.0001,skipped,,,0,0,unstable,the chamber didn't settle in time",
   ]
@@ -39,7 +39,8 @@ test "any name and any current read back from their own cells" (
   bracket.narrow(high, true)
   finding = Finding { bracket, readings: 1, discarded: 0 }
   results = survey_of([:measured(Ramp { finding, ending: :resolved })])
-  [header, row] = csv.rows(results_table([tape(name)], results), ',') else panic("it has one row")
+  [header, row] =
+    csv.rows(results_table([tape(name)], results, Earlier()), ',') else panic("it has one row")
   expect row.size == header.size and row[0] == name
   expect header[5] == "high_a" and json.decode<Amps>(row[5]) == high
 }
@@ -52,7 +53,7 @@ test "any name and any note survive being resumed" (start: Text, note: Text) {
     note,
   }
 
-  table = rows.parse(results_table([tape(name)], survey_of([:kept(row)])))
+  table = rows.parse(results_table([tape(name)], survey_of([:kept(row)]), Earlier()))
   expect table.size == 1 and table.get((name, at(4.2, 0.0001))) == row
 }
 
@@ -116,7 +117,7 @@ test "a skip never loses a bracket, and the summary counts the rows as they're p
     "a,4.2,0.0001,bracketed,75,80,9,1,unstable,the chamber didn't settle in time",
     "b,4.2,0.0001,lower_bound,5,,2,1,safety_stop,\"mine, by hand\"",
   ]
-  expect summary(results, earlier)
+  expect summary(results, earlier, none)
     == "1 bracketed, 1 lower_bound, 0 skipped; 1 chamber change in 30 s of simulated time; 1 kept, 1 left out"
-  expect summary(results).ends_with("simulated time")
+  expect summary(results, Earlier(), none).ends_with("simulated time")
 }

@@ -86,7 +86,7 @@ spec fn needs_watching(outcome: Outcome) -> Bool {
   outcome is :measured(made) and made.ending is not :safety_stop
 }
 
-pub fn run(wanted: Experiment, earlier: Earlier = Earlier()) -> Survey {
+pub fn run(wanted: Experiment, earlier: Earlier) -> Survey {
   // The chamber changes only when every sample's latest reading of its current is zero.
   claim before Chamber.move_to(_) {
     every channel in 0..wanted.samples.size { last Probes.read_current(channel) returned some(0) }
