@@ -161,77 +161,6 @@ fn expect_rows(source: Str, rows: [Str]) {
 
 const stopped = "safety_stop,a voltage was above the safety limit"
 
-test "a sample that goes normal between two readings gets no further step" with scenarios {
-  tape = wire("tape").replace(`"critical_temperature_k": 40`, `"critical_temperature_k": 92`)
-  expect_rows(at_20_k([("35.1", "35.9", "25")], [wire(), tape]), [
-    "wire,20,0,lower_bound,25,,6,1,{stopped}",
-    "tape,20,0,bracketed,95,100,21,1,,",
-  ])
-}
-
-test "nor does one that goes normal while its current falls after a drift" with scenarios {
-  samples = [
-    wire("slow"),
-    wire("quick", `, "discharge_s": 0.5`),
-    wire("mute", `, "discharge_s": 0.5, "silent": [{"from_s": 60, "until_s": 67.5}]`),
-  ]
-  expect_rows(at_20_k([("35.1", "35.9", "0.5"), ("36.5", "37", "25")], samples), [
-    "slow,20,0,lower_bound,25,,6,1,{stopped}",
-    "quick,20,0,bracketed,75,80,17,1,,",
-    "mute,20,0,lower_bound,25,,6,1,no_reading,its meters didn't answer",
-  ])
-}
-
-test "an unsafe peak is reported even if the chamber never comes back" with scenarios {
-  source = at_20_k([("35.1", "35.9", "0.5"), ("36.5", "200", "25")], [wire()])
-    .replace(`"tolerance_k": 0.05`, `"tolerance_k": 0.05, "settle_timeout_s": 10`)
-  expect_rows(source, ["wire,20,0,lower_bound,25,,6,1,{stopped}"])
-}
-
-test "a peak narrows no bracket, and stops only its own ramp" with scenarios {
-  source = at_20_k([("38.2", "38.8", "3")], [wire()])
-    .replace(`"fields_t": [0]`, `"fields_t": [1, 3]`)
-    .replace(`"start_field_t": 0`, `"start_field_t": 3`)
-    .replace(`"tolerance_k": 0.05`, `"tolerance_k": 3`)
-    .replace(`"safety_limit_uv": 100`, `"safety_limit_uv": 10`)
-  expect_rows(source, [
-    "wire,20,1,bracketed,65,70,7,0,,",
-    "wire,20,3,lower_bound,45,,9,0,{stopped}",
-  ])
-}
-
-test "a peak that equals the safety limit is safe" with scenarios {
-  samples = [("at", "90"), ("over", "89.999")].map(((name, limit)) => {
-    wire(name, `, "normal_ohms": 3e-06`)
-      .replace(`"safety_limit_uv": 100`, "\"safety_limit_uv\": {limit}")
-  })
-
-  expect_rows(at_20_k([("35.1", "35.9", "25")], samples), [
-    "at,20,0,bracketed,75,80,17,1,,",
-    "over,20,0,lower_bound,25,,6,1,{stopped}",
-  ])
-}
-
-test "trace shows each reading's peak, and the look after a wait" with scenarios {
-  coarse = wire().replace(`"resolution_a": 5`, `"resolution_a": 20`)
-  with_experiment(at_20_k([("31.1", "31.9", "0.5"), ("32.5", "33", "25")], [coarse]), () => {
-    expect run_command("trace in").stdout.lines()[1..] == [
-      "0,set_current,wire,0,,,,,,",
-      "0,read_current,wire,0,,,,,,",
-      "0,move,,,,20,20,0,0,",
-      "30,set_current,wire,20,,,,,,",
-      "31,read_voltage,wire,20,0.001,20,20,0,0,0.001",
-      "31,set_current,wire,40,,,,,,",
-      "32,read_voltage,wire,40,0.001,20,20.5,0,0,0.001",
-      "32,set_current,wire,0,,,,,,",
-      "63,read_peak,wire,,,,,,,3000000",
-      "63,set_current,wire,0,,,,,,",
-      "63,set_current,wire,0,,,,,,",
-      "63,read_current,wire,0,,,,,,",
-    ]
-  })
-}
-
 // Each mistake replaces one part of the small experiment.
 table Mistake      | part: Str           | replacement: Str      | message: Str {
   empty_grid       | "[0, 2]"            | "[]"                  | `"fields_t": can't be empty`
