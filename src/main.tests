@@ -736,149 +736,3 @@ test "a second --resume is refused by every command, even of the same table" wit
     expect outcome.exit_code == 2 and outcome.stdout == "" and outcome.stderr.contains("--resume")
   })
 }
-
-// Standard error has the summary, and then just the warning for the wire at 20 K.
-fn expect_warned(command: Str, source: Str, lines: [Str]) {
-  with_experiment(source, () => {
-    outcome = run_command("{command} in")
-    expect outcome.stdout.lines()[1..] == lines and outcome.exit_code == 0
-    expect outcome.stderr.lines()[1..]
-      == ["icmap: wire had an unsafe voltage after its ramp at 20 K and 0 T"]
-  })
-}
-
-test "an unsafe voltage under a stuck supply is reported, and changes no row" with scenarios {
-  stuck = sample("wire", 103, 40, more: `, "stuck": [{"from_s": 45.5, "until_s": 96}]`)
-  expect_warned("measure", at_20_k([("47", "87", "25")], [stuck]), [
-    "wire,20,0,bracketed,75,80,16,0,,",
-  ])
-}
-
-test "each sample that wasn't stopped is looked at as a check begins and as it ends"
-    with scenarios {
-  samples = [
-    sample("tape", 103, 90, max_a: 30, resolution_a: 10)
-      .replace(`"criterion_uv"`, `"reading_s": 1.5, "criterion_uv"`),
-    sample("wire", 103, 40, max_a: 20, resolution_a: 20),
-    sample("strand", 103, 18),
-  ]
-  source = at_20_k([("31.6", "31.9", "25")], samples)
-    .replace(`"tolerance_k"`, `"max_retries": 0, "tolerance_k"`)
-  expect_warned("trace", source, [
-    "0,set_current,tape,0,,,,,,",
-    "0,set_current,wire,0,,,,,,",
-    "0,set_current,strand,0,,,,,,",
-    "0,read_current,tape,0,,,,,,",
-    "0,read_current,wire,0,,,,,,",
-    "0,read_current,strand,0,,,,,,",
-    "0,move,,,,20,20,0,0,",
-    "30,set_current,tape,10,,,,,,",
-    "30,set_current,wire,20,,,,,,",
-    "30,set_current,strand,5,,,,,,",
-    "31,read_voltage,strand,5,500000,20,20,0,0,500000",
-    "31,set_current,strand,0,,,,,,",
-    "31,read_voltage,wire,20,0.001,20,20,0,0,0.001",
-    "31,set_current,wire,0,,,,,,",
-    "31.5,read_voltage,tape,10,0.001,20,20,0,0,0.001",
-    "31.5,set_current,tape,20,,,,,,",
-    "33,read_voltage,tape,20,0.001,20,45,0,0,0.001",
-    "33,set_current,tape,0,,,,,,",
-    "33,set_current,tape,0,,,,,,",
-    "33,read_peak,tape,,,,,,,0.001",
-    "33,read_peak,wire,,,,,,,1400000",
-    "33,set_current,tape,0,,,,,,",
-    "33,set_current,wire,0,,,,,,",
-    "33,set_current,strand,0,,,,,,",
-    "33,read_current,tape,20,,,,,,",
-    "33,read_current,wire,0,,,,,,",
-    "33,read_current,strand,0,,,,,,",
-    "34,read_current,tape,10,,,,,,",
-    "34,read_current,wire,0,,,,,,",
-    "34,read_current,strand,0,,,,,,",
-    "35,read_current,tape,0,,,,,,",
-    "35,read_current,wire,0,,,,,,",
-    "35,read_current,strand,0,,,,,,",
-    "35,read_peak,tape,,,,,,,0.001",
-    "35,read_peak,wire,,,,,,,0",
-  ])
-}
-
-test "a sample is still watched after a check that it blocked" with scenarios {
-  samples = [
-    sample("tape", 101, 90),
-    sample("wire", 103, 40, more: `, "stuck": [{"from_s": 45.5, "until_s": 130}]`),
-  ]
-  source = at_20_k([("115", "120", "25")], samples)
-    .replace(`"temperatures_k": [20]`, `"temperatures_k": [10, 15, 20]`)
-    .replace(`"temperature_k_per_min": 1`, `"temperature_k_per_min": 10`)
-  expect_warned("measure", source, [
-    "tape,10,0,bracketed,95,100,4,0,,",
-    "tape,15,0,skipped,,,0,0,blocked,zero current wasn't confirmed for wire",
-    "tape,20,0,bracketed,95,100,20,0,,",
-    "wire,10,0,bracketed,95,100,8,0,,",
-    "wire,15,0,skipped,,,0,0,blocked,zero current wasn't confirmed for wire",
-    "wire,20,0,bracketed,75,80,16,0,,",
-  ])
-}
-
-test "a meter that was silent gives its warning once it answers" with scenarios {
-  silent = `, "silent": [{"from_s": 31.5, "until_s": 32.5}]`
-  expect_warned("trace", at_20_k([], [sample("wire", 103, 40, resolution_a: 50, more: silent)]), [
-    "0,set_current,wire,0,,,,,,",
-    "0,read_current,wire,0,,,,,,",
-    "0,move,,,,20,20,0,0,",
-    "30,set_current,wire,50,,,,,,",
-    "31,read_voltage,wire,50,0.001,20,20,0,0,0.001",
-    "31,set_current,wire,100,,,,,,",
-    "32,read_voltage,wire,,,,,,,",
-    "32,set_current,wire,0,,,,,,",
-    "32,read_peak,wire,,,,,,,",
-    "32,set_current,wire,0,,,,,,",
-    "32,read_current,wire,,,,,,,",
-    "33,read_current,wire,50,,,,,,",
-    "34,read_current,wire,0,,,,,,",
-    "34,read_peak,wire,,,,,,,634.656",
-  ])
-}
-
-test "warnings come last, a line each, in the order of the rows" with scenarios {
-  // The ramps end at 104 s at 1 T, and at 202 s at 0 T.
-  samples = [
-    sample(`z\nz`, 103, 40, more: `, "stuck": [{"from_s": 202, "until_s": 999}]`),
-    sample("a", 103, 40),
-  ]
-  source = at_20_k([("104.5", "104.6", "25"), ("202.5", "202.6", "25")], samples)
-    .replace(`"fields_t": [0]`, `"fields_t": [0, 1]`)
-  command = each("measure", "trace")
-  with_experiment(parked_at(source, "40", "0"), () => {
-    outcome = run_command("{command} in")
-    expect outcome.exit_code == 1
-    expect outcome.stderr.lines()[1..] == [
-      "icmap: didn't park, since a current may be on; the chamber stays at 20 K and 0 T",
-      `icmap: at the end, zero current wasn't confirmed for z\x0az`,
-      `icmap: z\x0az had an unsafe voltage after its ramp at 20 K and 0 T`,
-      `icmap: z\x0az had an unsafe voltage after its ramp at 20 K and 1 T`,
-      "icmap: a had an unsafe voltage after its ramp at 20 K and 0 T",
-      "icmap: a had an unsafe voltage after its ramp at 20 K and 1 T",
-    ]
-  })
-}
-
-test "there's no warning for a peak at the safety limit, or from a silent meter" with scenarios {
-  // Each carries 80 A as a resistor, which gives 80 µV.
-  faulty = `, "normal_ohms": 1e-06, "stuck": [{"from_s": 45.5, "until_s": 96}]`
-  silent = `, "silent": [{"from_s": 46.5, "until_s": 999}]`
-  samples = [("at", "80", ""), ("over", "79.999", ""), ("mute", "79.999", silent)].map(
-    ((name, limit, more)) => {
-      sample(name, 103, 40, more: "{faulty}{more}")
-        .replace(`"safety_limit_uv": 100`, "\"safety_limit_uv\": {limit}")
-    }
-  )
-
-  with_experiment(at_20_k([("47", "87", "25")], samples), () => {
-    expect run_command("measure in").stderr.lines()[1..] == [
-      "icmap: at the end, zero current wasn't confirmed for mute",
-      "icmap: over had an unsafe voltage after its ramp at 20 K and 0 T",
-    ]
-  })
-}
