@@ -457,211 +457,6 @@ test "a header alone gives the same run as no table" with scenarios {
   })
 }
 
-// The same experiment, with this as its chamber's `park`.
-fn with_park(source: Str, park: Str) -> Text {
-  source.replace(`"tolerance_k"`, "\"park\": {park}, \"tolerance_k\"")
-}
-
-fn parked_at(source: Str, kelvin: Str, tesla: Str) -> Text {
-  with_park(source, "\{\"temperature_k\": {kelvin}, \"field_t\": {tesla}}")
-}
-
-// Its route ends at 10 K and 2 T, and the run that measures it takes 1,145 s.
-fn two_samples(temperatures: Str = "10, 20") -> Text {
-  on_grid(temperatures, "0, 2", [wire(), sample("strand", 150, 18)])
-}
-
-test "a park that's outside the chamber's range is refused by every command" with scenarios {
-  (kelvin, tesla): (Str, Str) = each(("40", "9.0001"), ("1.999", "0"), ("300.001", "0"))
-  command = each("measure", "plan", "trace")
-  with_experiment(parked_at(two_samples(), kelvin, tesla), () => {
-    expect run_command("{command} in") == CommandResult {
-      exit_code: 2,
-      stderr: "icmap: \"chamber\": park is outside the chamber's range\n",
-    }
-  })
-}
-
-test "a park needs both values, written like the grid's" with scenarios {
-  park = each(
-    `{"temperature_k": 40}`,
-    `{"field_t": 0}`,
-    `{"temperature_k": 40, "field_t": -1}`,
-    `{"temperature_k": 40.0001, "field_t": 0}`,
-    `{"temperature_k": 40, "field_t": 0, "stable_s": 1}`,
-    "[40, 0]",
-  )
-
-  with_experiment(with_park(two_samples(), park), () => {
-    outcome = run_command("measure in")
-    expect outcome.exit_code == 2 and outcome.stdout == "" and outcome.stderr.contains("park")
-  })
-}
-
-test "a park at the edge of the range is accepted" with scenarios {
-  (kelvin, tesla): (Str, Str) = (each("2", "300"), each("0", "9"))
-  with_experiment(parked_at(two_samples(), kelvin, tesla), () => {
-    outcome = run_command("measure in")
-    expect outcome.exit_code == 0
-      and outcome.stderr.ends_with("; parked at {kelvin} K and {tesla} T\n")
-  })
-}
-
-test "a park of null is the same as none" with scenarios {
-  command = each("measure", "plan", "trace")
-  with_experiment(two_samples(), () => {
-    scenarios.write_file("null", with_park(two_samples(), "null"))
-    expect run_command("{command} null") == run_command("{command} in")
-  })
-}
-
-// What `two_samples` measures, whether or not it parks.
-const two_samples_rows: List<Str> = [
-  "wire,10,0,bracketed,90,95,7,0,,",
-  "wire,10,2,bracketed,70,75,6,0,,",
-  "wire,20,0,bracketed,75,80,7,0,,",
-  "wire,20,2,bracketed,55,60,12,0,,",
-  "strand,10,0,bracketed,100,105,22,0,,",
-  "strand,10,2,bracketed,75,80,16,0,,",
-  "strand,20,0,bracketed,0,5,1,0,safety_stop,a voltage was above the safety limit",
-  "strand,20,2,bracketed,0,5,1,0,safety_stop,a voltage was above the safety limit",
-]
-
-test "a run with skipped points and safety stops parks" with scenarios {
-  var lines = copy two_samples_rows
-  lines.insert(
-    4,
-    "strand,1,2,skipped,,,0,0,out_of_range,the setting is outside the chamber's range",
-  )
-  lines.insert(
-    4,
-    "strand,1,0,skipped,,,0,0,out_of_range,the setting is outside the chamber's range",
-  )
-  lines.insert(0, "wire,1,2,skipped,,,0,0,out_of_range,the setting is outside the chamber's range")
-  lines.insert(0, "wire,1,0,skipped,,,0,0,out_of_range,the setting is outside the chamber's range")
-  with_experiment(parked_at(two_samples("1, 10, 20"), "40", "0"), () => {
-    expect run_command("measure in") == CommandResult {
-      stdout: table_text(lines),
-      stderr: "icmap: 8 bracketed, 0 lower_bound, 4 skipped; 5 chamber changes in 2945 s of simulated time; parked at 40 K and 0 T\n",
-    }
-  })
-}
-
-test "a run that ends at its park says so, with no further change" with scenarios {
-  with_experiment(parked_at(two_samples(), "10", "2"), () => {
-    expect run_command("measure in") == CommandResult {
-      stdout: table_text(two_samples_rows),
-      stderr: "icmap: 8 bracketed, 0 lower_bound, 0 skipped; 4 chamber changes in 1145 s of simulated time; parked at 10 K and 2 T\n",
-    }
-  })
-}
-
-test "trace ends with the move to park" with scenarios {
-  source = parked_at(on_grid("20", "2", [sample("wire", 100, 40, max_a: 10)]), "22", "0")
-  with_experiment(source, () => {
-    outcome = run_command("trace in")
-    expect outcome.stdout.lines()[1..] == [
-      "0,set_current,wire,0,,,,,,",
-      "0,read_current,wire,0,,,,,,",
-      "0,move,,,,20,20,2,2,",
-      "150,set_current,wire,5,,,,,,",
-      "151,read_voltage,wire,5,0.001,20,20,2,2,0.001",
-      "151,set_current,wire,10,,,,,,",
-      "152,read_voltage,wire,10,0.001,20,20,2,2,0.001",
-      "152,set_current,wire,0,,,,,,",
-      "152,read_peak,wire,,,,,,,0.001",
-      "152,set_current,wire,0,,,,,,",
-      "152,read_current,wire,10,,,,,,",
-      "153,read_current,wire,5,,,,,,",
-      "154,read_current,wire,0,,,,,,",
-      "154,read_peak,wire,,,,,,,0.001",
-      "154,move,,,,22,22,0,0,",
-    ]
-    expect outcome.exit_code == 0
-    expect outcome.stderr.ends_with(
-      "; 2 chamber changes in 274 s of simulated time; parked at 22 K and 0 T\n"
-    )
-  })
-}
-
-test "a resumed run parks, and says so last" with scenarios {
-  var before = copy two_samples_rows, after = copy two_samples_rows
-  before[0] = "wire,10,0,skipped,,,0,0,blocked,zero current wasn't confirmed for wire"
-  before[2] = "wire,20,0,lower_bound,60,,3,0,no_reading,its meters didn't answer"
-  before[4] = "strand,10,0,skipped,,,0,0,blocked,zero current wasn't confirmed for wire"
-  after[4] = "strand,10,0,bracketed,100,105,10,0,,"
-  expect_resumed(
-    parked_at(two_samples(), "4.2", "0.5"),
-    table_text(before),
-    after,
-    "; 3 chamber changes in 1029 s of simulated time; 5 kept, 0 left out; parked at 4.2 K and 0.5 T\n",
-  )
-}
-
-test "with a current left on, the chamber stays where it is, and the run says where"
-    with scenarios {
-  source = on_grid("20", "2", [wire("wire", `, "stuck": [{"from_s": 155, "until_s": 9999}]`)])
-  (tesla, ending): (Str, Str) = each(
-    (
-      "0",
-      "time\nicmap: didn't park, since a current may be on; the chamber stays at 20 K and 2 T\n",
-    ),
-    ("2", "time; parked at 20 K and 2 T\n"),
-  )
-
-  command = each("measure", "trace")
-  with_experiment(source, () => {
-    scenarios.write_file("parking", parked_at(source, "20", tesla))
-    unparked = run_command("{command} in")
-    stderr = unparked.stderr.replace("time\n", ending)
-    expect unparked.exit_code == 1
-    expect run_command("{command} parking") == CommandResult { ..unparked, stderr }
-  })
-}
-
-test "a finished map leaves the chamber at its start, and the run says so" with scenarios {
-  (kelvin, ending): (Str, Str) = each(
-    (
-      "40",
-      "\nicmap: didn't park, since the map was already finished; the chamber stays at 20 K and 0 T\n",
-    ),
-    ("20", "; parked at 20 K and 0 T\n"),
-  )
-
-  expect_resumed(
-    parked_at(two_samples(), kelvin, "0"),
-    table_text(two_samples_rows),
-    two_samples_rows,
-    "; 0 chamber changes in 0 s of simulated time; 8 kept, 0 left out{ending}",
-  )
-}
-
-test "plan lists the park last, unless the route ends there" with scenarios {
-  route = "20,2,120\n20,0,120\n10,0,600\n10,2,120\n"
-  (temperatures, kelvin, tesla, lines): (Str, Str, Str, Text) = each(
-    ("1, 10, 20", "40", "0", "{route}40,0,1800\n"),
-    ("10, 20", "10", "2", route),
-    ("10, 20", "300", "9", "{route}300,9,17400\n"),
-    ("10, 20", "20", "0", "{route}20,0,600\n"),
-    ("1", "40", "0", "40,0,1200\n"),
-    ("1", "20", "0", ""),
-  )
-
-  with_experiment(parked_at(two_samples(temperatures), kelvin, tesla), () => {
-    expect run_command("plan in")
-      == CommandResult { stdout: "temperature_k,field_t,travel_s\n{lines}" }
-  })
-}
-
-test "plan parks from the last setting that's unfinished, and not for a finished map"
-    with scenarios {
-  (first_row, lines): (Int, Str) = each((0, ""), (1, "10,0,600\n10,2,120\n"))
-  with_table(parked_at(two_samples(), "10", "2"), table_text(two_samples_rows[first_row..]), () => {
-    expect run_command("plan in --resume old")
-      == CommandResult { stdout: "temperature_k,field_t,travel_s\n{lines}" }
-  })
-}
-
 // An experiment in no field, whose cooler is quick and starts at `start_k`.
 fn quickly_cooled(start_k: Int, temperatures: Str, samples: [Text]) -> Text {
   on_grid(temperatures, "0", samples)

@@ -76,6 +76,13 @@ pub fn table_text(lines: [Str], ending: Str = "\n") -> Text {
   "{header}{ending}{lines.map(line => "{line}{ending}").join("")}"
 }
 
+// For a mistake that an Experiment can't hold. The test fails unless `part` is there to be
+// replaced.
+pub fn edited(source: Str, part: Str, replacement: Str) -> Text {
+  expect source.contains(part)
+  source.replace(part, replacement)
+}
+
 // Runs icmap on a new machine that has just these files.
 pub fn run_with_files(arguments: Str, files: [(Str, [u8])]) -> CommandResult {
   var outcome: CommandResult? = none
