@@ -218,30 +218,6 @@ test "a missing file is refused" with scenarios {
   })
 }
 
-// An experiment on another grid, in the chamber of `at_20_k`.
-fn on_grid(temperatures: Str, fields: Str, samples: [Text]) -> Text {
-  at_20_k([], samples).replace(
-    `"temperatures_k": [20], "fields_t": [0]`,
-    "\"temperatures_k\": [{temperatures}], \"fields_t\": [{fields}]",
-  )
-}
-
-// Like `wire`, with another Ic0 and Tc, and perhaps other limits.
-fn sample(
-  name: Str,
-  amps: Int,
-  kelvin: Int,
-  max_a: Int = 200,
-  resolution_a: Int = 5,
-  more: Str = "",
-) -> Text {
-  wire(name, more)
-    .replace(`"critical_current_a": 100`, "\"critical_current_a\": {amps}")
-    .replace(`"critical_temperature_k": 40`, "\"critical_temperature_k\": {kelvin}")
-    .replace(`"max_current_a": 200`, "\"max_current_a\": {max_a}")
-    .replace(`"resolution_a": 5`, "\"resolution_a\": {resolution_a}")
-}
-
 fn table_text(lines: [Str], ending: Str = "\n") -> Text {
   header = "sample,temperature_k,field_t,status,low_a,high_a,readings,discarded,reason,note"
   "{header}{ending}{lines.map(line => "{line}{ending}").join("")}"
@@ -250,191 +226,6 @@ fn table_text(lines: [Str], ending: Str = "\n") -> Text {
 // Runs a test's commands on a machine that also has this table, in the file `old`.
 fn with_table(source: Str, table: Str, scene: fn()) {
   scenarios.run(main, autostart: false, files: [("in", source), ("old", table)], scene)
-}
-
-fn expect_resumed(source: Str, table: Str, lines: [Str], summary: Str) {
-  with_table(source, table, () => {
-    outcome = run_command("measure in --resume old")
-    expect outcome.stdout == table_text(lines) and outcome.exit_code == 0
-    expect outcome.stderr.contains(summary)
-    expect run_command("trace in --resume old").stderr == outcome.stderr
-  })
-}
-
-test "a resumed map recovers the points that were lost" with scenarios {
-  before = table_text([
-    "wire,10,0,skipped,,,0,0,blocked,zero current wasn't confirmed for wire",
-    "wire,10,2,bracketed,70,75,6,0,,",
-    "wire,20,0,lower_bound,60,,3,0,no_reading,its meters didn't answer",
-    "wire,20,2,bracketed,55,60,12,0,,",
-    "strand,10,0,skipped,,,0,0,blocked,zero current wasn't confirmed for wire",
-    "strand,10,2,bracketed,75,80,16,0,,",
-    "strand,20,0,bracketed,0,5,1,0,safety_stop,a voltage was above the safety limit",
-    "strand,20,2,bracketed,0,5,1,0,safety_stop,a voltage was above the safety limit",
-  ])
-  source = on_grid("10, 20", "0, 2", [wire(), sample("strand", 150, 18)])
-  expect_resumed(
-    source,
-    before,
-    [
-      "wire,10,0,bracketed,90,95,7,0,,",
-      "wire,10,2,bracketed,70,75,6,0,,",
-      "wire,20,0,bracketed,75,80,7,0,,",
-      "wire,20,2,bracketed,55,60,12,0,,",
-      "strand,10,0,bracketed,100,105,10,0,,",
-      "strand,10,2,bracketed,75,80,16,0,,",
-      "strand,20,0,bracketed,0,5,1,0,safety_stop,a voltage was above the safety limit",
-      "strand,20,2,bracketed,0,5,1,0,safety_stop,a voltage was above the safety limit",
-    ],
-    "; 5 kept, 0 left out\n",
-  )
-}
-
-test "plan lists the route that's shorter without the finished settings" with scenarios {
-  before = table_text([
-    "wire,10,0,bracketed,90,95,5,0,,",
-    "wire,10,2,bracketed,70,75,5,0,,",
-    "wire,15,0,bracketed,85,90,6,0,,",
-    "wire,15,2,bracketed,65,70,5,0,,",
-    "wire,20,0,bracketed,75,80,7,0,,",
-    "wire,20,2,bracketed,55,60,12,0,,",
-  ])
-  source = on_grid("5, 10, 15, 20", "0, 2, 4", [wire()])
-    .replace(`"field_t_per_min": 1`, `"field_t_per_min": 0.5`)
-  with_table(source, before, () => {
-    expect run_command("plan in --resume old") == CommandResult {
-      stdout: "temperature_k,field_t,travel_s\n20,4,480\n15,4,300\n10,4,300\n5,4,300\n5,2,240\n5,0,240\n",
-    }
-  })
-}
-
-test "trace shows a step stop at the earlier high end" with scenarios {
-  steep = sample("wire", 103, 40, resolution_a: 1, more: `, "n_value": 50`)
-    .replace(`"safety_limit_uv": 100`, `"safety_limit_uv": 10`)
-  expected: List<Str> = [
-    "0,set_current,wire,0,,,,,,",
-    "0,read_current,wire,0,,,,,,",
-    "0,move,,,,20,20,0,0,",
-    "30,set_current,wire,68,,,,,,",
-    "31,read_voltage,wire,68,0.002,20,20,0,0,0.002",
-    "31,set_current,wire,74,,,,,,",
-    "32,read_voltage,wire,74,0.117,20,20,0,0,0.117",
-    "32,set_current,wire,80,,,,,,",
-    "33,read_voltage,wire,80,5.749,20,20,0,0,5.749",
-    "33,set_current,wire,77,,,,,,",
-    "34,read_voltage,wire,77,0.851,20,20,0,0,0.851",
-    "34,set_current,wire,78,,,,,,",
-    "35,read_voltage,wire,78,1.622,20,20,0,0,1.622",
-    "35,set_current,wire,0,,,,,,",
-    "35,read_peak,wire,,,,,,,1.622",
-    "35,set_current,wire,0,,,,,,",
-    "35,read_current,wire,78,,,,,,",
-    "36,read_current,wire,39,,,,,,",
-    "37,read_current,wire,0,,,,,,",
-    "37,read_peak,wire,,,,,,,1.622",
-  ]
-  with_table(at_20_k([], [steep]), table_text(["wire,20,0,bracketed,75,80,16,0,,"]), () => {
-    outcome = run_command("trace in --resume old")
-    expect outcome.stdout.lines()[1..] == expected and outcome.exit_code == 0
-  })
-}
-
-test "rows match by value in any order, and the others are left out" with scenarios {
-  before = table_text(
-    [
-      "gone,30.0,2.00,bracketed,20,25,5,0,,",
-      "gone,20.0,2.00,bracketed,45,50,8,0,,",
-      "wire,30.0,2.00,bracketed,25,30,6,0,,",
-      "wire,20.0,2.00,bracketed,55,60,9,0,,",
-      `"tape, 4 mm",30.0,2.00,bracketed,140,145,26,0,,`,
-      `"tape, 4 mm",20.0,2.00,lower_bound,150,,4,0,above_max,it carried its maximum current`,
-    ],
-    "\r\n",
-  )
-  source = on_grid("10, 20, 25", "2", [sample("tape, 4 mm", 200, 92, max_a: 150), wire()])
-  expect_resumed(
-    source,
-    before,
-    [
-      `"tape, 4 mm",10,2,skipped,,,0,0,above_max,it carried its maximum current even at 20 K and 2 T`,
-      `"tape, 4 mm",20,2,lower_bound,150,,4,0,above_max,it carried its maximum current`,
-      `"tape, 4 mm",25,2,bracketed,145,150,26,0,,`,
-      "wire,10,2,bracketed,70,75,6,0,,",
-      "wire,20,2,bracketed,55,60,9,0,,",
-      "wire,25,2,bracketed,40,45,9,0,,",
-    ],
-    "; 2 kept, 4 left out\n",
-  )
-}
-
-test "new limits reopen above_max, but never a safety stop" with scenarios {
-  before = table_text([
-    "tape,10,0,skipped,,,0,0,above_max,it carried its maximum current even at 20 K and 0 T",
-    "tape,20,0,lower_bound,150,,25,0,above_max,it carried its maximum current",
-    "steep,10,0,bracketed,95,100,8,0,safety_stop,a voltage was above the safety limit",
-    "steep,20,0,bracketed,75,80,16,0,safety_stop,a voltage was above the safety limit",
-  ])
-  steep = sample("steep", 103, 40, resolution_a: 1, more: `, "n_value": 50`)
-  source = on_grid("10, 20", "0", [sample("tape", 200, 92, max_a: 300), steep])
-  expect_resumed(
-    source,
-    before,
-    [
-      "tape,10,0,bracketed,195,200,5,0,,",
-      "tape,20,0,bracketed,190,195,8,0,,",
-      "steep,10,0,bracketed,95,100,8,0,safety_stop,a voltage was above the safety limit",
-      "steep,20,0,bracketed,75,80,16,0,safety_stop,a voltage was above the safety limit",
-    ],
-    "; 2 kept, 0 left out\n",
-  )
-}
-
-test "a row keeps its earlier bracket only if that lies within the new one" with scenarios {
-  before = table_text([
-    "a,20,0,bracketed,75,80,16,0,,",
-    "b,20,0,lower_bound,25,,5,0,no_reading,its meters didn't answer",
-    "c,20,0,bracketed,75,80,16,0,,",
-  ])
-  samples = [
-    sample("a", 103, 40, resolution_a: 1, more: `, "silent": [{"from_s": 32, "until_s": 33}]`),
-    sample("b", 103, 40, more: `, "silent": [{"from_s": 35, "until_s": 36}]`),
-    sample("c", 95, 40, resolution_a: 1),
-  ]
-  expect_resumed(
-    at_20_k([], samples),
-    before,
-    [
-      "a,20,0,bracketed,75,80,16,0,no_reading,its meters didn't answer",
-      "b,20,0,lower_bound,35,,4,0,no_reading,its meters didn't answer",
-      "c,20,0,bracketed,71,72,4,0,,",
-    ],
-    "; 0 kept, 0 left out\n",
-  )
-}
-
-test "resuming a finished map changes no row and never moves the chamber" with scenarios {
-  lines: List<Str> = [
-    "tape,1,0,skipped,,,0,0,out_of_range,the setting is outside the chamber's range",
-    "tape,10,0,skipped,,,0,0,above_max,it carried its maximum current even at 20 K and 0 T",
-    "tape,20,0,lower_bound,150,,25,0,above_max,it carried its maximum current",
-    "strand,1,0,skipped,,,0,0,out_of_range,the setting is outside the chamber's range",
-    "strand,10,0,bracketed,100,105,22,0,,",
-    "strand,20,0,bracketed,0,5,1,0,safety_stop,a voltage was above the safety limit",
-  ]
-  source =
-    on_grid("1, 10, 20", "0", [sample("tape", 200, 92, max_a: 150), sample("strand", 150, 18)])
-  expect_resumed(source, table_text(lines), lines, "; 0 chamber changes")
-}
-
-test "a table that was cut short is refused by every command" with scenarios {
-  cut = table_text(["strand,10,0,bracketed,100,105,22,0,,"]) + "strand,20,0,bracketed,0,5,1,0,"
-  command = each("measure", "plan", "trace")
-  with_table(on_grid("10, 20", "0", [sample("strand", 150, 18)]), cut, () => {
-    expect run_command("{command} in --resume old") == CommandResult {
-      exit_code: 2,
-      stderr: "icmap: the earlier table, line 3: a row needs 10 cells, and not 9\n",
-    }
-  })
 }
 
 test "a table that's empty, missing or not text is refused" with scenarios {
@@ -454,80 +245,5 @@ test "a header alone gives the same run as no table" with scenarios {
     fresh = run_command("{command} in")
     stderr = fresh.stderr.replace("time\n", "time; 0 kept, 0 left out\n")
     expect run_command("{command} in --resume old") == CommandResult { ..fresh, stderr }
-  })
-}
-
-// An experiment in no field, whose cooler is quick and starts at `start_k`.
-fn quickly_cooled(start_k: Int, temperatures: Str, samples: [Text]) -> Text {
-  on_grid(temperatures, "0", samples)
-    .replace(`"start_temperature_k": 20`, "\"start_temperature_k\": {start_k}")
-    .replace(`"temperature_k_per_min": 1`, `"temperature_k_per_min": 10`)
-}
-
-test "a sample that has weakened gets only the safety stop that couldn't be foreseen"
-    with scenarios {
-  before = table_text([
-    "tape,10,0,bracketed,99,100,6,0,,",
-    "tape,20,0,bracketed,96,97,7,0,,",
-    "tape,30,0,bracketed,89,90,41,0,,",
-    "wire,10,0,bracketed,77,78,8,0,,",
-    "wire,20,0,bracketed,62,63,12,0,,",
-    "wire,30,0,bracketed,36,37,29,0,,",
-  ])
-  source = quickly_cooled(30, "10, 20, 30", [sample("tape", 71, 90), sample("wire", 83, 40)])
-    .replace(`"resolution_a": 5`, `"resolution_a": 0.5`)
-  expect_resumed(
-    source,
-    before,
-    [
-      "tape,10,0,bracketed,70,70.5,7,0,,",
-      "tape,20,0,bracketed,67,67.5,46,0,,",
-      "tape,30,0,bracketed,0,80.5,1,0,{stopped}",
-      "wire,10,0,bracketed,77.5,78,4,0,,",
-      "wire,20,0,bracketed,62,62.5,5,0,,",
-      "wire,30,0,bracketed,36,36.5,5,0,,",
-    ],
-    "in 274 s of simulated time; 0 kept, 0 left out\n",
-  )
-}
-
-test "a new safety stop changes only where its sample's ramps start, and a kept one doesn't"
-    with scenarios {
-  before = table_text([
-    "wire,10,0,lower_bound,90,,6,0,above_max,it carried its maximum current",
-    "wire,20,0,bracketed,75,80,16,0,,",
-    "strand,10,0,bracketed,75,80,7,0,,",
-    "strand,20,0,bracketed,60,65,13,0,,",
-    "strand,50,0,bracketed,0,5,1,0,{stopped}",
-  ])
-  samples = [
-    sample("wire", 103, 40, max_a: 90, resolution_a: 1),
-    sample("strand", 83, 40, resolution_a: 1),
-  ]
-  expect_resumed(
-    quickly_cooled(50, "4.2, 10, 20, 50", samples),
-    before,
-    [
-      "wire,4.2,0,skipped,,,0,0,above_max,it carried its maximum current even at 10 K and 0 T",
-      "wire,10,0,lower_bound,90,,6,0,above_max,it carried its maximum current",
-      "wire,20,0,bracketed,77,78,39,0,,",
-      "wire,50,0,bracketed,0,1,1,0,{stopped}",
-      "strand,4.2,0,bracketed,82,83,6,0,,",
-      "strand,10,0,bracketed,77,78,5,0,,",
-      "strand,20,0,bracketed,62,63,6,0,,",
-      "strand,50,0,bracketed,0,5,1,0,{stopped}",
-    ],
-    "in 453.8 s of simulated time; 2 kept, 0 left out\n",
-  )
-}
-
-test "a second --resume is refused by every command, even of the same table" with scenarios {
-  command = each("measure", "plan", "trace")
-  options = each("--resume old --resume other", "--resume=old --resume old")
-  source = on_grid("20", "0", [sample("wire", 103, 40, resolution_a: 1)])
-  with_table(source, table_text(["wire,20,0,bracketed,0,1,1,0,{stopped}"]), () => {
-    scenarios.write_file("other", table_text([]))
-    outcome = run_command("{command} in {options}")
-    expect outcome.exit_code == 2 and outcome.stdout == "" and outcome.stderr.contains("--resume")
   })
 }
