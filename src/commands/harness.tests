@@ -6,6 +6,31 @@ import /src/main
 import /src/simulation/models { ChamberModel, Disturbance, Offset, Period, SampleModel }
 import /src/units { Current, Field, PositiveCurrent, Seconds, Temperature, Voltage }
 
+// A file as a user would write it, which leaves out every name that has a default.
+pub const small_file = """
+  \{
+    "temperatures_k": [20, 1, 40],
+    "fields_t": [0, 2],
+    "chamber": \{
+      "start_temperature_k": 50, "min_temperature_k": 2, "max_temperature_k": 300,
+      "max_field_t": 12, "temperature_k_per_min": 2, "field_t_per_min": 0.5,
+      "tolerance_k": 0.1
+    },
+    "samples": [
+      \{
+        "name": "tape", "max_current_a": 200, "resolution_a": 1,
+        "criterion_uv": 1, "safety_limit_uv": 100,
+        "simulated": \{ "critical_current_a": 100, "critical_temperature_k": 90, "upper_field_t": 20 }
+      },
+      \{
+        "name": "wire", "max_current_a": 50, "resolution_a": 0.1,
+        "criterion_uv": 1, "safety_limit_uv": 100,
+        "simulated": \{ "critical_current_a": 40, "critical_temperature_k": 39, "upper_field_t": 10 }
+      }
+    ]
+  }
+  """
+
 // `amps` and `kelvin` are its Ic0 and Tc. With the defaults, its limit is 75 A at 20 K, and it's a
 // resistor above 40 K.
 pub fn sample(
