@@ -1,7 +1,7 @@
 // Where the chamber is left when a run ends, and what the commands say of it.
 import json
 import server/scenarios { CommandResult }
-import /src/experiment { Experiment, Park, Temperatures }
+import /src/experiment { Experiment, Fields, Park, Temperatures }
 import /src/units { Kelvin, Tesla }
 import ./harness {
   during, edited, expect_measured, experiment_on, icmap, park_at, run_with_files, sample,
@@ -190,4 +190,72 @@ test "plan parks from the last setting that's unfinished, and not for a finished
   before = table_text(two_samples_rows[first_row..])
   expect icmap("plan", two_samples(park_at(10, 2)), resume: before)
     == CommandResult { stdout: "temperature_k,field_t,travel_s\n{lines}" }
+}
+
+test "a run that's blocked to the end stays at the last setting that it reached" {
+  samples = [sample("tape", 101, 90), sample("wire", 103, stuck: [during(155, 9999)])]
+  var wanted = experiment_on(samples, [20], [0, 2], park: park_at(40, 0))
+  wanted.chamber.temperature_k_per_min = 10
+  outcome = icmap("measure", wanted)
+  expect outcome.stdout == table_text([
+    "tape,20,0,skipped,,,0,0,blocked,zero current wasn't confirmed for wire",
+    "tape,20,2,bracketed,75,80,16,0,,",
+    "wire,20,0,skipped,,,0,0,blocked,zero current wasn't confirmed for wire",
+    "wire,20,2,lower_bound,25,,6,0,supply_fault,its supply didn't give the current that was set",
+  ])
+  expect outcome.exit_code == 1
+  expect outcome.stderr.lines()[1]
+    == "icmap: didn't park, since a current may be on; the chamber stays at 20 K and 2 T"
+}
+
+// Its tape carries its maximum at 20 K and 2 T, so it needs no ramp at any milder setting.
+fn strong_tape(temperatures_k: Temperatures, fields_t: Fields, park: Park) -> Experiment {
+  var wanted =
+    experiment_on([sample("tape", 101, 90, max_a: 40)], temperatures_k, fields_t, park: park)
+  wanted.chamber.temperature_k_per_min = 10
+  wanted
+}
+
+const strong_tape_rows: List<Str> = [
+  "tape,1,2,skipped,,,0,0,out_of_range,the setting is outside the chamber's range",
+  "tape,20,2,lower_bound,40,,8,0,above_max,it carried its maximum current",
+]
+
+test "a map with a row that's out of range is finished, for measure and for plan" {
+  var wanted = strong_tape([1, 20], [2], park_at(40, 0))
+  wanted.chamber.start_field_t = 5
+  before = table_text(strong_tape_rows)
+  expect_measured(wanted, strong_tape_rows, resume: before, messages: [
+    "icmap: didn't park, since the map was already finished; the chamber stays at 20 K and 5 T",
+  ])
+  expect icmap("plan", wanted, resume: before)
+    == CommandResult { stdout: "temperature_k,field_t,travel_s\n" }
+}
+
+test "a map that gains a row parks, though it needs no ramp" {
+  var wanted = strong_tape([1, 10, 20], [2], park_at(40, 0))
+  wanted.chamber.start_field_t = 5
+  after: List<Str> = [
+    "tape,1,2,skipped,,,0,0,out_of_range,the setting is outside the chamber's range",
+    "tape,10,2,skipped,,,0,0,above_max,it carried its maximum current even at 20 K and 2 T",
+    "tape,20,2,lower_bound,40,,8,0,above_max,it carried its maximum current",
+  ]
+  expect_measured(
+    wanted,
+    after,
+    resume: table_text(strong_tape_rows),
+    summary: "icmap: 0 bracketed, 1 lower_bound, 2 skipped; 1 chamber change in 300 s of simulated time; 1 kept, 0 left out; parked at 40 K and 0 T",
+  )
+}
+
+test "a run parks at the route's last setting, if it didn't go there to measure" {
+  rows: List<Str> = [
+    "tape,20,0,skipped,,,0,0,above_max,it carried its maximum current even at 20 K and 2 T",
+    "tape,20,2,lower_bound,40,,8,0,above_max,it carried its maximum current",
+  ]
+  expect_measured(
+    strong_tape([20], [0, 2], park_at(20, 0)),
+    rows,
+    summary: "icmap: 0 bracketed, 1 lower_bound, 1 skipped; 2 chamber changes in 280 s of simulated time; parked at 20 K and 0 T",
+  )
 }

@@ -5,6 +5,7 @@ import /src/experiment { Experiment, Sample, Temperatures }
 import /src/units { Temperature }
 import ./harness {
   during, expect_measured, experiment_on, icmap, run_with_files, sample, stopped, table_text,
+  warming,
 }
 
 with scenarios
@@ -157,6 +158,24 @@ test "a row keeps its earlier bracket only if that lies within the new one" {
   expect_measured(wanted, after, resume: before, summary: "; 0 kept, 0 left out\n")
 }
 
+test "a point that's skipped keeps its earlier bracket, with the new reason" {
+  wire = sample("wire", 103, resolution_a: 1)
+  var wanted = experiment_on([wire], [20], [0, 1, 2], warmings: [warming(151.5, 320, 0.5)])
+  wanted.chamber.temperature_k_per_min = 10
+  wanted.chamber.settle_timeout_s = 10
+  after: List<Str> = [
+    "wire,20,0,bracketed,77,78,7,0,,",
+    "wire,20,1,bracketed,65,70,6,0,unstable,the chamber didn't settle in time",
+    "wire,20,2,lower_bound,1,,2,1,drifted,the chamber didn't stay in tolerance",
+  ]
+  expect_measured(
+    wanted,
+    after,
+    resume: table_text(["wire,20,1,bracketed,65,70,6,0,,"]),
+    summary: "icmap: 2 bracketed, 1 lower_bound, 0 skipped; 3 chamber changes in 391 s of simulated time; 0 kept, 0 left out",
+  )
+}
+
 test "resuming a finished map changes no row and never moves the chamber" {
   rows: List<Str> = [
     "tape,1,0,skipped,,,0,0,out_of_range,the setting is outside the chamber's range",
@@ -221,6 +240,54 @@ test "a new safety stop changes only where its sample's ramps start, and a kept 
     after,
     resume: before,
     summary: "in 453.8 s of simulated time; 2 kept, 0 left out\n",
+  )
+}
+
+// The ramps at 1 T are 5 K too warm, which this chamber tolerates. So their brackets lie below what
+// the samples carried at 2 T, where the touchy one has had a safety stop.
+fn with_lower_bracket() -> Experiment {
+  var samples = [
+    sample("wire", 103, resolution_a: 1),
+    sample("touchy", 103, resolution_a: 1, safety_limit_uv: 6),
+  ]
+  for edit each_sample in samples { each_sample.simulated.upper_field_t = 100 }
+  var wanted = experiment_on(samples, [20], [0, 1, 2], warmings: [warming(270, 300, 5)])
+  wanted.chamber.temperature_k_per_min = 10
+  wanted.chamber.tolerance_k = 5
+  wanted
+}
+
+test "with no matching row, a ramp starts from a lower bracket, even after a safety stop" {
+  after: List<Text> = [
+    "wire,20,0,bracketed,77,78,8,0,,",
+    "wire,20,1,bracketed,60,61,7,0,,",
+    "wire,20,2,bracketed,73,74,39,0,,",
+    "touchy,20,0,bracketed,77,84,6,0,{stopped}",
+    "touchy,20,1,bracketed,60,61,7,0,,",
+    "touchy,20,2,bracketed,72,79,36,0,{stopped}",
+  ]
+  expect_measured(
+    with_lower_bracket(),
+    after,
+    resume: table_text(["gone,20,0,bracketed,75,80,16,0,,"]),
+    summary: "icmap: 6 bracketed, 0 lower_bound, 0 skipped; 3 chamber changes in 390 s of simulated time; 0 kept, 1 left out",
+  )
+}
+
+test "with any matching row, it starts from the most that was carried" {
+  after: List<Text> = [
+    "wire,20,0,bracketed,77,78,6,0,,",
+    "wire,20,1,bracketed,60,61,7,0,,",
+    "wire,20,2,bracketed,73,74,39,0,,",
+    "touchy,20,0,bracketed,77,78,6,0,,",
+    "touchy,20,1,bracketed,60,61,7,0,,",
+    "touchy,20,2,bracketed,72,79,36,0,{stopped}",
+  ]
+  expect_measured(
+    with_lower_bracket(),
+    after,
+    resume: table_text(["wire,20,0,skipped,,,0,0,unstable,the chamber didn't settle in time"]),
+    summary: "icmap: 6 bracketed, 0 lower_bound, 0 skipped; 3 chamber changes in 388 s of simulated time; 0 kept, 0 left out",
   )
 }
 
