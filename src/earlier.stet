@@ -37,8 +37,8 @@ pub spec fn Earlier.shows_carried(self, channel: Int, current: Current, setting:
   @row(channel, setting) is some(row) and row.finding.bracket.low >= current
 }
 
-// The rule for claims, worded apart from the code that they judge.
-pub spec fn Earlier.is_finished(self, channel: Int, sample: Sample, setting: Setting) -> Bool {
+// The spec of `finished_row`, worded apart from the code that it judges.
+pub spec fn Earlier.has_finished_row(self, channel: Int, sample: Sample, setting: Setting) -> Bool {
   row = @row(channel, setting) else return false
   row.reason is some(:safety_stop)
     or (row.finding.bracket.high is some(high)
@@ -48,18 +48,18 @@ pub spec fn Earlier.is_finished(self, channel: Int, sample: Sample, setting: Set
     })
 }
 
-// A finished map, for claims.
-pub spec fn Earlier.covers(self, wanted: Experiment) -> Bool {
+// The spec of `is_finished_map`.
+pub spec fn Earlier.has_finished_map(self, wanted: Experiment) -> Bool {
   every setting: Setting {
     if wanted.temperatures_k.has(setting.temperature) and wanted.fields_t.has(setting.field) {
-      @covers_setting(wanted, setting)
+      @has_finished_setting(wanted, setting)
     }
   }
 }
 
-spec fn Earlier.covers_setting(self, wanted: Experiment, setting: Setting) -> Bool {
+spec fn Earlier.has_finished_setting(self, wanted: Experiment, setting: Setting) -> Bool {
   every channel, sample in wanted.samples {
-    @is_finished(channel, sample, setting)
+    @has_finished_row(channel, sample, setting)
       or (not plan.is_reachable(wanted.chamber, setting)
         and @row(channel, setting) is some(row)
         and row.reason is some(:out_of_range))
@@ -149,7 +149,7 @@ pub fn Earlier.carried(self, channel: Int, sample: Sample, setting: Setting) -> 
 
 // The earlier row, if it's to be kept as it is.
 pub fn Earlier.finished_row(self, channel: Int, sample: Sample, setting: Setting) -> read Row? {
-  claim (result is not none) == @is_finished(channel, sample, setting)
+  claim (result is not none) == @has_finished_row(channel, sample, setting)
   claim result is none or result == @row(channel, setting)
 
   row = try @row(channel, setting)
@@ -163,21 +163,26 @@ pub fn Earlier.finished_row(self, channel: Int, sample: Sample, setting: Setting
 // Whether the table leaves nothing to do or to add: each point's row is finished, or says that a
 // setting is out of range, and it still is.
 pub fn Earlier.is_finished_map(self, wanted: Experiment) -> Bool {
-  claim result == @covers(wanted)
+  claim result == @has_finished_map(wanted)
 
   grid = Grid(wanted.temperatures_k, wanted.fields_t)
   reachable = Set.of(grid.reachable(wanted.chamber).settings())
   settings = grid.settings()
   for at, setting in settings {
-    invariant every done in settings[..at] { @covers_setting(wanted, done) }
+    invariant every done in settings[..at] { @has_finished_setting(wanted, done) }
 
-    if not @has_final_rows(wanted.samples, setting, reachable.has(setting)) { return false }
+    if not @is_finished_setting(wanted.samples, setting, reachable.has(setting)) { return false }
   }
 
   true
 }
 
-fn Earlier.has_final_rows(self, samples: [Sample], setting: Setting, is_reachable: Bool) -> Bool {
+fn Earlier.is_finished_setting(
+  self,
+  samples: [Sample],
+  setting: Setting,
+  is_reachable: Bool,
+) -> Bool {
   for channel, sample in samples {
     is_still_out = not is_reachable and @row(channel, setting)?.reason == :out_of_range
     if @finished_row(channel, sample, setting) is none and not is_still_out { return false }

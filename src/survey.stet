@@ -53,7 +53,7 @@ spec fn keeps_finished(
 ) -> Bool {
   every channel, outcome in outcomes {
     wanted.samples.get(channel) is some(sample)
-      and (outcome is :kept(_)) == earlier.is_finished(channel, sample, setting)
+      and (outcome is :kept(_)) == earlier.has_finished_row(channel, sample, setting)
   }
 }
 
@@ -134,7 +134,7 @@ pub fn run(wanted: Experiment, earlier: Earlier) -> Survey {
   claim wanted.chamber.park is none
     or plan.is_park(wanted.chamber, result.position)
     or not result.live_channels.is_empty()
-    or earlier.covers(wanted)
+    or earlier.has_finished_map(wanted)
 
   // That takes one change at most, and none if it's there already.
   claim chamber.park.calls.size <= 1
@@ -189,7 +189,7 @@ pub fn run(wanted: Experiment, earlier: Earlier) -> Survey {
 
   // Just the finished rows are kept, and their points get no ramp.
   claim before ramp.measure(_, job) {
-    not earlier.is_finished(job.channel, job.sample, job.setting)
+    not earlier.has_finished_row(job.channel, job.sample, job.setting)
   }
 
   claim every point in result.points {
@@ -201,12 +201,12 @@ pub fn run(wanted: Experiment, earlier: Earlier) -> Survey {
     wanted.temperatures_k.has(setting.temperature)
       and wanted.fields_t.has(setting.field)
       and any channel, sample in wanted.samples {
-        not earlier.is_finished(channel, sample, setting)
+        not earlier.has_finished_row(channel, sample, setting)
       }
   }
 
   // A finished map never moves it, even to park.
-  claim before Chamber.move_to(_) { not earlier.covers(wanted) }
+  claim before Chamber.move_to(_) { not earlier.has_finished_map(wanted) }
 
   // Each setting that was asked for gets one point, with an outcome for each sample.
   claim plan.has_no_repeats(result.points.map(point => point.setting))
