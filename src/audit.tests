@@ -301,6 +301,15 @@ fn Run.expect_parking(self) {
     expect @parking == [Entry { time, event: :move(to) }] and @results.position == to
     expect @results.elapsed == time + plan.travel_time(chamber, from, to)
   }
+
+  // What the run says of it is true.
+  expect match @results.parking {
+    :not_asked => chamber.park is none
+    :already_there => chamber.park is not none and to == from
+    :sent(park) => park == to and not @parking.is_empty()
+    :held(:live_current) => to != from and not @results.live_channels.is_empty()
+    :held(:finished_map) => to != from and @results.live_channels.is_empty() and @was_finished_map()
+  }
 }
 
 // No row has changed, and none could have.

@@ -8,8 +8,8 @@ import ./ramp
 import ./earlier { Earlier }
 import ./experiment { Experiment }
 import ./instruments { Chamber, Probes }
+import ./itinerary
 import ./journal
-import ./plan { Grid }
 import ./report
 import ./rows
 import ./simulation/cryostat { Cryostat }
@@ -89,9 +89,9 @@ fn print_trace(wanted: Experiment, earlier: Earlier) -> u8 {
 
 // Sums the run up on standard error, and returns the exit code.
 fn conclude(wanted: Experiment, earlier: Earlier, results: Survey) -> u8 {
-  io.print_error("icmap: {report.summary(results, earlier, plan.parking_setting(wanted.chamber))}")
-  if plan.parking_change(wanted.chamber, results.position) is not none {
-    io.print_error("icmap: {report.not_parked(results)}")
+  io.print_error("icmap: {report.summary(results, earlier)}")
+  if results.parking is :held(obstacle) {
+    io.print_error("icmap: {report.not_parked(obstacle, results.position)}")
   }
 
   if not results.live_channels.is_empty() {
@@ -107,16 +107,7 @@ fn conclude(wanted: Experiment, earlier: Earlier, results: Survey) -> u8 {
 fn warn(message: Str) { Log.line("icmap: {system.unquoted_line(message)}") }
 
 fn print_plan(wanted: Experiment, earlier: Earlier) -> u8 {
-  grid = Grid(wanted.temperatures_k, wanted.fields_t).reachable(wanted.chamber)
-  needless = earlier.needless_settings(grid, wanted.samples)
-  var stops = plan.stops(grid.route(wanted.chamber, needless), needless)
-  last = stops.last() else plan.starting_setting(wanted.chamber)
-  if plan.parking_change(wanted.chamber, last) is some(park)
-      and not earlier.is_finished_map(wanted) {
-    stops.push(park)
-  }
-
-  print(report.route_table(wanted.chamber, stops))
+  print(report.route_table(wanted.chamber, itinerary.planned_changes(wanted, earlier)))
   0
 }
 

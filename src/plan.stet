@@ -189,17 +189,6 @@ pub fn starting_setting(chamber: ChamberSpec) -> Setting {
   Setting { temperature: chamber.start_temperature_k, field: chamber.start_field_t }
 }
 
-pub fn parking_setting(chamber: ChamberSpec) -> Setting? {
-  park = try chamber.park
-  Setting { temperature: park.temperature_k, field: park.field_t }
-}
-
-// Where a run has to send the chamber to park it. It's none if there's no `park`, or `from` is it.
-pub fn parking_change(chamber: ChamberSpec, from: Setting) -> Setting? {
-  to = try parking_setting(chamber)
-  if to == from { none } else { to }
-}
-
 // The cooler and the magnet move at the same time, so the slower of them decides.
 pub fn travel_time(chamber: ChamberSpec, from: Setting, to: Setting) -> Seconds {
   max(

@@ -3,6 +3,7 @@ import csv
 import ./bracket { Bracket, Finding }
 import ./earlier { Earlier }
 import ./experiment { ChamberSpec, Sample }
+import ./itinerary { Obstacle }
 import ./journal { Entry, Event }
 import ./outcomes { Outcome, Point }
 import ./plan
@@ -160,7 +161,7 @@ pub fn unconfirmed(samples: [Sample], channels: [Int]) -> Text {
   "zero current wasn't confirmed for {names}"
 }
 
-pub fn summary(results: Survey, earlier: Earlier, park: Setting?) -> Text {
+pub fn summary(results: Survey, earlier: Earlier) -> Text {
   statuses = results.points.flat_map(point => {
     List.filled_by(point.outcomes.size, channel => {
       rows.status(point.row_finding(channel, earlier).bracket)
@@ -175,19 +176,20 @@ pub fn summary(results: Survey, earlier: Earlier, park: Setting?) -> Text {
     text.add("; {kept} kept, {left_out} left out")
   }
 
-  if park == results.position { text.add("; parked at {setting_words(results.position)}") }
+  if results.parking is :already_there | :sent(_) {
+    text.add("; parked at {setting_words(results.position)}")
+  }
+
   text
 }
 
-// For a run that didn't end at its `park`.
-pub fn not_parked(results: Survey) -> Text {
-  cause = if results.live_channels.is_empty() {
-    "the map was already finished"
-  } else {
-    "a current may be on"
+pub fn not_parked(obstacle: Obstacle, position: Setting) -> Text {
+  cause = match obstacle {
+    :live_current => "a current may be on"
+    :finished_map => "the map was already finished"
   }
 
-  "didn't park, since {cause}; the chamber stays at {setting_words(results.position)}"
+  "didn't park, since {cause}; the chamber stays at {setting_words(position)}"
 }
 
 // One for each ramp that was followed by an unsafe voltage, in the order of the rows.

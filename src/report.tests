@@ -12,6 +12,7 @@ fn survey_of(outcomes: [Outcome]) -> Survey {
     elapsed: 30,
     live_channels: [],
     position: point.setting,
+    parking: :not_asked,
     warnings: Set(),
   }
 }
@@ -117,7 +118,7 @@ test "a skip never loses a bracket, and the summary counts the rows as they're p
     "a,4.2,0.0001,bracketed,75,80,9,1,unstable,the chamber didn't settle in time",
     "b,4.2,0.0001,lower_bound,5,,2,1,safety_stop,\"mine, by hand\"",
   ]
-  expect summary(results, earlier, none)
+  expect summary(results, earlier)
     == "1 bracketed, 1 lower_bound, 0 skipped; 1 chamber change in 30 s of simulated time; 1 kept, 1 left out"
-  expect summary(results, Earlier(), none).ends_with("simulated time")
+  expect summary(results, Earlier()).ends_with("simulated time")
 }

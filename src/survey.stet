@@ -4,6 +4,7 @@ import ./chamber { Arrival }
 import ./earlier { Earlier }
 import ./experiment { Experiment, Sample }
 import ./instruments { Chamber, Probes }
+import ./itinerary { Parking, Route }
 import ./neighbors { Evidence, Neighbors }
 import ./outcomes { Outcome, Point, Skip }
 import ./plan { Grid }
@@ -17,8 +18,9 @@ pub data Survey {
   points: List<Point>,  // by rising temperature, and then by rising field
   changes: Int,
   elapsed: Seconds,
-  live_channels: List<Int>,       // those whose currents weren't confirmed to be zero at the end
-  position: Setting,              // where the chamber was last sent, or else its start
+  live_channels: List<Int>,  // those whose currents weren't confirmed to be zero at the end
+  position: Setting,         // where the chamber was last sent, or else its start
+  parking: Parking,
   warnings: Set<(Int, Setting)>,  // each ramp that was followed by an unsafe voltage
 }
 
@@ -252,8 +254,7 @@ pub fn run(wanted: Experiment, earlier: Earlier) -> Survey {
   var visited = Map<Setting, List<Outcome>>(), neighbors = List.filled(count, Neighbors())
   var is_stopped = List.filled(count, false)  // whether each sample has had a safety stop
   var position = plan.starting_setting(wanted.chamber), changes = 0, watch = Watch()
-  needless = earlier.needless_settings(grid, wanted.samples)
-  route = grid.reachable(wanted.chamber).route(wanted.chamber, needless)
+  route = Route(wanted, earlier).settings
   for done, setting in route {
     invariant every at: Setting { visited.has(at) == route[..done].has(at) }
     invariant every at, outcomes in visited {
@@ -317,10 +318,8 @@ pub fn run(wanted: Experiment, earlier: Earlier) -> Survey {
 
   live_channels = chamber.zero_currents(wanted.chamber, count, edit watch)
 
-  // Even to park, the chamber doesn't change while a current may be on, or for a finished map.
-  if plan.parking_change(wanted.chamber, position) is some(park)
-      and live_channels.is_empty()
-      and not earlier.is_finished_map(wanted) {
+  parking = itinerary.parking(wanted, earlier, position, live_channels)
+  if parking is :sent(park) {
     chamber.park(wanted.chamber, position, park)
     position = park
     changes += 1
@@ -339,6 +338,7 @@ pub fn run(wanted: Experiment, earlier: Earlier) -> Survey {
     elapsed: timeline.now(),
     live_channels,
     position,
+    parking,
     warnings: watch.warnings,
   }
 }
