@@ -15,8 +15,6 @@ pub fn Finding.new() -> Finding { Finding { bracket: Bracket(), readings: 0, dis
 // Nothing is known yet.
 pub fn Bracket.new() -> Bracket { Bracket { low: 0, high: none } }
 
-pub fn Bracket.at_least(low: Current) -> Bracket { Bracket { low, high: none } }
-
 // Returns none unless `low` is below `high`.
 pub fn Bracket.between(low: Current, high: Current?) -> Bracket? {
   if high is some(top) and top <= low { return none }

@@ -1,6 +1,5 @@
 // What an earlier table says about today's experiment: which points are finished, and what each
 // sample is known to carry.
-import ./bracket { Bracket }
 import ./experiment { Experiment, Sample }
 import ./neighbors { Evidence, Neighbors }
 import ./plan { Grid }
@@ -124,12 +123,13 @@ fn History.new(grid: Grid, name: Text, table: Table) -> History {
       low = row.finding.bracket.low
     }
 
-    carried.record(grid, setting, Bracket.at_least(low))
+    carried.record_carried(grid, setting, low)
   }
 
   History { rows: matched, carried }
 }
 
+// Whether no row matches the experiment, as when there's no table.
 pub fn Earlier.is_empty(self) -> Bool { @histories.all(history => history.rows.is_empty()) }
 
 pub fn Earlier.row(self, channel: Int, setting: Setting) -> read Row? {

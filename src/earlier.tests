@@ -1,4 +1,4 @@
-import ./bracket { Finding }
+import ./bracket { Bracket, Finding }
 import ./fixtures { at, small_chamber, table_of, tape }
 import ./units { Amps, Kelvin, Tesla }
 

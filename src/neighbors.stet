@@ -30,15 +30,35 @@ pub fn Neighbors.suggestion(self, grid: Grid, setting: Setting) -> Evidence? {
     .max_by(evidence => evidence.current)
 }
 
-// For a point that was skipped, pass a new Bracket.
-pub fn Neighbors.record(edit self, grid: Grid, setting: Setting, bracket: Bracket) {
+// Keeps the most that was carried, here or at a harsher neighbor.
+pub fn Neighbors.record_carried(edit self, grid: Grid, setting: Setting, current: Current) {
+  claim every evidence: Evidence {
+    if @knows(evidence) {
+      (old self).knows(evidence) or evidence == Evidence { current, setting }
+    }
+  }
+
+  claim @best.get(setting) is some(kept)
+    and kept.current >= current
+    and every neighbor in grid.harsher_neighbors(setting) {
+      if (old @best).get(neighbor) is some(evidence) { kept.current >= evidence.current }
+    }
+
+  @best[setting] = if @suggestion(grid, setting) is some(harsher) and harsher.current > current {
+    harsher
+  } else {
+    Evidence { current, setting }
+  }
+}
+
+// The same, except that a suggestion is dropped if this bracket has shown it to be too high.
+pub fn Neighbors.record_bracket(edit self, grid: Grid, setting: Setting, bracket: Bracket) {
   claim every evidence: Evidence {
     if @knows(evidence) {
       (old self).knows(evidence) or evidence == Evidence { current: bracket.low, setting }
     }
   }
 
-  // With no high end, it keeps the most that was carried here or at a harsher neighbor.
   claim @best.get(setting) is some(kept)
     and kept.current >= bracket.low
     and every neighbor in grid.harsher_neighbors(setting) {
@@ -47,12 +67,19 @@ pub fn Neighbors.record(edit self, grid: Grid, setting: Setting, bracket: Bracke
       }
     }
 
-  // An earlier suggestion is passed on if it's higher, unless this bracket has shown it to be
-  // wrong.
-  @best[setting] = if @suggestion(grid, setting) is some(earlier)
-      and bracket.surrounds(earlier.current) {
-    earlier
+  @best[setting] = if @suggestion(grid, setting) is some(harsher)
+      and bracket.surrounds(harsher.current) {
+    harsher
   } else {
     Evidence { current: bracket.low, setting }
   }
+}
+
+// For a point that had no ramp. Its milder neighbors get the suggestion that it would have had.
+pub fn Neighbors.pass_on(edit self, grid: Grid, setting: Setting) {
+  claim every evidence: Evidence {
+    if @knows(evidence) { (old self).knows(evidence) }
+  }
+
+  if @suggestion(grid, setting) is some(harsher) { @best[setting] = harsher }
 }

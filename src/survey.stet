@@ -1,15 +1,15 @@
 // Runs a whole experiment: each setting in turn, and at each one, all the samples at once.
-import ./bracket { Bracket }
 import ./chamber { Arrival }
 import ./earlier { Earlier }
 import ./experiment { Experiment, Sample }
 import ./instruments { Chamber, Probes }
 import ./itinerary { Parking, Route }
-import ./neighbors { Evidence, Neighbors }
+import ./neighbors { Evidence }
 import ./outcomes { Outcome, Point, Skip }
 import ./plan { Grid }
 import ./ramp { Job, Ramp }
 import ./rows { Row }
+import ./starts { Starts }
 import ./timeline
 import ./units { Current, PositiveCurrent, Seconds, Setting }
 import ./watch { Watch, Watched, was_seen_unsafe }
@@ -251,8 +251,7 @@ pub fn run(wanted: Experiment, earlier: Earlier) -> Survey {
 
   grid = Grid(wanted.temperatures_k, wanted.fields_t)
   count = wanted.samples.size
-  var visited = Map<Setting, List<Outcome>>(), neighbors = List.filled(count, Neighbors())
-  var is_stopped = List.filled(count, false)  // whether each sample has had a safety stop
+  var visited = Map<Setting, List<Outcome>>(), starts = Starts(grid, count, earlier)
   var position = plan.starting_setting(wanted.chamber), changes = 0, watch = Watch()
   route = Route(wanted, earlier).settings
   for done, setting in route {
@@ -268,9 +267,7 @@ pub fn run(wanted: Experiment, earlier: Earlier) -> Survey {
       visited.get(job.setting) is some(outcomes) and outcomes.get(job.channel) == :measured(made)
     }
 
-    invariant are_founded(neighbors)
-    invariant is_stopped.size == count
-    invariant every channel in 0..count { is_stopped[channel] or not was_stopped(channel) }
+    invariant is_founded(starts)
     invariant every measure_all(_, at, _, _) returned _ { visited.has(at) }
     invariant was_left_at(wanted, position)
     invariant every ramp in watch.ramps {
@@ -289,8 +286,7 @@ pub fn run(wanted: Experiment, earlier: Earlier) -> Survey {
     prove not visited.has(setting)
 
     intents = List.filled_by(count, channel => {
-      suggestion = neighbors[channel].suggestion(grid, setting)
-      intent(earlier, channel, wanted.samples[channel], setting, suggestion, is_stopped[channel])
+      intent(earlier, starts, channel, wanted.samples[channel], setting)
     })
 
     // The chamber isn't taken to a setting that no sample needs.
@@ -305,14 +301,7 @@ pub fn run(wanted: Experiment, earlier: Earlier) -> Survey {
 
     outcomes = measure_all(wanted, setting, intents, arrival)
     watch_ramps(edit watch, wanted.samples, setting, outcomes)
-    for channel, outcome in outcomes {
-      // In a resumed run, all that a sample carried goes on counting, whatever high ends it meets.
-      found = if outcome is :measured(ramp) { ramp.finding.bracket } else { Bracket() }
-      lesson = if earlier.is_empty() { found } else { Bracket.at_least(found.low) }
-      neighbors[channel].record(grid, setting, lesson)
-      if outcome.is_safety_stop() { is_stopped[channel] = true }
-    }
-
+    starts.learn(setting, outcomes)
     visited[setting] = outcomes
   }
 
@@ -382,15 +371,15 @@ fn out_of_range(wanted: Experiment, earlier: Earlier, setting: Setting) -> List<
   })
 }
 
-// All the evidence that's kept for a channel comes from that channel's ramps.
-spec fn are_founded(neighbors: [Neighbors]) -> Bool {
-  every channel, kept in neighbors {
-    every evidence: Evidence {
-      if kept.knows(evidence) {
-        evidence.current == 0 or was_carried(channel, evidence.current, evidence.setting)
-      }
-    }
+// All that's known of a channel comes from its own ramps, and none trusts the earlier rows after a
+// stop.
+spec fn is_founded(starts: Starts) -> Bool {
+  every channel: Int, evidence: Evidence {
+    if starts.knows(channel, evidence) { was_carried(channel, evidence.current, evidence.setting) }
   }
+    and every channel: Int {
+      not starts.trusts_earlier(channel) or not was_stopped(channel)
+    }
 }
 
 // What to do with one sample at a setting, judging by its neighbors and its earlier rows.
@@ -398,27 +387,15 @@ type Intent = ramp_from(suggested: Current, earlier_high: PositiveCurrent?) | sk
 
 fn intent(
   earlier: Earlier,
+  starts: Starts,
   channel: Int,
   sample: Sample,
   setting: Setting,
-  suggestion: Evidence?,
-  is_stopped: Bool,
 ) -> Intent {
   if earlier.finished_row(channel, sample, setting) is some(row) { return :keep(row) }
-  earlier_high = earlier.row(channel, setting)?.finding.bracket.high
-  evidence = larger(earlier.carried(channel, sample, setting), suggestion)
-    else return :ramp_from(0, earlier_high)
-  if evidence.current == sample.max_current_a { return :skip(:above_max(evidence.setting)) }
-
-  // A sample that has had a safety stop may be weaker than the earlier rows say.
-  :ramp_from(if is_stopped { suggestion?.current else 0 } else { evidence.current }, earlier_high)
-}
-
-fn larger(first: Evidence?, second: Evidence?) -> Evidence? {
-  if first is some(a) and second is some(b) and b.current > a.current {
-    b
-  } else {
-    first else second
+  match starts.at(earlier, channel, sample, setting) {
+    :above_max(harsher) => :skip(:above_max(harsher))
+    :from(suggested) => :ramp_from(suggested, earlier.row(channel, setting)?.finding.bracket.high)
   }
 }
 
