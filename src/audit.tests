@@ -16,6 +16,7 @@ import ./simulation/rack { Rack }
 import ./survey { Survey }
 import ./timeline { Schedule, Timeline }
 import ./units { Amps, Current, Microvolts, Seconds, Setting }
+import ./watch { Warning }
 
 // The journal leaves out the looks at the chamber's conditions, so they're kept beside it, by the
 // start and the end of the time that each covers. `before` is the table that was resumed, and
@@ -225,13 +226,13 @@ fn Run.expect_blocks_had_cause(self) {
 // An unsafe peak that a meter showed is in the table as a safety stop, or else has a warning.
 // There's no other warning.
 fn Run.expect_unsafe_peaks_told(self) {
-  var untold = Set<(Int, Setting)>()
+  var untold = Set<Warning>()
   for (channel, setting, _), answer in @peaks {
     sample = @wanted.samples[channel]
     if answer is some(peak)
         and peak > sample.safety_limit_uv
         and @after[(sample.name, setting)].reason != :safety_stop {
-      untold.add((channel, setting))
+      untold.add(Warning { channel, setting })
     }
   }
 

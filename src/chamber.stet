@@ -4,7 +4,7 @@ import ./instruments { Chamber, Probes, is_held }
 import ./plan
 import ./timeline
 import ./units { Seconds, Setting }
-import ./watch { Watch, was_seen_unsafe }
+import ./watch { Warning, Watch, was_seen_unsafe }
 
 const poll_interval: Seconds = 1
 
@@ -46,8 +46,8 @@ pub fn change(
   // It looks at each watched sample, and notes just the unsafe peaks.
   claim every ramp in watch.ramps { (old watch).ramps.has(ramp) }
   claim every ramp in (old watch).ramps { Probes.read_peak(ramp.channel) called }
-  claim every place: (Int, Setting) {
-    watch.warnings.has(place) == ((old watch).warnings.has(place) or was_seen_unsafe(place))
+  claim every warning: Warning {
+    watch.warnings.has(warning) == ((old watch).warnings.has(warning) or was_seen_unsafe(warning))
   }
 
   live = zero_currents(chamber, channel_count, edit watch)
@@ -85,8 +85,8 @@ pub fn zero_currents(chamber: ChamberSpec, channel_count: Size, edit watch: Watc
 
   // It looks at each watched sample, and notes just the unsafe peaks.
   claim every ramp in (old watch).ramps { Probes.read_peak(ramp.channel) called }
-  claim every place: (Int, Setting) {
-    watch.warnings.has(place) == ((old watch).warnings.has(place) or was_seen_unsafe(place))
+  claim every warning: Warning {
+    watch.warnings.has(warning) == ((old watch).warnings.has(warning) or was_seen_unsafe(warning))
   }
 
   watch.look()

@@ -5,6 +5,7 @@ import ./fixtures { at, small_chamber, tape, tape_model }
 import ./rows
 import ./simulation/models { ChamberModel, Disturbance, Period, SampleModel }
 import ./units { Field, Kelvin, Microvolts, PositiveCurrent, Temperature }
+import ./watch { Warning }
 
 // The chamber is quick and the times are small, so that faults often land in the middle of a ramp.
 data Spell { start: u8, length: u8 }
@@ -222,7 +223,7 @@ test "a meter that falls silent before a check ends hides its peak" {
     none,
   ]
   run = Run(Trial { first, others: [fragile, none], bumps, is_wide: true }.experiment())
-  expect run.results.warnings.keys() == [(1, at(30, 5))]
+  expect run.results.warnings.keys() == [Warning { channel: 1, setting: at(30, 5) }]
   run.audit()
 }
 

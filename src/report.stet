@@ -195,9 +195,10 @@ pub fn not_parked(obstacle: Obstacle, position: Setting) -> Text {
 // One for each ramp that was followed by an unsafe voltage, in the order of the rows.
 pub fn warnings(samples: [Sample], results: Survey) -> List<Text> {
   results.warnings.keys()
-    .sorted_by(((channel, setting)) => (channel, setting.temperature, setting.field))
-    .map(((channel, setting)) => {
-      "{samples[channel].name} had an unsafe voltage after its ramp at {setting_words(setting)}"
+    .sorted_by(warning => (warning.channel, warning.setting.temperature, warning.setting.field))
+    .map(warning => {
+      name = samples[warning.channel].name
+      "{name} had an unsafe voltage after its ramp at {setting_words(warning.setting)}"
     })
 }
 

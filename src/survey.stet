@@ -12,7 +12,7 @@ import ./rows { Row }
 import ./starts { Starts }
 import ./timeline
 import ./units { Current, PositiveCurrent, Seconds, Setting }
-import ./watch { Watch, Watched, was_seen_unsafe }
+import ./watch { Warning, Watch, Watched, was_seen_unsafe }
 
 pub data Survey {
   points: List<Point>,  // by rising temperature, and then by rising field
@@ -21,7 +21,7 @@ pub data Survey {
   live_channels: List<Int>,  // those whose currents weren't confirmed to be zero at the end
   position: Setting,         // where the chamber was last sent, or else its start
   parking: Parking,
-  warnings: Set<(Int, Setting)>,  // each ramp that was followed by an unsafe voltage
+  warnings: Set<Warning>,
 }
 
 // Whatever the outcome says did happen, to this channel at this setting.
@@ -101,7 +101,7 @@ pub fn run(wanted: Experiment, earlier: Earlier) -> Survey {
     }
   }
 
-  // It ends with no warning only if every current read zero, after the last time that any was set.
+  // It names no live channel only if every current read zero, after the last time that any was set.
   claim if result.live_channels.is_empty() {
     every channel in 0..wanted.samples.size { last Probes.read_current(channel) returned some(0) }
   }
@@ -240,7 +240,7 @@ pub fn run(wanted: Experiment, earlier: Earlier) -> Survey {
     wanted.samples.get(ramp.channel)?.safety_limit_uv == ramp.safety_limit_uv
   }
 
-  claim every place: (Int, Setting) { result.warnings.has(place) == was_seen_unsafe(place) }
+  claim every warning: Warning { result.warnings.has(warning) == was_seen_unsafe(warning) }
 
   // No ramp's result is lost.
   claim every ramp.measure(_, job) returned made {
@@ -274,7 +274,7 @@ pub fn run(wanted: Experiment, earlier: Earlier) -> Survey {
       wanted.samples.get(ramp.channel)?.safety_limit_uv == ramp.safety_limit_uv
     }
 
-    invariant every place: (Int, Setting) { watch.warnings.has(place) == was_seen_unsafe(place) }
+    invariant every warning: Warning { watch.warnings.has(warning) == was_seen_unsafe(warning) }
     invariant after measure_all(_, _, _, _) returned found {
       every channel, outcome in found {
         not needs_watching(outcome)

@@ -6,11 +6,15 @@ import ./units { Setting, Voltage }
 // A ramp that has ended, and whose current hasn't yet been confirmed to be zero.
 pub data Watched { channel: Int, setting: Setting, safety_limit_uv: Voltage }
 
-// `warnings` has the channel and the setting of each ramp that was followed by an unsafe voltage.
-pub type Watch { pub readonly ramps: List<Watched>, pub readonly warnings: Set<(Int, Setting)> }
+// This ramp was followed by an unsafe voltage.
+pub data Warning { channel: Int, setting: Setting }
 
-pub spec fn was_seen_unsafe(place: (Int, Setting)) -> Bool {
-  any shows_unsafe_peak(ramp) returned true { place == (ramp.channel, ramp.setting) }
+pub type Watch { pub readonly ramps: List<Watched>, pub readonly warnings: Set<Warning> }
+
+pub spec fn was_seen_unsafe(warning: Warning) -> Bool {
+  any shows_unsafe_peak(ramp) returned true {
+    warning == Warning { channel: ramp.channel, setting: ramp.setting }
+  }
 }
 
 pub fn Watch.new() -> Watch { Watch { ramps: [], warnings: Set() } }
@@ -22,12 +26,14 @@ pub fn Watch.look(edit self) {
   claim @ramps == old @ramps
   claim every ramp in @ramps { Probes.read_peak(ramp.channel) called }
   claim before shows_unsafe_peak(ramp) { (old @ramps).has(ramp) }
-  claim every place: (Int, Setting) {
-    @warnings.has(place) == ((old @warnings).has(place) or was_seen_unsafe(place))
+  claim every warning: Warning {
+    @warnings.has(warning) == ((old @warnings).has(warning) or was_seen_unsafe(warning))
   }
 
   for ramp in @ramps {
-    if shows_unsafe_peak(ramp) { @warnings.add((ramp.channel, ramp.setting)) }
+    if shows_unsafe_peak(ramp) {
+      @warnings.add(Warning { channel: ramp.channel, setting: ramp.setting })
+    }
   }
 }
 
