@@ -5,13 +5,13 @@ import ./experiment { Experiment, Sample }
 import ./instruments { Chamber, Probes }
 import ./itinerary { Parking, Route }
 import ./neighbors { Evidence }
-import ./outcomes { Outcome, Point, Skip }
+import ./outcomes { Outcome, Point }
 import ./plan { Grid }
-import ./ramp { Job, Ramp }
-import ./rows { Row }
+import ./ramp
 import ./starts { Starts }
 import ./timeline
-import ./units { Current, PositiveCurrent, Seconds, Setting }
+import ./units { Current, Seconds, Setting }
+import ./visit { measure_all, was_made }
 import ./watch { Warning, Watch, Watched, was_seen_unsafe }
 
 pub data Survey {
@@ -65,12 +65,6 @@ spec fn was_left_at(wanted: Experiment, setting: Setting) -> Bool {
     last Chamber.move_to(position) returned _ and setting == position
   } else {
     setting == plan.starting_setting(wanted.chamber)
-  }
-}
-
-spec fn was_made(channel: Int, setting: Setting, found: Ramp) -> Bool {
-  any ramp.measure(_, job) returned made {
-    job.setting == setting and job.channel == channel and made == found
   }
 }
 
@@ -149,10 +143,9 @@ pub fn run(wanted: Experiment, earlier: Earlier) -> Survey {
   claim before chamber.change(_, _, _, _) { chamber.park never called }
 
   // A sample gets at most one ramp at a setting, so a safety stop is final there. A setting gets
-  // one `measure_all`, which gives a channel one `measure_sample`, which makes one ramp at most.
+  // one `measure_all`, which gives a channel one ramp at most.
   claim before measure_all(_, setting, _, _) { measure_all(setting: setting) never called }
-  claim never uses measure_sample except [measure_all]
-  claim never uses ramp.measure except [measure_sample]
+  claim never uses ramp.measure except [measure_all]
 
   // A ramp keeps to the limits of the sample that's on its channel.
   claim before ramp.measure(_, job) { wanted.samples.get(job.channel) == job.sample }
@@ -285,9 +278,7 @@ pub fn run(wanted: Experiment, earlier: Earlier) -> Survey {
 
     prove not visited.has(setting)
 
-    intents = List.filled_by(count, channel => {
-      intent(earlier, starts, channel, wanted.samples[channel], setting)
-    })
+    intents = visit.intents_at(wanted, earlier, starts, setting)
 
     // The chamber isn't taken to a setting that no sample needs.
     var arrival = Arrival.stable
@@ -380,76 +371,4 @@ spec fn is_founded(starts: Starts) -> Bool {
     and every channel: Int {
       not starts.trusts_earlier(channel) or not was_stopped(channel)
     }
-}
-
-// What to do with one sample at a setting, judging by its neighbors and its earlier rows.
-type Intent = ramp_from(suggested: Current, earlier_high: PositiveCurrent?) | skip(Skip) | keep(Row)
-
-fn intent(
-  earlier: Earlier,
-  starts: Starts,
-  channel: Int,
-  sample: Sample,
-  setting: Setting,
-) -> Intent {
-  if earlier.finished_row(channel, sample, setting) is some(row) { return :keep(row) }
-  match starts.at(earlier, channel, sample, setting) {
-    :above_max(harsher) => :skip(:above_max(harsher))
-    :from(suggested) => :ramp_from(suggested, earlier.row(channel, setting)?.finding.bracket.high)
-  }
-}
-
-fn measure_all(
-  wanted: Experiment,
-  setting: Setting,
-  intents: [Intent],
-  arrival: Arrival,
-) -> List<Outcome> {
-  claim every channel: Int { measure_sample(channel: channel).calls.size <= 1 }
-  claim before measure_sample(_, at, _, _, _) { at == setting }
-  claim before ramp.measure(_, job) {
-    intents.get(job.channel) is some(:ramp_from(suggested, _)) and job.suggested == suggested
-  }
-
-  claim result.size == intents.size
-  claim every channel, outcome in result {
-    match (intents[channel], arrival) {
-      (:keep(row), _) => outcome == :kept(row)
-      (:skip(reason), _) => outcome == :skipped(reason)
-      (:ramp_from(_, _), :unstable) => outcome == :skipped(:unstable)
-      (:ramp_from(_, _), :blocked(channels)) => outcome == :skipped(:blocked(channels))
-      (:ramp_from(_, _), :stable) =>
-        outcome is :measured(found) and was_made(channel, setting, found)
-    }
-  }
-
-  claim every ramp.measure(_, job) returned made {
-    job.setting == setting and result.get(job.channel) == :measured(made)
-  }
-
-  timeline.together(intents.size, channel => {
-    measure_sample(wanted, setting, channel, intents[channel], arrival)
-  })
-}
-
-fn measure_sample(
-  wanted: Experiment,
-  setting: Setting,
-  channel: Int,
-  intent: Intent,
-  arrival: Arrival,
-) -> Outcome {
-  claim ramp.measure.calls.size <= 1
-  claim before ramp.measure(_, job) { job.channel == channel and job.setting == setting }
-
-  match (intent, arrival) {
-    (:keep(row), _) => :kept(row)
-    (:skip(reason), _) => :skipped(reason)
-    (:ramp_from(_, _), :unstable) => :skipped(:unstable)
-    (:ramp_from(_, _), :blocked(channels)) => :skipped(:blocked(channels))
-    (:ramp_from(suggested, earlier_high), :stable) => {
-      job = Job { channel, sample: wanted.samples[channel], setting, suggested, earlier_high }
-      :measured(ramp.measure(wanted.chamber, job))
-    }
-  }
 }
