@@ -4,7 +4,7 @@ import ./fixtures { at, disturbed, small_chamber, table_of, tape, tape_model }
 import ./simulation/cryostat { Cryostat }
 import ./simulation/models { ChamberModel, Period, SampleModel }
 import ./simulation/rack { Rack }
-import ./units { Microvolts }
+import ./units { Current, Microvolts }
 
 fn simulated_run(wanted: Experiment, earlier: Earlier = Earlier()) -> Survey {
   with Chamber = Cryostat(wanted.chamber) {

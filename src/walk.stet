@@ -1,0 +1,256 @@
+// Walks the route. At each setting, it moves the chamber if a sample needs that, has the samples
+// measured, and watches those whose ramps have ended.
+import ./chamber { Arrival }
+import ./earlier { Earlier }
+import ./experiment { Experiment, Sample }
+import ./instruments { Chamber, Probes }
+import ./itinerary { Route }
+import ./neighbors { Evidence }
+import ./outcomes { Outcome }
+import ./plan { Grid }
+import ./ramp
+import ./starts { Starts }
+import ./units { Current, Setting }
+import ./visit { measure_all, was_made }
+import ./watch { Warning, Watch, Watched, was_seen_unsafe }
+
+// Each setting's outcomes, one for each sample.
+pub type Visited = Map<Setting, List<Outcome>>
+
+// `position` is where the chamber was last sent, or else its start.
+pub data Travel { position: Setting, changes: Int }
+
+pub fn Travel.moved_to(edit self, setting: Setting) {
+  @position = setting
+  @changes += 1
+}
+
+// The last ramps' currents may still be on, so `watch` has those to look at.
+pub data Walk { visited: Visited, travel: Travel, watch: Watch }
+
+// Whatever the outcome says did happen, to this channel at this setting.
+pub spec fn had_cause(
+  wanted: Experiment,
+  earlier: Earlier,
+  setting: Setting,
+  channel: Int,
+  outcome: Outcome,
+) -> Bool {
+  match outcome {
+    :measured(found) => was_made(channel, setting, found)
+    :skipped(:unstable) => chamber.change(to: setting) returned :unstable
+    :skipped(:blocked(live)) => any chamber.change(_, _, _, to) returned :blocked(channels) {
+      to == setting and channels == live
+    }
+    :skipped(:above_max(harsher)) => plan.is_as_harsh(harsher, setting)
+      and wanted.samples.get(channel) is some(sample)
+      and (was_carried(channel, sample.max_current_a, harsher)
+        or earlier.shows_carried(channel, sample.max_current_a, harsher))
+    :skipped(:out_of_range) => not plan.is_reachable(wanted.chamber, setting)
+    :kept(row) => earlier.row(channel, setting) == row
+  }
+}
+
+pub spec fn keeps_finished(
+  wanted: Experiment,
+  earlier: Earlier,
+  setting: Setting,
+  outcomes: [Outcome],
+) -> Bool {
+  every channel, outcome in outcomes {
+    wanted.samples.get(channel) is some(sample)
+      and (outcome is :kept(_)) == earlier.has_finished_row(channel, sample, setting)
+  }
+}
+
+// This is where the chamber was last sent, or else its start.
+pub spec fn was_left_at(wanted: Experiment, setting: Setting) -> Bool {
+  if Chamber.move_to called {
+    last Chamber.move_to(position) returned _ and setting == position
+  } else {
+    setting == plan.starting_setting(wanted.chamber)
+  }
+}
+
+spec fn was_carried(channel: Int, current: Current, setting: Setting) -> Bool {
+  any ramp.measure(_, job) returned made {
+    job.setting == setting and job.channel == channel and made.finding.bracket.low == current
+  }
+}
+
+spec fn was_stopped(channel: Int) -> Bool {
+  any ramp.measure(_, job) returned made { job.channel == channel and made.ending is :safety_stop }
+}
+
+pub spec fn needs_watching(outcome: Outcome) -> Bool {
+  outcome is :measured(made) and made.ending is not :safety_stop
+}
+
+// All that's known of a channel comes from its own ramps, and none trusts the earlier rows after a
+// stop.
+spec fn is_founded(starts: Starts) -> Bool {
+  every channel: Int, evidence: Evidence {
+    if starts.knows(channel, evidence) { was_carried(channel, evidence.current, evidence.setting) }
+  }
+    and every channel: Int {
+      not starts.trusts_earlier(channel) or not was_stopped(channel)
+    }
+}
+
+// Each sample has an outcome, with a cause, and just the finished rows are kept.
+pub spec fn are_justified(wanted: Experiment, earlier: Earlier, visited: Visited) -> Bool {
+  every setting, outcomes in visited {
+    outcomes.size == wanted.samples.size
+      and keeps_finished(wanted, earlier, setting, outcomes)
+      and every channel, outcome in outcomes {
+        had_cause(wanted, earlier, setting, channel, outcome)
+      }
+  }
+}
+
+pub spec fn has_every_ramp(visited: Visited) -> Bool {
+  every ramp.measure(_, job) returned made {
+    visited.get(job.setting) is some(outcomes) and outcomes.get(job.channel) == :measured(made)
+  }
+}
+
+// Each ramp that needs a look has had one or is waiting for one, to be judged by its own sample's
+// limit. The warnings are just the looks that were unsafe.
+pub spec fn is_keeping_watch(wanted: Experiment, watch: Watch) -> Bool {
+  every ramp in watch.ramps {
+    wanted.samples.get(ramp.channel)?.safety_limit_uv == ramp.safety_limit_uv
+  }
+    and every warning: Warning { watch.warnings.has(warning) == was_seen_unsafe(warning) }
+    and after measure_all(_, _, _, _) returned outcomes {
+      every channel, outcome in outcomes {
+        not needs_watching(outcome)
+          or Probes.read_peak(channel) called
+          or any ramp in watch.ramps { ramp.channel == channel }
+      }
+    }
+}
+
+pub fn follow_route(wanted: Experiment, earlier: Earlier) -> Walk {
+  // A ramp starts only if the latest change was to its setting, and ended with the chamber stable.
+  claim before ramp.measure(spec, job) {
+    spec == wanted.chamber
+      and last chamber.change(settled_by, _, _, to) returned :stable
+      and settled_by == wanted.chamber
+      and to == job.setting
+  }
+
+  // Each change is timed from where the chamber was last sent.
+  claim before chamber.change(_, _, from, _) { was_left_at(wanted, from) }
+
+  // A sample gets at most one ramp at a setting, so a safety stop is final there. A setting gets
+  // one `measure_all`, which gives a channel one ramp at most.
+  claim before measure_all(_, setting, _, _) { measure_all(setting: setting) never called }
+  claim never uses ramp.measure except [measure_all]
+
+  // A ramp keeps to the limits of the sample that's on its channel.
+  claim before ramp.measure(_, job) { wanted.samples.get(job.channel) == job.sample }
+
+  // A ramp is only told to start from what its own sample carried at a setting at least as harsh.
+  claim before ramp.measure(_, job) {
+    job.suggested == 0 or any harsher: Setting {
+      plan.is_as_harsh(harsher, job.setting)
+        and (was_carried(job.channel, job.suggested, harsher)
+          or earlier.shows_carried(job.channel, job.suggested, harsher))
+    }
+  }
+
+  // After its sample's safety stop, that has to be something that it carried in this run.
+  claim before measure_all(_, setting, intents, _) {
+    every channel, each in intents {
+      if each is :ramp_from(suggested, _) and suggested > 0 and was_stopped(channel) {
+        any harsher: Setting {
+          plan.is_as_harsh(harsher, setting) and was_carried(channel, suggested, harsher)
+        }
+      }
+    }
+  }
+
+  // A ramp is told of its own point's earlier high end.
+  claim before ramp.measure(_, job) {
+    job.earlier_high == earlier.row(job.channel, job.setting)?.finding.bracket.high
+  }
+
+  // A finished row's point gets no ramp.
+  claim before ramp.measure(_, job) {
+    not earlier.has_finished_row(job.channel, job.sample, job.setting)
+  }
+
+  // The chamber only goes where a sample is unfinished.
+  claim before chamber.change(_, _, _, setting) {
+    wanted.temperatures_k.has(setting.temperature)
+      and wanted.fields_t.has(setting.field)
+      and any channel, sample in wanted.samples {
+        not earlier.has_finished_row(channel, sample, setting)
+      }
+  }
+
+  // It visits just the settings that were asked for and can be reached.
+  claim every setting: Setting {
+    result.visited.has(setting)
+      == (wanted.temperatures_k.has(setting.temperature)
+        and wanted.fields_t.has(setting.field)
+        and plan.is_reachable(wanted.chamber, setting))
+  }
+
+  claim are_justified(wanted, earlier, result.visited) and has_every_ramp(result.visited)
+  claim was_left_at(wanted, result.travel.position) and is_keeping_watch(wanted, result.watch)
+
+  grid = Grid(wanted.temperatures_k, wanted.fields_t)
+  route = Route(wanted, earlier).settings
+  var visited = Visited(), starts = Starts(grid, wanted.samples.size, earlier), watch = Watch()
+  var travel = Travel { position: plan.starting_setting(wanted.chamber), changes: 0 }
+  for done, setting in route {
+    invariant every at: Setting { visited.has(at) == route[..done].has(at) }
+    invariant every measure_all(_, at, _, _) returned _ { visited.has(at) }
+    invariant are_justified(wanted, earlier, visited) and has_every_ramp(visited)
+    invariant was_left_at(wanted, travel.position) and is_keeping_watch(wanted, watch)
+    invariant is_founded(starts)
+
+    prove not visited.has(setting)
+
+    // The chamber isn't taken to a setting that no sample needs.
+    intents = visit.intents_at(wanted, earlier, starts, setting)
+    var arrival = Arrival.stable
+    if intents.any(each => each is :ramp_from(_, _)) {
+      arrival =
+        chamber.change(wanted.chamber, wanted.samples.size, travel.position, setting, edit watch)
+      if arrival is not :blocked(_) { travel.moved_to(setting) }
+    }
+
+    outcomes = measure_all(wanted, setting, intents, arrival)
+    watch_ramps(edit watch, wanted.samples, setting, outcomes)
+    starts.learn(setting, outcomes)
+    visited[setting] = outcomes
+  }
+
+  Walk { visited, travel, watch }
+}
+
+// A ramp that ended with a safety stop isn't watched, since its row already tells of it.
+fn watch_ramps(edit watch: Watch, samples: [Sample], setting: Setting, outcomes: [Outcome]) {
+  claim identical(watch.warnings, (old watch).warnings)
+  claim every ramp in (old watch).ramps { watch.ramps.has(ramp) }
+  claim every channel, outcome in outcomes {
+    not needs_watching(outcome)
+      or any ramp in watch.ramps { ramp.channel == channel and ramp.setting == setting }
+  }
+
+  claim every ramp in watch.ramps {
+    (old watch).ramps.has(ramp)
+      or (ramp.setting == setting
+        and samples.get(ramp.channel)?.safety_limit_uv == ramp.safety_limit_uv
+        and outcomes.get(ramp.channel) is some(outcome)
+        and needs_watching(outcome))
+  }
+
+  for channel, outcome in outcomes {
+    if outcome is :measured(_) and not outcome.is_safety_stop() {
+      watch.add(Watched { channel, setting, safety_limit_uv: samples[channel].safety_limit_uv })
+    }
+  }
+}
