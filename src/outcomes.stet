@@ -32,10 +32,6 @@ pub fn Point.row_finding(self, channel: Int, earlier: Earlier) -> Finding {
   if is_narrower { previous } else { new }
 }
 
-pub fn Outcome.is_safety_stop(self) -> Bool {
-  self is :measured(ramp) and ramp.ending is :safety_stop
-}
-
 // A row has the new try's reason even if it keeps the earlier finding.
 pub fn Outcome.reason(self) -> Reason? {
   match self {

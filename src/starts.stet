@@ -85,10 +85,53 @@ fn larger(first: Evidence?, second: Evidence?) -> Evidence? {
 
 // Takes in what came of one setting. `outcomes` has one for each sample.
 pub fn Starts.learn(edit self, setting: Setting, outcomes: [Outcome]) {
-  for channel, outcome in outcomes { @histories[channel].learn(@grid, setting, outcome) }
+  // It learns only what each channel's own ramp carried.
+  claim every channel: Int, evidence: Evidence {
+    if @knows(channel, evidence) {
+      (old self).knows(channel, evidence)
+        or (outcomes.get(channel) is some(:measured(ramp))
+          and evidence == Evidence { current: ramp.finding.bracket.low, setting })
+    }
+  }
+
+  // A safety stop ends its trust in the earlier rows, for good.
+  claim every channel: Int {
+    if @trusts_earlier(channel) {
+      (old self).trusts_earlier(channel)
+        and not (outcomes.get(channel) is some(:measured(ramp)) and ramp.ending is :safety_stop)
+    }
+  }
+
+  for channel, outcome in outcomes {
+    invariant @histories.size == (old @histories).size
+    invariant every other, history in @histories {
+      if other < channel {
+        has_learned((old @histories)[other], history, setting, outcomes[other])
+      } else {
+        identical(history, (old @histories)[other])
+      }
+    }
+
+    @histories[channel].learn(@grid, setting, outcome)
+  }
+}
+
+spec fn has_learned(before: History, after: History, setting: Setting, outcome: Outcome) -> Bool {
+  every evidence: Evidence {
+    if after.this_run.knows(evidence) {
+      before.this_run.knows(evidence)
+        or (outcome is :measured(ramp)
+          and evidence == Evidence { current: ramp.finding.bracket.low, setting })
+    }
+  }
+    and if after.basis is :resumed {
+      before.basis is :resumed and not (outcome is :measured(ramp) and ramp.ending is :safety_stop)
+    }
 }
 
 fn History.learn(edit self, grid: Grid, setting: Setting, outcome: Outcome) {
+  claim has_learned(old self, self, setting, outcome)
+
   :measured(ramp) = outcome else return @this_run.pass_on(grid, setting)
   match @basis {
     :fresh => @this_run.record_bracket(grid, setting, ramp.finding.bracket)

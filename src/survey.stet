@@ -7,10 +7,11 @@ import ./itinerary { Parking }
 import ./outcomes { Outcome, Point }
 import ./plan { Grid }
 import ./ramp
+import ./specs { had_cause, is_whole_point, needs_watching, was_left_at }
 import ./timeline
 import ./units { Seconds, Setting }
 import ./visit { measure_all }
-import ./walk { Visited, follow_route, had_cause, keeps_finished, needs_watching, was_left_at }
+import ./walk { Visited, follow_route }
 import ./watch { Warning, was_seen_unsafe }
 
 pub data Survey {
@@ -32,6 +33,18 @@ spec fn none_was_set_since(wanted: Experiment) -> Bool {
   after Probes.set_current(_, _) returned _ {
     every channel in 0..wanted.samples.size { Probes.read_current(channel) called }
   }
+}
+
+// Each setting that was asked for gets one point.
+spec fn is_whole_map(wanted: Experiment, earlier: Earlier, points: [Point]) -> Bool {
+  plan.has_no_repeats(points.map(point => point.setting))
+    and every setting: Setting {
+      points.any(point => point.setting == setting)
+        == (wanted.temperatures_k.has(setting.temperature) and wanted.fields_t.has(setting.field))
+    }
+    and every point in points {
+      is_whole_point(wanted, earlier, point.setting, point.outcomes)
+    }
 }
 
 // The rules for the ramps and for the route's changes are claimed by `follow_route`. These are the
@@ -60,7 +73,13 @@ pub fn run(wanted: Experiment, earlier: Earlier) -> Survey {
   // The chamber is never sent outside its range.
   claim before Chamber.move_to(setting) { plan.is_reachable(wanted.chamber, setting) }
 
+  // A finished map never moves it, even to park.
+  claim before Chamber.move_to(_) { not earlier.has_finished_map(wanted) }
+
+  // What it says of where the chamber was left is true.
   claim was_left_at(wanted, result.position)
+  claim (result.parking is :already_there | :sent(_))
+    == plan.is_park(wanted.chamber, result.position)
 
   // It ends at its park, unless a current may be on or the map was finished.
   claim wanted.chamber.park is none
@@ -85,32 +104,6 @@ pub fn run(wanted: Experiment, earlier: Earlier) -> Survey {
         and earlier.row(channel, setting)?.reason != :safety_stop)
   }
 
-  // Just the finished rows are kept.
-  claim every point in result.points {
-    keeps_finished(wanted, earlier, point.setting, point.outcomes)
-  }
-
-  // A finished map never moves it, even to park.
-  claim before Chamber.move_to(_) { not earlier.has_finished_map(wanted) }
-
-  // Each setting that was asked for gets one point, with an outcome for each sample.
-  claim plan.has_no_repeats(result.points.map(point => point.setting))
-  claim every setting: Setting {
-    result.points.any(point => point.setting == setting)
-      == (wanted.temperatures_k.has(setting.temperature) and wanted.fields_t.has(setting.field))
-  }
-
-  claim every point in result.points { point.outcomes.size == wanted.samples.size }
-
-  // An outcome belongs to its own sample and setting, and no point is skipped without cause.
-  claim every point in result.points {
-    every channel, outcome in point.outcomes {
-      had_cause(wanted, earlier, point.setting, channel, outcome)
-        and (plan.is_reachable(wanted.chamber, point.setting)
-          or outcome is :skipped(:out_of_range) | :kept(_))
-    }
-  }
-
   // A ramp that wasn't stopped is always followed by a look at its sample's peak.
   claim after measure_all(_, _, _, _) returned outcomes {
     every channel, outcome in outcomes {
@@ -125,6 +118,16 @@ pub fn run(wanted: Experiment, earlier: Earlier) -> Survey {
 
   claim every warning: Warning { result.warnings.has(warning) == was_seen_unsafe(warning) }
 
+  // Every sample has an answer at every setting.
+  claim is_whole_map(wanted, earlier, result.points)
+
+  // An outcome belongs to its own sample and setting, and no point is skipped without cause.
+  claim every point in result.points {
+    every channel, outcome in point.outcomes {
+      had_cause(wanted, earlier, point.setting, channel, outcome)
+    }
+  }
+
   // No ramp's result is lost.
   claim every ramp.measure(_, job) returned made {
     any point in result.points {
@@ -134,18 +137,18 @@ pub fn run(wanted: Experiment, earlier: Earlier) -> Survey {
 
   var walked = follow_route(wanted, earlier)
   live_channels = chamber.zero_currents(wanted.chamber, wanted.samples.size, edit walked.watch)
-  parking = itinerary.parking(wanted, earlier, walked.travel.position, live_channels)
+  parking = itinerary.parking(wanted, earlier, walked.position, live_channels)
   if parking is :sent(park) {
-    chamber.park(wanted.chamber, walked.travel.position, park)
-    walked.travel.moved_to(park)
+    chamber.park(wanted.chamber, walked.position, park)
+    walked.note_change(park)
   }
 
   Survey {
     points: points_of(wanted, earlier, walked.visited),
-    changes: walked.travel.changes,
+    changes: walked.changes,
     elapsed: timeline.now(),
     live_channels,
-    position: walked.travel.position,
+    position: walked.position,
     parking,
     warnings: walked.watch.warnings,
   }
@@ -153,6 +156,22 @@ pub fn run(wanted: Experiment, earlier: Earlier) -> Survey {
 
 // A point for each setting that was asked for. Those that weren't visited are out of range.
 fn points_of(wanted: Experiment, earlier: Earlier, visited: Visited) -> List<Point> {
+  proved require walk.has_whole_points(wanted, earlier, visited)
+  proved require every setting: Setting {
+    visited.has(setting)
+      or not (wanted.temperatures_k.has(setting.temperature)
+        and wanted.fields_t.has(setting.field)
+        and plan.is_reachable(wanted.chamber, setting))
+  }
+
+  claim is_whole_map(wanted, earlier, result)
+  claim every point in result {
+    match visited.get(point.setting) {
+      some(outcomes) => identical(point.outcomes, outcomes)
+      none => not plan.is_reachable(wanted.chamber, point.setting)
+    }
+  }
+
   Grid(wanted.temperatures_k, wanted.fields_t).settings().map(setting => Point {
     setting,
     outcomes: visited.get(setting) else out_of_range(wanted, earlier, setting),
@@ -160,11 +179,8 @@ fn points_of(wanted: Experiment, earlier: Earlier, visited: Visited) -> List<Poi
 }
 
 fn out_of_range(wanted: Experiment, earlier: Earlier, setting: Setting) -> List<Outcome> {
-  claim result.size == wanted.samples.size and keeps_finished(wanted, earlier, setting, result)
-  claim every channel, outcome in result {
-    outcome is :skipped(:out_of_range)
-      or (outcome is :kept(row) and earlier.row(channel, setting) == row)
-  }
+  claim plan.is_reachable(wanted.chamber, setting)
+    or is_whole_point(wanted, earlier, setting, result)
 
   List.filled_by(wanted.samples.size, channel => {
     match earlier.finished_row(channel, wanted.samples[channel], setting) {

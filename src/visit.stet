@@ -2,18 +2,14 @@
 import ./chamber { Arrival }
 import ./earlier { Earlier }
 import ./experiment { Experiment, Sample }
+import ./instruments { Chamber }
 import ./outcomes { Outcome, Skip }
-import ./ramp { Job, Ramp }
+import ./ramp { Job }
 import ./rows { Row }
+import ./specs { was_made }
 import ./starts { Starts }
 import ./timeline
 import ./units { Current, PositiveCurrent, Setting }
-
-pub spec fn was_made(channel: Int, setting: Setting, found: Ramp) -> Bool {
-  any ramp.measure(_, job) returned made {
-    job.setting == setting and job.channel == channel and made == found
-  }
-}
 
 // What to do with one sample at a setting, judging by its neighbors and its earlier rows.
 pub type Intent =
@@ -61,6 +57,7 @@ pub fn measure_all(
     intents.get(job.channel) is some(:ramp_from(suggested, _)) and job.suggested == suggested
   }
 
+  claim Chamber.move_to never called
   claim result.size == intents.size
   claim every channel, outcome in result {
     match (intents[channel], arrival) {
@@ -68,9 +65,12 @@ pub fn measure_all(
       (:skip(reason), _) => outcome == :skipped(reason)
       (:ramp_from(_, _), :unstable) => outcome == :skipped(:unstable)
       (:ramp_from(_, _), :blocked(channels)) => outcome == :skipped(:blocked(channels))
-      (:ramp_from(_, _), :stable) =>
-        outcome is :measured(found) and was_made(channel, setting, found)
+      (:ramp_from(_, _), :stable) => outcome is :measured(_)
     }
+  }
+
+  claim every channel, outcome in result {
+    if outcome is :measured(found) { was_made(channel, setting, found) }
   }
 
   claim every ramp.measure(_, job) returned made {

@@ -3,87 +3,31 @@
 import ./chamber { Arrival }
 import ./earlier { Earlier }
 import ./experiment { Experiment, Sample }
-import ./instruments { Chamber, Probes }
+import ./instruments { Probes }
 import ./itinerary { Route }
 import ./neighbors { Evidence }
 import ./outcomes { Outcome }
 import ./plan { Grid }
 import ./ramp
+import ./specs { had_cause, is_whole_point, needs_watching, was_carried, was_left_at, was_stopped }
 import ./starts { Starts }
-import ./units { Current, Setting }
-import ./visit { measure_all, was_made }
+import ./units { Setting }
+import ./visit { measure_all }
 import ./watch { Warning, Watch, Watched, was_seen_unsafe }
 
 // Each setting's outcomes, one for each sample.
 pub type Visited = Map<Setting, List<Outcome>>
 
-// `position` is where the chamber was last sent, or else its start.
-pub data Travel { position: Setting, changes: Int }
+pub data Walk {
+  visited: Visited,
+  position: Setting,  // where the chamber was last sent, or else its start
+  changes: Int,
+  watch: Watch,  // the last ramps are still in it, since their currents may be on
+}
 
-pub fn Travel.moved_to(edit self, setting: Setting) {
-  @position = setting
+pub fn Walk.note_change(edit self, to: Setting) {
+  @position = to
   @changes += 1
-}
-
-// The last ramps' currents may still be on, so `watch` has those to look at.
-pub data Walk { visited: Visited, travel: Travel, watch: Watch }
-
-// Whatever the outcome says did happen, to this channel at this setting.
-pub spec fn had_cause(
-  wanted: Experiment,
-  earlier: Earlier,
-  setting: Setting,
-  channel: Int,
-  outcome: Outcome,
-) -> Bool {
-  match outcome {
-    :measured(found) => was_made(channel, setting, found)
-    :skipped(:unstable) => chamber.change(to: setting) returned :unstable
-    :skipped(:blocked(live)) => any chamber.change(_, _, _, to) returned :blocked(channels) {
-      to == setting and channels == live
-    }
-    :skipped(:above_max(harsher)) => plan.is_as_harsh(harsher, setting)
-      and wanted.samples.get(channel) is some(sample)
-      and (was_carried(channel, sample.max_current_a, harsher)
-        or earlier.shows_carried(channel, sample.max_current_a, harsher))
-    :skipped(:out_of_range) => not plan.is_reachable(wanted.chamber, setting)
-    :kept(row) => earlier.row(channel, setting) == row
-  }
-}
-
-pub spec fn keeps_finished(
-  wanted: Experiment,
-  earlier: Earlier,
-  setting: Setting,
-  outcomes: [Outcome],
-) -> Bool {
-  every channel, outcome in outcomes {
-    wanted.samples.get(channel) is some(sample)
-      and (outcome is :kept(_)) == earlier.has_finished_row(channel, sample, setting)
-  }
-}
-
-// This is where the chamber was last sent, or else its start.
-pub spec fn was_left_at(wanted: Experiment, setting: Setting) -> Bool {
-  if Chamber.move_to called {
-    last Chamber.move_to(position) returned _ and setting == position
-  } else {
-    setting == plan.starting_setting(wanted.chamber)
-  }
-}
-
-spec fn was_carried(channel: Int, current: Current, setting: Setting) -> Bool {
-  any ramp.measure(_, job) returned made {
-    job.setting == setting and job.channel == channel and made.finding.bracket.low == current
-  }
-}
-
-spec fn was_stopped(channel: Int) -> Bool {
-  any ramp.measure(_, job) returned made { job.channel == channel and made.ending is :safety_stop }
-}
-
-pub spec fn needs_watching(outcome: Outcome) -> Bool {
-  outcome is :measured(made) and made.ending is not :safety_stop
 }
 
 // All that's known of a channel comes from its own ramps, and none trusts the earlier rows after a
@@ -97,18 +41,17 @@ spec fn is_founded(starts: Starts) -> Bool {
     }
 }
 
-// Each sample has an outcome, with a cause, and just the finished rows are kept.
-pub spec fn are_justified(wanted: Experiment, earlier: Earlier, visited: Visited) -> Bool {
+pub spec fn has_whole_points(wanted: Experiment, earlier: Earlier, visited: Visited) -> Bool {
+  every setting, outcomes in visited { is_whole_point(wanted, earlier, setting, outcomes) }
+}
+
+spec fn has_every_cause(wanted: Experiment, earlier: Earlier, visited: Visited) -> Bool {
   every setting, outcomes in visited {
-    outcomes.size == wanted.samples.size
-      and keeps_finished(wanted, earlier, setting, outcomes)
-      and every channel, outcome in outcomes {
-        had_cause(wanted, earlier, setting, channel, outcome)
-      }
+    every channel, outcome in outcomes { had_cause(wanted, earlier, setting, channel, outcome) }
   }
 }
 
-pub spec fn has_every_ramp(visited: Visited) -> Bool {
+spec fn has_every_ramp(visited: Visited) -> Bool {
   every ramp.measure(_, job) returned made {
     visited.get(job.setting) is some(outcomes) and outcomes.get(job.channel) == :measured(made)
   }
@@ -116,7 +59,7 @@ pub spec fn has_every_ramp(visited: Visited) -> Bool {
 
 // Each ramp that needs a look has had one or is waiting for one, to be judged by its own sample's
 // limit. The warnings are just the looks that were unsafe.
-pub spec fn is_keeping_watch(wanted: Experiment, watch: Watch) -> Bool {
+spec fn is_keeping_watch(wanted: Experiment, watch: Watch) -> Bool {
   every ramp in watch.ramps {
     wanted.samples.get(ramp.channel)?.safety_limit_uv == ramp.safety_limit_uv
   }
@@ -197,38 +140,48 @@ pub fn follow_route(wanted: Experiment, earlier: Earlier) -> Walk {
         and plan.is_reachable(wanted.chamber, setting))
   }
 
-  claim are_justified(wanted, earlier, result.visited) and has_every_ramp(result.visited)
-  claim was_left_at(wanted, result.travel.position) and is_keeping_watch(wanted, result.watch)
+  // What it returns is a true record of what it did.
+  claim has_whole_points(wanted, earlier, result.visited)
+  claim has_every_cause(wanted, earlier, result.visited)
+  claim has_every_ramp(result.visited)
+  claim was_left_at(wanted, result.position)
+  claim is_keeping_watch(wanted, result.watch)
 
   grid = Grid(wanted.temperatures_k, wanted.fields_t)
   route = Route(wanted, earlier).settings
-  var visited = Visited(), starts = Starts(grid, wanted.samples.size, earlier), watch = Watch()
-  var travel = Travel { position: plan.starting_setting(wanted.chamber), changes: 0 }
+  start = plan.starting_setting(wanted.chamber)
+  var walk = Walk { visited: Visited(), position: start, changes: 0, watch: Watch() }
+  var starts = Starts(grid, wanted.samples.size, earlier)
   for done, setting in route {
-    invariant every at: Setting { visited.has(at) == route[..done].has(at) }
-    invariant every measure_all(_, at, _, _) returned _ { visited.has(at) }
-    invariant are_justified(wanted, earlier, visited) and has_every_ramp(visited)
-    invariant was_left_at(wanted, travel.position) and is_keeping_watch(wanted, watch)
+    invariant every at: Setting { walk.visited.has(at) == route[..done].has(at) }
+    invariant every measure_all(_, at, _, _) returned _ { walk.visited.has(at) }
+    invariant has_whole_points(wanted, earlier, walk.visited)
+    invariant has_every_cause(wanted, earlier, walk.visited)
+    invariant has_every_ramp(walk.visited)
+    invariant was_left_at(wanted, walk.position)
+    invariant is_keeping_watch(wanted, walk.watch)
     invariant is_founded(starts)
 
-    prove not visited.has(setting)
+    prove not walk.visited.has(setting)
 
     // The chamber isn't taken to a setting that no sample needs.
     intents = visit.intents_at(wanted, earlier, starts, setting)
     var arrival = Arrival.stable
     if intents.any(each => each is :ramp_from(_, _)) {
       arrival =
-        chamber.change(wanted.chamber, wanted.samples.size, travel.position, setting, edit watch)
-      if arrival is not :blocked(_) { travel.moved_to(setting) }
+        chamber.change(wanted.chamber, wanted.samples.size, walk.position, setting, edit walk.watch)
+      if arrival is not :blocked(_) { walk.note_change(setting) }
     }
 
+    prove was_left_at(wanted, walk.position)
+
     outcomes = measure_all(wanted, setting, intents, arrival)
-    watch_ramps(edit watch, wanted.samples, setting, outcomes)
+    watch_ramps(edit walk.watch, wanted.samples, setting, outcomes)
     starts.learn(setting, outcomes)
-    visited[setting] = outcomes
+    walk.visited[setting] = outcomes
   }
 
-  Walk { visited, travel, watch }
+  walk
 }
 
 // A ramp that ended with a safety stop isn't watched, since its row already tells of it.
@@ -249,7 +202,7 @@ fn watch_ramps(edit watch: Watch, samples: [Sample], setting: Setting, outcomes:
   }
 
   for channel, outcome in outcomes {
-    if outcome is :measured(_) and not outcome.is_safety_stop() {
+    if outcome is :measured(made) and made.ending is not :safety_stop {
       watch.add(Watched { channel, setting, safety_limit_uv: samples[channel].safety_limit_uv })
     }
   }
