@@ -60,7 +60,8 @@ pub fn run(wanted: Experiment, earlier: Earlier) -> Survey {
   claim never uses chamber.change except [follow_route]
 
   // The chamber changes only when every sample's current is confirmed to be zero.
-  claim before Chamber.move_to(_) { all_read_zero(wanted) and none_was_set_since(wanted) }
+  claim before Chamber.move_to(_) { all_read_zero(wanted) }
+  claim before Chamber.move_to(_) { none_was_set_since(wanted) }
 
   // It names no live channel only if the same is true at the end.
   claim if result.live_channels.is_empty() { all_read_zero(wanted) and none_was_set_since(wanted) }
@@ -141,6 +142,9 @@ pub fn run(wanted: Experiment, earlier: Earlier) -> Survey {
   if parking is :sent(park) {
     chamber.park(wanted.chamber, walked.position, park)
     walked.note_change(park)
+
+    // This spares the proof of `was_left_at` a long search.
+    prove last Chamber.move_to(sent) returned _ and walked.position == sent
   }
 
   Survey {

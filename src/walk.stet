@@ -3,7 +3,7 @@
 import ./chamber { Arrival }
 import ./earlier { Earlier }
 import ./experiment { Experiment, Sample }
-import ./instruments { Probes }
+import ./instruments { Chamber, Probes }
 import ./itinerary { Route }
 import ./neighbors { Evidence }
 import ./outcomes { Outcome }
@@ -170,7 +170,12 @@ pub fn follow_route(wanted: Experiment, earlier: Earlier) -> Walk {
     if intents.any(each => each is :ramp_from(_, _)) {
       arrival =
         chamber.change(wanted.chamber, wanted.samples.size, walk.position, setting, edit walk.watch)
-      if arrival is not :blocked(_) { walk.note_change(setting) }
+      if arrival is not :blocked(_) {
+        walk.note_change(setting)
+
+        // This spares the proof of `was_left_at` a long search.
+        prove last Chamber.move_to(sent) returned _ and walk.position == sent
+      }
     }
 
     prove was_left_at(wanted, walk.position)
