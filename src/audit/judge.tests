@@ -1,128 +1,24 @@
-// Judges a whole run against the rules in NOTES.md, from its journal. It shares no code with the
-// ramp, the survey or src/earlier.stet, so that a slip in those can't hide itself.
-import ./bracket { Bracket, Finding }
-import ./earlier { Earlier }
-import ./experiment { ChamberSpec, Experiment, Sample }
-import ./instruments { Chamber, Conditions, Probes, Reading }
-import ./journal { Entry }
-import ./outcomes { Outcome, Point }
-import ./plan { Grid }
-import ./ramp { Ending, Ramp }
-import ./report
-import ./rows { Row, Table }
-import ./simulation/cryostat { Cryostat }
-import ./simulation/physics
-import ./simulation/rack { Rack }
-import ./survey { Survey }
-import ./timeline { Schedule, Timeline }
-import ./units { Amps, Current, Microvolts, Seconds, Setting }
-import ./watch { Warning }
+// Judges a whole run against the rules in SPEC.md, README.md and NOTES.md, from its journal. It
+// shares no code with the ramp, the walk or src/earlier.stet, so that a slip in those can't hide
+// itself.
+import /src/bracket { Bracket, Finding }
+import /src/experiment { ChamberSpec, Experiment, Sample }
+import /src/instruments { Conditions, Reading }
+import /src/journal { Entry }
+import /src/outcomes { Outcome, Point }
+import /src/plan { Grid }
+import /src/ramp { Ending, Ramp }
+import /src/simulation/physics
+import /src/units { Current, Microvolts, Seconds, Setting }
+import /src/watch { Warning }
+import ./recording { Run }
 
-// The journal leaves out the looks at the chamber's conditions, so they're kept beside it, by the
-// start and the end of the time that each covers. `before` is the table that was resumed, and
-// `after` is the one that was printed. A move that ends the journal is in `parking`, and not in
-// `entries`. `peaks` has what each meter showed as its peak was cleared, or as a check for zero
-// ended, whether or not the run looked.
-pub data Run {
-  wanted: Experiment,
-  before: Table,
-  results: Survey,
-  after: Table,
-  entries: List<Entry>,
-  parking: List<Entry>,
-  looks: Looks,
-  peaks: Peaks,
-}
-
-pub type Looks = Map<(Seconds, Seconds), Conditions>
-
-// By the channel, the setting, and how many commands it had had there.
-pub type Peaks = Map<(Int, Setting, Int), Microvolts?>
-
-// `commands` counts each channel's since it was first given current at this setting.
-shared type Witness {
-  setting: Setting,
-  commands: Map<Int, Int> = Map(),
-  looks: Looks = Map(),
-  peaks: Peaks = Map(),
-}
-
-fn Witness.note_peak(edit self, channel: Int) {
-  count = @commands.get(channel) else return
-  @peaks[(channel, @setting, count)] = Probes.read_peak(channel)
-}
-
-Witness is Chamber {
-  fn conditions_since(edit self, time: Seconds) -> Conditions {
-    seen = Chamber.conditions_since(time)
-    @looks[(time, timeline.now())] = seen
-    seen
-  }
-
-  fn move_to(edit self, setting: Setting) {
-    @setting = setting
-    @commands = Map()
-    Chamber.move_to(setting)
-  }
-
-  forward conditions_between
-}
-
-Witness is Probes {
-  fn set_current(edit self, channel: Int, current: Current) {
-    @note_peak(channel)
-    if current > 0 or @commands.has(channel) { @commands.increment(channel) }
-    Probes.set_current(channel, current)
-  }
-
-  fn read_current(edit self, channel: Int) -> Amps? {
-    @note_peak(channel)
-    Probes.read_current(channel)
-  }
-
-  forward read, read_peak
-}
-
-// Each run has its own clock, so that it meets its faults however many runs came before it.
-pub fn Run.new(wanted: Experiment, before: Table = Table()) -> Run {
-  with Timeline = Schedule() { record(wanted, before) }
-}
-
-fn record(wanted: Experiment, before: Table) -> Run {
-  earlier = Earlier.matching(wanted, before)
-  with Chamber = Cryostat(wanted.chamber) {
-    with Probes = Rack(wanted.samples) {
-      with Chamber, Probes = Witness { setting: plan.starting_setting(wanted.chamber) } {
-        (results, recorded) = journal.record_run(wanted, earlier)
-        var entries = recorded
-        parking = entries.split_off(
-          entries.size - if entries.last()?.event is some(:move(_)) { 1 } else { 0 }
-        )
-        after = rows.parse(report.results_table(wanted.samples, results, earlier)) catch bad {
-          panic("its own table was refused: {bad.problem}")
-        }
-
-        Run {
-          wanted,
-          before,
-          results,
-          after,
-          entries,
-          parking,
-          looks: Chamber.looks,
-          peaks: Chamber.peaks,
-        }
-      }
-    }
-  }
-}
-
-pub fn Run.audit(self) {
-  expect_safe_commands(@wanted, @entries + @parking)
-  @expect_unsafe_peaks_told()
-  @expect_parking()
-  @expect_blocks_had_cause()
-  Run { ..self, entries: @without_watching() }.audit_points()
+pub fn audit(run: Run) {
+  expect_safe_commands(run.wanted, run.entries + run.parking)
+  run.expect_unsafe_peaks_told()
+  run.expect_parking()
+  run.expect_blocks_had_cause()
+  Run { ..run, entries: without_watching(run) }.audit_points()
 }
 
 fn Run.audit_points(self) {
@@ -242,28 +138,28 @@ fn Run.expect_unsafe_peaks_told(self) {
 // The entries, less the looks that watch a sample after its ramp. Those have to come just before
 // each check for zero and just after it, from the end of a ramp that wasn't stopped until a check
 // confirms that sample's current.
-pub fn Run.without_watching(self) -> List<Entry> {
-  channels = List.filled_by(@wanted.samples.size, channel => channel)
+pub fn without_watching(run: Run) -> List<Entry> {
+  channels = List.filled_by(run.wanted.samples.size, channel => channel)
   var watched = List<Int>(), watching = Set<Int>()
-  for at, entry in @entries {
+  for at, entry in run.entries {
     if entry.event is :move(to) {
       watched = channels.filter(channel => {
-        @point_at(to).outcomes[channel] is :measured(ramp) and ramp.ending is not :safety_stop
+        run.point_at(to).outcomes[channel] is :measured(ramp) and ramp.ending is not :safety_stop
       })
     }
 
     // A check sets each supply to zero, and then does nothing but read their currents.
-    if entry.event is not :read_current(_, _) or @entries[at - 1].event is :read_current(_, _) {
+    if entry.event is not :read_current(_, _) or run.entries[at - 1].event is :read_current(_, _) {
       continue
     }
 
-    check = @entries[at..].split_where(later => later.event is not :read_current(_, _))[0]
+    check = run.entries[at..].split_where(later => later.event is not :read_current(_, _))[0]
     for (first, time) in [
       (at - channels.size - watched.size, entry.time),
       (at + check.size, check[check.size - 1].time),
     ] {
       for place, channel in watched {
-        expect @entries.get(first + place) is some(look)
+        expect run.entries.get(first + place) is some(look)
           and look.time == time
           and look.event is :read_peak(whose, _)
           and whose == channel
@@ -272,12 +168,12 @@ pub fn Run.without_watching(self) -> List<Entry> {
       }
     }
 
-    live = @left_unconfirmed(check)
+    live = run.left_unconfirmed(check)
     watched.retain(channel => live.has(channel))
   }
 
   var others = List<Entry>()
-  for at, entry in @entries {
+  for at, entry in run.entries {
     if not watching.has(at) { others.push(entry) }
   }
 

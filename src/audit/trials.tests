@@ -1,11 +1,12 @@
 // Audits whole runs, with generated samples and faults.
-import ./audit { Run }
-import ./experiment { ChamberSpec, Park, Sample }
-import ./fixtures { at, small_chamber, tape, tape_model }
-import ./rows
-import ./simulation/models { ChamberModel, Disturbance, Period, SampleModel }
-import ./units { Field, Kelvin, Microvolts, PositiveCurrent, Temperature }
-import ./watch { Warning }
+import /src/experiment { ChamberSpec, Experiment, Park, Sample }
+import /src/fixtures { at, small_chamber, tape, tape_model }
+import /src/rows
+import /src/simulation/models { ChamberModel, Disturbance, Period, SampleModel }
+import /src/units { Amps, Field, Kelvin, Microvolts, PositiveCurrent, Seconds, Temperature }
+import /src/watch { Warning }
+import ./judge { audit, without_watching }
+import ./recording { Run }
 
 // The chamber is quick and the times are small, so that faults often land in the middle of a ramp.
 data Spell { start: u8, length: u8 }
@@ -102,7 +103,7 @@ fn Trial.experiment(self) -> Experiment {
 }
 
 test "whatever goes wrong, the commands are safe and the brackets are true" (trial: Trial) {
-  Run(trial.experiment()).audit()
+  audit(Run(trial.experiment()))
 }
 
 const sound = Specimen {
@@ -128,7 +129,7 @@ test "the rules hold in whatever order troubled tasks run" {
     park: each(none, some(Spot.edge)),
   }
 
-  simulate(only: [], () => Run(trial.experiment())).audit()
+  audit(simulate(only: [], () => Run(trial.experiment())))
 }
 
 // A quick search may not come on each of these, so they're arranged by hand. The first ramps start
@@ -153,7 +154,7 @@ test "each way of giving up on a point passes the audit" {
     :kept(_) => false
   })
 
-  run.audit()
+  audit(run)
 }
 
 test "each way that a peak can end a ramp passes the audit" {
@@ -172,8 +173,8 @@ test "each way that a peak can end a ramp passes the audit" {
   expect run.results.points.last()?.outcomes[0] is some(:measured(ramp))
     and ramp.ending.name == ending
     and ramp.finding.bracket.high is none
-  expect run.without_watching().any(entry => entry.event is :read_peak(0, _)) == (bump is not none)
-  run.audit()
+  expect without_watching(run).any(entry => entry.event is :read_peak(0, _)) == (bump is not none)
+  audit(run)
 }
 
 // Spells that start during a short first ramp, or in the 45 s after it.
@@ -204,7 +205,7 @@ test "an unsafe peak is told of, however long after its ramp it comes" (
     none,
     none,
   ]
-  Run(Trial { first, others: [other, none], bumps, is_wide: true, park }.experiment()).audit()
+  audit(Run(Trial { first, others: [other, none], bumps, is_wide: true, park }.experiment()))
 }
 
 test "a meter that falls silent before a check ends hides its peak" {
@@ -224,7 +225,7 @@ test "a meter that falls silent before a check ends hides its peak" {
   ]
   run = Run(Trial { first, others: [fragile, none], bumps, is_wide: true }.experiment())
   expect run.results.warnings.keys() == [Warning { channel: 1, setting: at(30, 5) }]
-  run.audit()
+  audit(run)
 }
 
 test "the rules hold when a negative voltage stops a ramp" {
@@ -232,7 +233,7 @@ test "the rules hold when a negative voltage stops a ramp" {
   wanted = Trial { first, others: [sound, none], bumps: [none; 4], is_wide: true }.experiment()
   run = Run(wanted)
   expect run.entries.any(entry => entry.event is :read_voltage(0, some(read)) and read.voltage < -2)
-  run.audit()
+  audit(run)
 }
 
 test "another sample's safety stops change nothing for this one" (own: Specimen, other: Specimen) {
@@ -264,7 +265,7 @@ test "a resumed run keeps the rules, whatever has changed or goes wrong" (
   revision: Revision,
 ) {
   before = Run(Trial { ..first, is_wide: true }.experiment()).after
-  Run(revision.applied((second else first).experiment()), before).audit()
+  audit(Run(revision.applied((second else first).experiment()), before))
 }
 
 // Even at the harshest setting, such a sample carries enough that a step past its limit is safe.
@@ -279,7 +280,7 @@ test "however a sample has weakened, resuming gives it one safety stop at most" 
   today = Revision.finer.applied(Trial { ..trial, first: Specimen { ..first, amps } }.experiment())
   run = Run(today, Run(trial.experiment()).after)
   expect run.after.count((_, row) => row.reason == :safety_stop) <= 1
-  run.audit()
+  audit(run)
 }
 
 test "once a map is finished, resuming it changes nothing" (trial: Trial, revision: Revision) {
@@ -308,7 +309,7 @@ test "a resumed run keeps the rules in whatever order its tasks run" {
   expect before.any((_, row) => row.reason == :no_reading)
 
   wanted = Revision.finer.applied(trial.experiment())
-  simulate(only: [], () => Run(wanted, before)).audit()
+  audit(simulate(only: [], () => Run(wanted, before)))
 }
 
 test "parking changes no row, and nothing that comes before it" (
