@@ -12,13 +12,27 @@ import /src/simulation/physics
 import /src/units { Current, Microvolts, Seconds, Setting }
 import /src/watch { Warning }
 import ./recording { Run }
+import ./stages { Check, Move, Stage }
 
 pub fn audit(run: Run) {
-  expect_safe_commands(run.wanted, run.entries + run.parking)
+  expect_safe_commands(run.wanted, run.entries)
+  run.expect_watching()
   run.expect_unsafe_peaks_told()
   run.expect_parking()
   run.expect_blocks_had_cause()
-  Run { ..run, entries: without_watching(run) }.audit_points()
+  run.audit_points()
+}
+
+// The stages before the last, which only ends the run.
+fn Run.route_stages(self) -> [Stage] { @stages[..@stages.size - 1] }
+
+// The moves other than to park, in order.
+fn Run.route_moves(self) -> List<Move> { @route_stages().filter_map(stage => stage.move) }
+
+// The one stage that took the chamber to this setting to measure, if there is one.
+fn Run.stage_at(self, setting: Setting) -> read Stage? {
+  expect @route_stages().count(stage => stage.move?.to == setting) <= 1
+  @route_stages().first_where(stage => stage.move?.to == setting)
 }
 
 fn Run.audit_points(self) {
@@ -32,8 +46,7 @@ fn Run.audit_points(self) {
 
 fn Run.audit_outcome(self, channel: Int, setting: Setting, outcome: Outcome) {
   sample = @wanted.samples[channel]
-  stay = stay_at(setting, @entries)
-  steps = steps_of(channel, stay)
+  steps = if @stage_at(setting) is some(stage) { steps_of(channel, stage.ramps) } else { [] }
   expect steps.is_empty() == (outcome is not :measured(_))
   expect (outcome is :kept(_)) == @is_finished(sample, setting)
   expect (outcome is :skipped(:out_of_range))
@@ -48,7 +61,7 @@ fn Run.audit_outcome(self, channel: Int, setting: Setting, outcome: Outcome) {
       @expect_resumed_steps(channel, setting, steps)
     }
     :skipped(:unstable) => expect @stable_after(@arrival_time(setting), setting) is none
-    :skipped(:blocked(_) | :out_of_range) => expect stay.is_empty()
+    :skipped(:blocked(_) | :out_of_range) => expect @stage_at(setting) is none
     :kept(_) => {}
     :skipped(:above_max(harsher)) => {
       expect harsher.temperature >= setting.temperature and harsher.field >= setting.field
@@ -67,13 +80,12 @@ fn Run.point_at(self, setting: Setting) -> Point {
 // When the chamber was due at a setting, coming from the last one that it really went to.
 fn Run.arrival_time(self, setting: Setting) -> Seconds {
   var from = plan.starting_setting(@wanted.chamber)
-  for entry in @entries {
-    :move(to) = entry.event else continue
-    if to == setting {
-      return entry.time + plan.travel_time(@wanted.chamber, from, to)
+  for move in @route_moves() {
+    if move.to == setting {
+      return move.time + plan.travel_time(@wanted.chamber, from, setting)
     }
 
-    from = to
+    from = move.to
   }
 
   panic("the chamber never went there")
@@ -111,12 +123,9 @@ fn Run.expect_blocks_had_cause(self) {
     if not lists.is_empty() { blamed.push(lists[0]) }
   }
 
-  checks = @entries
-    .split_where(entry => entry.event is not :read_current(_, _))
-    .filter(check => not check.is_empty())
-  expect checks.map(check => @left_unconfirmed(check)) == blamed + [@results.live_channels]
-  expect @entries.count(entry => entry.event is :move(_)) + @parking.size == @results.changes
-  expect @results.changes == blamed.count(live => live.is_empty()) + @parking.size
+  expect @stages.map(stage => @left_unconfirmed(stage.check)) == blamed + [@results.live_channels]
+  expect @entries.count(entry => entry.event is :move(_)) == @results.changes
+  expect @route_moves().size == blamed.count(live => live.is_empty())
 }
 
 // An unsafe peak that a meter showed is in the table as a safety stop, or else has a warning.
@@ -135,67 +144,45 @@ fn Run.expect_unsafe_peaks_told(self) {
   expect @results.warnings == untold
 }
 
-// The entries, less the looks that watch a sample after its ramp. Those have to come just before
-// each check for zero and just after it, from the end of a ramp that wasn't stopped until a check
-// confirms that sample's current.
-pub fn without_watching(run: Run) -> List<Entry> {
-  channels = List.filled_by(run.wanted.samples.size, channel => channel)
-  var watched = List<Int>(), watching = Set<Int>()
-  for at, entry in run.entries {
-    if entry.event is :move(to) {
+// A sample is looked at as each check for zero begins and as it ends, from the end of a ramp that
+// wasn't stopped until a check confirms that sample's current. No other sample is.
+fn Run.expect_watching(self) {
+  channels = List.filled_by(@wanted.samples.size, channel => channel)
+  var watched = List<Int>()
+  for stage in @stages {
+    polls = stage.check.polls
+    expect_looks(stage.check.looks_before, watched, polls[0].time)
+    expect_looks(stage.check.looks_after, watched, polls[polls.size - 1].time)
+    live = @left_unconfirmed(stage.check)
+    watched.retain(channel => live.has(channel))
+    if stage.move is some(move) and not stage.ramps.is_empty() {
       watched = channels.filter(channel => {
-        run.point_at(to).outcomes[channel] is :measured(ramp) and ramp.ending is not :safety_stop
+        @point_at(move.to).outcomes[channel] is :measured(ramp) and ramp.ending is not :safety_stop
       })
     }
-
-    // A check sets each supply to zero, and then does nothing but read their currents.
-    if entry.event is not :read_current(_, _) or run.entries[at - 1].event is :read_current(_, _) {
-      continue
-    }
-
-    check = run.entries[at..].split_where(later => later.event is not :read_current(_, _))[0]
-    for (first, time) in [
-      (at - channels.size - watched.size, entry.time),
-      (at + check.size, check[check.size - 1].time),
-    ] {
-      for place, channel in watched {
-        expect run.entries.get(first + place) is some(look)
-          and look.time == time
-          and look.event is :read_peak(whose, _)
-          and whose == channel
-          and not watching.has(first + place)
-        watching.add(first + place)
-      }
-    }
-
-    live = run.left_unconfirmed(check)
-    watched.retain(channel => live.has(channel))
   }
+}
 
-  var others = List<Entry>()
-  for at, entry in run.entries {
-    if not watching.has(at) { others.push(entry) }
+fn expect_looks(looks: [Entry], watched: [Int], time: Seconds) {
+  expect looks.size == watched.size
+  for place, look in looks {
+    expect look.time == time and look.event is :read_peak(whose, _) and whose == watched[place]
   }
-
-  others
 }
 
 // The chamber is sent to park as the last check for zero current ends, unless it's there already, a
 // current may be on or the map was finished. The run ends as it arrives.
 fn Run.expect_parking(self) {
   chamber = @wanted.chamber
-  var from = plan.starting_setting(chamber)
-  for entry in @entries {
-    if entry.event is :move(to) { from = to }
-  }
-
-  time = @entries[@entries.size - 1].time
+  from = @route_moves().last()?.to else plan.starting_setting(chamber)
+  polls = @stages[@stages.size - 1].check.polls
+  time = polls[polls.size - 1].time
   to = chamber.park.map(park => Setting { temperature: park.temperature_k, field: park.field_t })
     else from
   if to == from or not @results.live_channels.is_empty() or @was_finished_map() {
-    expect @parking.is_empty() and @results.position == from and @results.elapsed == time
+    expect @parking() is none and @results.position == from and @results.elapsed == time
   } else {
-    expect @parking == [Entry { time, event: :move(to) }] and @results.position == to
+    expect @parking() == Move { time, to } and @results.position == to
     expect @results.elapsed == time + plan.travel_time(chamber, from, to)
   }
 
@@ -203,7 +190,7 @@ fn Run.expect_parking(self) {
   expect match @results.parking {
     :not_asked => chamber.park is none
     :already_there => chamber.park is not none and to == from
-    :sent(park) => park == to and not @parking.is_empty()
+    :sent(park) => park == to and @parking() is not none
     :held(:live_current) => to != from and not @results.live_channels.is_empty()
     :held(:finished_map) => to != from and @results.live_channels.is_empty() and @was_finished_map()
   }
@@ -218,9 +205,9 @@ fn Run.was_finished_map(self) -> Bool {
 }
 
 // A check reads every channel until they all read zero, or its time is up.
-fn Run.left_unconfirmed(self, check: [Entry]) -> List<Int> {
+fn Run.left_unconfirmed(self, check: Check) -> List<Int> {
   var live = List<Int>()
-  for round, poll in check.chunks(@wanted.samples.size).list() {
+  for round, poll in check.polls.chunks(@wanted.samples.size).list() {
     expect round == 0 or not live.is_empty()
     live = poll.filter_map(entry => match entry.event {
       :read_current(channel, answer) if answer != 0 => some(channel)
@@ -228,7 +215,7 @@ fn Run.left_unconfirmed(self, check: [Entry]) -> List<Int> {
     })
   }
 
-  waited = check[check.size - 1].time - check[0].time
+  waited = check.polls[check.polls.size - 1].time - check.polls[0].time
   expect live.is_empty() or waited == @wanted.chamber.zero_timeout_s
   live
 }
@@ -265,23 +252,14 @@ fn expect_safe_commands(wanted: Experiment, entries: [Entry]) {
   }
 }
 
-// The entries from the one move to this setting until the next move, if the chamber went there.
-fn stay_at(setting: Setting, entries: [Entry]) -> [Entry] {
-  expect entries.count(entry => entry.event == :move(setting)) <= 1
-  start = entries.find_where(entry => entry.event == :move(setting)) else return entries[..0]
-  length =
-    entries[start + 1..].find_where(entry => entry.event is :move(_)) else return entries[start..]
-  entries[start..start + 1 + length]
-}
-
 // A current that was set, the meters' answer for it, and the look that ended any wait after that.
 data Step { current: Current, set_at: Seconds, answer: Reading?, read_at: Seconds, look: PeakLook? }
 
 data PeakLook { time: Seconds, answer: Microvolts? }
 
-fn steps_of(channel: Int, stay: [Entry]) -> List<Step> {
+fn steps_of(channel: Int, ramps: [Entry]) -> List<Step> {
   var steps = List<Step>(), unread: Current = 0, set_at: Seconds = 0
-  for entry in stay {
+  for entry in ramps {
     match entry.event {
       :set_current(whose, current) if whose == channel => {
         expect unread == 0
@@ -303,6 +281,7 @@ fn steps_of(channel: Int, stay: [Entry]) -> List<Step> {
     }
   }
 
+  expect unread == 0
   steps
 }
 
@@ -496,6 +475,7 @@ fn Run.expect_resumed_steps(self, channel: Int, setting: Setting, steps: [Step])
 
 // The route may come to a stronger or warmer setting only after this one.
 fn Run.has_come_first(self, other: Setting, setting: Setting) -> Bool {
-  until = @entries.find_where(entry => entry.event == :move(setting)) else panic("it had a ramp")
-  @entries[..until].any(entry => entry.event == :move(other))
+  moves = @route_moves()
+  until = moves.find_where(move => move.to == setting) else panic("it had a ramp")
+  moves[..until].any(move => move.to == other)
 }

@@ -11,26 +11,25 @@ import /src/simulation/rack { Rack }
 import /src/survey { Survey }
 import /src/timeline { Schedule, Timeline }
 import /src/units { Amps, Current, Microvolts, Seconds, Setting }
+import ./stages { Move, Stage, stages_of }
 
-// The journal leaves out the looks at the chamber's conditions, so they're kept beside it, by the
-// start and the end of the time that each covers. `before` is the table that was resumed, and
-// `after` is the one that was printed. A move that ends the journal is in `parking`, and not in
-// `entries`. `peaks` has what each meter showed as its peak was cleared, or as a check for zero
-// ended, whether or not the run looked.
 pub data Run {
   wanted: Experiment,
-  before: Table,
+  before: Table,  // the table that was resumed
   results: Survey,
-  after: Table,
-  entries: List<Entry>,
-  parking: List<Entry>,
+  after: Table,          // the one that was printed
+  entries: List<Entry>,  // the whole journal
+  stages: List<Stage>,   // the same entries, divided up
   looks: Looks,
   peaks: Peaks,
 }
 
+// The looks at the chamber's conditions, which the journal leaves out, by the start and the end of
+// the time that each covers.
 pub type Looks = Map<(Seconds, Seconds), Conditions>
 
-// By the channel, the setting, and how many commands it had had there.
+// What each meter showed as its peak was cleared, or as a check for zero ended, whether or not the
+// run looked. They're by the channel, the setting, and how many commands it had had there.
 pub type Peaks = Map<(Int, Setting, Int), Microvolts?>
 
 // `commands` counts each channel's since it was first given current at this setting.
@@ -77,6 +76,9 @@ Witness is Probes {
   forward read, read_peak
 }
 
+// The move that ends the journal, if there is one.
+pub fn Run.parking(self) -> Move? { @stages.last()?.move }
+
 // Each run has its own clock, so that it meets its faults however many runs came before it.
 pub fn Run.new(wanted: Experiment, before: Table = Table()) -> Run {
   with Timeline = Schedule() { record(wanted, before) }
@@ -87,11 +89,7 @@ fn record(wanted: Experiment, before: Table) -> Run {
   with Chamber = Cryostat(wanted.chamber) {
     with Probes = Rack(wanted.samples) {
       with Chamber, Probes = Witness { setting: plan.starting_setting(wanted.chamber) } {
-        (results, recorded) = journal.record_run(wanted, earlier)
-        var entries = recorded
-        parking = entries.split_off(
-          entries.size - if entries.last()?.event is some(:move(_)) { 1 } else { 0 }
-        )
+        (results, entries) = journal.record_run(wanted, earlier)
         after = rows.parse(report.results_table(wanted.samples, results, earlier)) catch bad {
           panic("its own table was refused: {bad.problem}")
         }
@@ -102,7 +100,7 @@ fn record(wanted: Experiment, before: Table) -> Run {
           results,
           after,
           entries,
-          parking,
+          stages: stages_of(entries, wanted.samples.size),
           looks: Chamber.looks,
           peaks: Chamber.peaks,
         }

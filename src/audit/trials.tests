@@ -5,7 +5,7 @@ import /src/rows
 import /src/simulation/models { ChamberModel, Disturbance, Period, SampleModel }
 import /src/units { Amps, Field, Kelvin, Microvolts, PositiveCurrent, Seconds, Temperature }
 import /src/watch { Warning }
-import ./judge { audit, without_watching }
+import ./judge { audit }
 import ./recording { Run }
 
 // The chamber is quick and the times are small, so that faults often land in the middle of a ramp.
@@ -173,7 +173,8 @@ test "each way that a peak can end a ramp passes the audit" {
   expect run.results.points.last()?.outcomes[0] is some(:measured(ramp))
     and ramp.ending.name == ending
     and ramp.finding.bracket.high is none
-  expect without_watching(run).any(entry => entry.event is :read_peak(0, _)) == (bump is not none)
+  ramps = run.stages.flat_map(stage => stage.ramps)
+  expect ramps.any(entry => entry.event is :read_peak(0, _)) == (bump is not none)
   audit(run)
 }
 
@@ -296,7 +297,7 @@ test "once a map is finished, resuming it changes nothing" (trial: Trial, revisi
   wanted = revision.applied(calm.experiment())
   finished = Run(wanted, Run(trial.experiment()).after).after
   again = Run(wanted, finished)
-  expect again.after == finished and again.parking.is_empty()
+  expect again.after == finished and again.parking() is none
   expect again.entries.all(entry => entry.event is :set_current(_, 0) | :read_current(_, _))
 }
 
@@ -320,5 +321,7 @@ test "parking changes no row, and nothing that comes before it" (
   before = first.map(earlier => Run(earlier.experiment()).after) else rows.Table()
   unparked = Run(Trial { ..trial, park: none }.experiment(), before)
   parked = Run(Trial { ..trial, park: spot }.experiment(), before)
-  expect parked.after == unparked.after and parked.entries == unparked.entries
+  added = if parked.parking() is none { 0 } else { 1 }
+  expect parked.after == unparked.after
+  expect parked.entries[..parked.entries.size - added] == unparked.entries
 }
