@@ -50,12 +50,12 @@ fn Run.audit_outcome(self, channel: Int, setting: Setting, outcome: Outcome) {
   expect steps.is_empty() == (outcome is not :measured(_))
   expect (outcome is :kept(_)) == @is_finished(sample, setting)
   expect (outcome is :skipped(:out_of_range))
-    == (setting.temperature == 1 and outcome is not :kept(_))
+    == (not is_in_range(@wanted.chamber, setting) and outcome is not :kept(_))
   @expect_row(sample, setting, outcome)
   match outcome {
     :measured(ramp) => {
       expect @stable_after(@arrival_time(setting), setting) == steps[0].set_at
-      expect_true_bracket(sample, setting, ramp)
+      @expect_true_bracket(sample, setting, ramp)
       expect_bracket_was_read(@wanted.chamber, sample, setting, steps, ramp)
       @expect_ending_had_cause(sample, setting, steps, ramp)
       @expect_resumed_steps(channel, setting, steps)
@@ -68,7 +68,7 @@ fn Run.audit_outcome(self, channel: Int, setting: Setting, outcome: Outcome) {
       if @low_before(sample, harsher) >= sample.max_current_a { return }
       expect @point_at(harsher).outcomes[channel] is :measured(ramp)
         and ramp.finding.bracket.low == sample.max_current_a
-      expect can_carry(sample, setting, sample.max_current_a)
+      expect @can_carry(sample, setting, sample.max_current_a)
     }
   }
 }
@@ -220,16 +220,18 @@ fn Run.left_unconfirmed(self, check: Check) -> List<Int> {
   live
 }
 
+fn is_in_range(chamber: ChamberSpec, setting: Setting) -> Bool {
+  chamber.min_temperature_k <= setting.temperature <= chamber.max_temperature_k
+    and setting.field <= chamber.max_field_t
+}
+
 fn expect_safe_commands(wanted: Experiment, entries: [Entry]) {
   var is_confirmed_off = wanted.samples.map(_ => false), is_stopped = wanted.samples.map(_ => false)
   for entry in entries {
     match entry.event {
       :move(to) => {
         expect is_confirmed_off.all(is_off => is_off)
-        expect wanted.chamber.min_temperature_k
-          <= to.temperature
-          <= wanted.chamber.max_temperature_k
-        expect to.field <= wanted.chamber.max_field_t
+        expect is_in_range(wanted.chamber, to)
         is_stopped = wanted.samples.map(_ => false)
       }
       :set_current(channel, current) => {
@@ -357,17 +359,21 @@ fn Run.expect_ending_had_cause(self, sample: Sample, setting: Setting, steps: [S
   }
 }
 
-// The bracket holds the simulated sample's real limit, at some temperature within the tolerance.
-fn expect_true_bracket(sample: Sample, setting: Setting, ramp: Ramp) {
-  expect can_carry(sample, setting, ramp.finding.bracket.low)
+// The bracket holds the simulated sample's real limit, at some temperature within the tolerance,
+// since a reading counts anywhere in that. The simulated field never strays, so it needs no such
+// allowance.
+fn Run.expect_true_bracket(self, sample: Sample, setting: Setting, ramp: Ramp) {
+  expect @can_carry(sample, setting, ramp.finding.bracket.low)
   if ramp.finding.bracket.high is some(high) {
-    lowest = physics.critical_current(sample.simulated, setting.temperature + 0.1, setting.field)
+    warmest = setting.temperature + @wanted.chamber.tolerance_k
+    lowest = physics.critical_current(sample.simulated, warmest, setting.field)
     expect F64(high) > lowest * apparent_limit(sample, -F64(sample.simulated.noise_uv))
   }
 }
 
-fn can_carry(sample: Sample, setting: Setting, current: Current) -> Bool {
-  highest = physics.critical_current(sample.simulated, setting.temperature - 0.1, setting.field)
+fn Run.can_carry(self, sample: Sample, setting: Setting, current: Current) -> Bool {
+  coldest = setting.temperature - @wanted.chamber.tolerance_k
+  highest = physics.critical_current(sample.simulated, coldest, setting.field)
   F64(current) <= highest * apparent_limit(sample, F64(sample.simulated.noise_uv))
 }
 
