@@ -151,11 +151,11 @@ test "the safety limit itself is safe, with the leads either way round"
   }
 }
 
-// Stands between a ramp and its sample, and keeps watch on the sample's real voltage. It reads that
+// Stands between a ramp and its sample, and follows the sample's real voltage. It reads that
 // from a twin on channel 1, which gets the same currents, and whose meters always answer.
-shared type Watch { limit: Microvolts, was_unsafe: Bool = false, is_over: Bool = false }
+shared type Monitor { limit: Microvolts, was_unsafe: Bool = false, is_over: Bool = false }
 
-Watch is Probes {
+Monitor is Probes {
   fn set_current(edit self, channel: Int, current: Current) {
     @note(real_voltage())
     expect current == 0 or not @was_unsafe
@@ -170,19 +170,19 @@ fn real_voltage() -> Microvolts {
   (Probes.read(1) else panic("the twin's meters always answer")).voltage
 }
 
-fn Watch.note(edit self, voltage: Microvolts) {
+fn Monitor.note(edit self, voltage: Microvolts) {
   if voltage > @limit { @was_unsafe = true }
 }
 
-fn Watch.stop(edit self) { @is_over = true }
+fn Monitor.stop(edit self) { @is_over = true }
 
-// Times are in milliseconds, the clock's finest, so a ramp is short enough to watch at every one.
+// Times are in milliseconds, the clock's finest, so a ramp is short enough to check at every one.
 type Tick = Int where 0 <= it < 24
 type FewTicks = Int where 0 <= it < 8
 
-data Spell { start: Tick, length: FewTicks }
+data TickSpan { start: Tick, length: FewTicks }
 
-fn Spell.period(self) -> Period {
+fn TickSpan.period(self) -> Period {
   Period { from_s: Seconds.units(@start), until_s: Seconds.units(@start + @length + 1) }
 }
 
@@ -195,17 +195,17 @@ table Warming | offset_k: Kelvin {
 }
 
 data Trouble {
-  warmings: [(Spell, Warming)?; 3],
-  stuck: Spell?,
-  silent: Spell?,
+  warmings: [(TickSpan, Warming)?; 3],
+  stuck: TickSpan?,
+  silent: TickSpan?,
   discharge: Tick,
   stable: FewTicks,
   is_tolerant: Bool,
 }
 
 test "a ramp stops just when the real voltage was unsafe, at any moment" (trouble: Trouble) {
-  disturbances = trouble.warmings.filter_map(warming => warming.map(((spell, size)) => {
-    Disturbance { during: spell.period(), offset_k: size.offset_k }
+  disturbances = trouble.warmings.filter_map(warming => warming.map(((span, size)) => {
+    Disturbance { during: span.period(), offset_k: size.offset_k }
   }))
 
   chamber = ChamberSpec {
@@ -220,10 +220,10 @@ test "a ramp stops just when the real voltage was unsafe, at any moment" (troubl
   model = SampleModel {
     ..tape_model,
     discharge_s: Seconds.units(trouble.discharge),
-    stuck: [trouble.stuck].filter_map(spell => spell.map(one => one.period())),
+    stuck: [trouble.stuck].filter_map(span => span.map(one => one.period())),
   }
 
-  silent = [trouble.silent].filter_map(spell => spell.map(one => one.period()))
+  silent = [trouble.silent].filter_map(span => span.map(one => one.period()))
   sample = Sample {
     ..tape("a", SampleModel { ..model, silent }),
     safety_limit_uv: 10,
@@ -233,7 +233,7 @@ test "a ramp stops just when the real voltage was unsafe, at any moment" (troubl
   job = Job { channel: 0, sample, setting: at(50, 0), suggested: 66 }
   with Chamber = Cryostat(chamber) {
     with Probes = Rack([sample, tape("twin", model)]) {
-      with Probes = Watch { limit: 10 } {
+      with Probes = Monitor { limit: 10 } {
         endings = timeline.together(2, task => {
           if task == 0 {
             ending = measure(chamber, job).ending

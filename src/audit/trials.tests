@@ -1,4 +1,5 @@
-// Audits whole runs, with generated samples and faults.
+// Whole runs, with generated samples and faults. recording.tests makes each, and judge.tests audits
+// it.
 import /src/experiment { ChamberSpec, Experiment, Park, Sample }
 import /src/fixtures { at, small_chamber, tape, tape_model }
 import /src/rows
@@ -8,8 +9,30 @@ import /src/watch { Warning }
 import ./judge { audit }
 import ./recording { Run }
 
-// The chamber is quick and the times are small, so that faults often land in the middle of a ramp.
-data Spell { start: u8, length: u8 }
+// When a fault or a disturbance happens. It's counted in small whole steps so that generated ones
+// often overlap each other and a ramp. The chamber is quick, so the first 433 s, which 255 steps
+// reach, hold much of a run. Neither step is a whole second, so that a window's edges fall at many
+// different points between two readings.
+data Window { start_steps: u8, length_steps: u8 }
+
+const start_step: Seconds = 1.7
+const length_step: Seconds = 0.3
+
+// A period can't be empty, so each is 1 ms longer than its steps. One with no steps is a spike.
+fn Window.period(self) -> Period {
+  from_s = start_step * Int(@start_steps)
+  Period { from_s, until_s: from_s + length_step * Int(@length_steps) + 0.001 }
+}
+
+// For the trials that are arranged by hand. Each time has to be a whole number of its steps.
+fn window(from_s: Seconds, for_s: Seconds) -> Window {
+  require from_s % start_step == 0 and for_s % length_step == 0
+
+  Window {
+    start_steps: u8(from_s.units / start_step.units),
+    length_steps: u8(for_s.units / length_step.units),
+  }
+}
 
 // The criterion is 1 µV and a touchy sample's safety limit is 2 µV, so the loudest noise can pass
 // either one, with either sign. A file can't ask for that much, but a ramp has to be safe with any.
@@ -26,8 +49,8 @@ data Specimen {
   is_touchy: Bool,
   is_slow: Bool,
   noise: Noise,
-  stuck: Spell?,
-  silent: Spell?,
+  stuck: Window?,
+  silent: Window?,
 }
 
 type FewRetries = Int where 0 <= it <= 3
@@ -43,19 +66,14 @@ table Spot    | temperature_k: Temperature | field_t: Field {
 data Trial {
   first: Specimen,
   others: [Specimen?; 2],
-  bumps: [(Spell, i8)?; 4],
+  bumps: [(Window, i8)?; 4],  // disturbances, each with its size in steps of 50 mK
   is_wide: Bool,
   max_retries: FewRetries = 3,
   park: Spot? = none,
 }
 
-fn Spell.period(self) -> Period {
-  from_s = Seconds.units(Int(@start) * 1700)
-  Period { from_s, until_s: from_s + Seconds.units(Int(@length) * 300 + 1) }
-}
-
-fn periods(spell: Spell?) -> List<Period> {
-  if spell is some(one) { [one.period()] } else { [] }
+fn periods(fault: Window?) -> List<Period> {
+  if fault is some(one) { [one.period()] } else { [] }
 }
 
 fn Specimen.sample(self, channel: Int) -> Sample {
@@ -79,8 +97,8 @@ fn Specimen.sample(self, channel: Int) -> Sample {
 
 fn Trial.experiment(self) -> Experiment {
   specimens = [@first] + @others.filter_map(specimen => specimen)
-  disturbances = @bumps.filter_map(bump => bump.map(((spell, size)) => Disturbance {
-    during: spell.period(),
+  disturbances = @bumps.filter_map(bump => bump.map(((when, size)) => Disturbance {
+    during: when.period(),
     offset_k: Kelvin.units(Int(size) * 50),
   }))
 
@@ -121,10 +139,10 @@ test "the rules hold in whatever order troubled tasks run" {
   trial = Trial {
     first: Specimen { ..sound, is_touchy: true },
     others: [
-      Specimen { ..sound, stuck: Spell { start: 10, length: 130 } },
-      Specimen { ..sound, is_slow: true, silent: Spell { start: 40, length: 20 } },
+      Specimen { ..sound, stuck: window(from_s: 17, for_s: 39) },
+      Specimen { ..sound, is_slow: true, silent: window(from_s: 68, for_s: 6) },
     ],
-    bumps: [(Spell { start: 12, length: 5 }, 40), none, none, none],
+    bumps: [(window(from_s: 20.4, for_s: 1.5), 40), none, none, none],
     is_wide: true,
     park: each(none, some(Spot.edge)),
   }
@@ -133,20 +151,20 @@ test "the rules hold in whatever order troubled tasks run" {
 }
 
 // A quick search may not come on each of these, so they're arranged by hand. The first ramps start
-// at about 20 s, and a spell that starts at 13 begins in the middle of them.
+// at about 20 s, so a window from 22.1 s begins in the middle of them.
 test "each way of giving up on a point passes the audit" {
-  brief = Spell { start: 13, length: 20 }
-  long = Spell { start: 13, length: 110 }
-  (reason, first, bump): (Str, Specimen, Spell?) = each(
+  brief = window(from_s: 22.1, for_s: 6)
+  long = window(from_s: 22.1, for_s: 33)
+  (reason, first, bump): (Str, Specimen, Window?) = each(
     ("supply_fault", Specimen { ..sound, stuck: brief }, none),
-    ("blocked", Specimen { ..sound, stuck: Spell { ..long, length: 250 } }, none),
+    ("blocked", Specimen { ..sound, stuck: window(from_s: 22.1, for_s: 75) }, none),
     ("no_reading", Specimen { ..sound, silent: brief }, none),
-    ("unstable", sound, Spell { ..long, start: 0 }),
+    ("unstable", sound, window(from_s: 0, for_s: 33)),
     ("drifted", sound, long),
   )
 
   others: [Specimen?; 2] = [Specimen { ..sound, max_amps: 20 }, none]
-  bumps: [(Spell, i8)?; 4] = [bump.map(spell => (spell, i8(10))), none, none, none]
+  bumps: [(Window, i8)?; 4] = [bump.map(when => (when, i8(10))), none, none, none]
   run = Run(Trial { first, others, bumps, is_wide: true }.experiment())
   expect run.results.points.any(point => match point.outcomes[0] {
     :measured(ramp) => ramp.ending.name == reason
@@ -159,16 +177,16 @@ test "each way of giving up on a point passes the audit" {
 
 test "each way that a peak can end a ramp passes the audit" {
   // The spike makes the fragile sample a resistor for 1 ms: in a step, or just after a drift.
-  spike = (Spell { start: 14, length: 0 }, i8(127))
-  drift = (Spell { start: 13, length: 1 }, i8(-10))
+  spike = (window(from_s: 23.8, for_s: 0), i8(127))
+  drift = (window(from_s: 22.1, for_s: 0.3), i8(-10))
   fragile = Specimen { ..sound, amps: 255, critical_kelvin: 20 }
-  (ending, first, bump): (Str, Specimen, (Spell, i8)?) = each(
+  (ending, first, bump): (Str, Specimen, (Window, i8)?) = each(
     ("safety_stop", fragile, none),
     ("safety_stop", fragile, drift),
-    ("no_reading", Specimen { ..fragile, silent: Spell { start: 15, length: 10 } }, drift),
+    ("no_reading", Specimen { ..fragile, silent: window(from_s: 25.5, for_s: 3) }, drift),
   )
 
-  bumps: [(Spell, i8)?; 4] = [spike, bump, none, none]
+  bumps: [(Window, i8)?; 4] = [spike, bump, none, none]
   run = Run(Trial { first, others: [sound, none], bumps, is_wide: true }.experiment())
   expect run.results.points.last()?.outcomes[0] is some(:measured(ramp))
     and ramp.ending.name == ending
@@ -178,7 +196,7 @@ test "each way that a peak can end a ramp passes the audit" {
   audit(run)
 }
 
-// Spells that start during a short first ramp, or in the 45 s after it.
+// Starts, in steps, that come during a short first ramp (10.2 to 15.3 s), or up to 45 s after it.
 type DuringRamp = u8 where 6 <= it <= 9
 type NearRamp = u8 where 6 <= it <= 35
 
@@ -195,14 +213,14 @@ test "an unsafe peak is told of, however long after its ramp it comes" (
     amps: 255,
     critical_kelvin: 20,
     max_amps: 5,
-    stuck: Spell { start: stuck.0, length: stuck.1 },
-    silent: silent.map(((start, length)) => Spell { start, length }),
+    stuck: Window { start_steps: stuck.0, length_steps: stuck.1 },
+    silent: silent.map(((start, length)) => Window { start_steps: start, length_steps: length }),
   }
 
   other = if is_other_slow { sound } else { Specimen { ..first, stuck: none, silent: none } }
-  bumps: [(Spell, i8)?; 4] = [
-    (Spell { start: spikes.0, length: 0 }, 127),
-    (Spell { start: spikes.1, length: 2 }, 127),
+  bumps: [(Window, i8)?; 4] = [
+    (Window { start_steps: spikes.0, length_steps: 0 }, 127),
+    (Window { start_steps: spikes.1, length_steps: 2 }, 127),
     none,
     none,
   ]
@@ -214,13 +232,13 @@ test "a meter that falls silent before a check ends hides its peak" {
   fragile = Specimen { ..sound, amps: 255, critical_kelvin: 20, max_amps: 5 }
   first = Specimen {
     ..fragile,
-    stuck: Spell { start: 6, length: 20 },
-    silent: Spell { start: 11, length: 25 },
+    stuck: window(from_s: 10.2, for_s: 6),
+    silent: window(from_s: 18.7, for_s: 7.5),
   }
 
-  bumps: [(Spell, i8)?; 4] = [
-    (Spell { start: 10, length: 0 }, 127),
-    (Spell { start: 10, length: 2 }, 127),
+  bumps: [(Window, i8)?; 4] = [
+    (window(from_s: 17, for_s: 0), 127),
+    (window(from_s: 17, for_s: 0.6), 127),
     none,
     none,
   ]
@@ -303,7 +321,7 @@ test "once a map is finished, resuming it changes nothing" (trial: Trial, revisi
 
 test "a resumed run keeps the rules in whatever order its tasks run" {
   touchy = Specimen { ..sound, is_touchy: true }
-  mute = Specimen { ..sound, silent: Spell { start: 13, length: 200 } }
+  mute = Specimen { ..sound, silent: window(from_s: 22.1, for_s: 60) }
   trial = Trial { first: touchy, others: [mute, sound], bumps: [none; 4], is_wide: true }
   before = Run(trial.experiment()).after
   expect before.any((_, row) => row.reason == :safety_stop)
