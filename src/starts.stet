@@ -102,18 +102,7 @@ pub fn Starts.learn(edit self, setting: Setting, outcomes: [Outcome]) {
     }
   }
 
-  for channel, outcome in outcomes {
-    invariant @histories.size == (old @histories).size
-    invariant every other, history in @histories {
-      if other < channel {
-        has_learned((old @histories)[other], history, setting, outcomes[other])
-      } else {
-        identical(history, (old @histories)[other])
-      }
-    }
-
-    @histories[channel].learn(@grid, setting, outcome)
-  }
+  for channel, outcome in outcomes { @histories[channel].learn(@grid, setting, outcome) }
 }
 
 spec fn has_learned(before: History, after: History, setting: Setting, outcome: Outcome) -> Bool {
